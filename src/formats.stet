@@ -1,0 +1,33 @@
+// Parses the operator's files. One bad entry spoils its whole file, since leaving an authorization
+// out could turn a valid route invalid.
+import json { Json }
+import ./routes { Asn, Authorization, Block }
+
+pub data BadFile { reason: LogLine }
+
+// The JSON that RPKI validators export. Each adds members of its own, which are skipped.
+data AuthorizationsFile is Json { roas: List<AuthorizationEntry> }
+data AuthorizationEntry { prefix: Text, asn: Asn, max_length: Int }
+AuthorizationEntry is Json { casing = :camel }
+
+pub fn parse_authorizations(contents: [u8]) -> List<Authorization> fails BadFile {
+  file = json.decode<AuthorizationsFile>(contents) catch e { fail BadFile { reason: "{e}" } }
+  file.roas.map(entry => checked_authorization(entry.prefix, entry.asn, entry.max_length))
+}
+
+fn checked_block(prefix: Str) -> Block fails BadFile {
+  routes.parse_block(prefix)
+    else fail BadFile { reason: "the prefix {prefix} isn't an address block" }
+}
+
+fn checked_authorization(prefix: Str, origin: Asn, max_length: Int) -> Authorization fails BadFile {
+  block = checked_block(prefix)
+  address_bits = if block.first is :v4(_) { 32 } else { 128 }
+  if not (block.prefix_length <= max_length <= address_bits) {
+    fail BadFile {
+      reason: "the maxLength of {prefix} must be {block.prefix_length} to {address_bits}",
+    }
+  }
+
+  Authorization { block, origin, max_length }
+}

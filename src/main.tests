@@ -1,0 +1,94 @@
+// These tests run the real main on a simulated network, disk and clock.
+import json
+import server/scenarios { checkpoint, send_sigterm, udp_connect_to, write_bytes }
+
+with scenarios
+
+const roas = `
+  {"roas":[
+  {"prefix":"192.0.2.0/24","asn":"AS64500","maxLength":24},
+  {"prefix":"2001:db8::/32","asn":64501,"maxLength":48}]}
+  `
+
+const arguments = "--listen 127.0.0.1:8090 --authorizations roas.json"
+
+fn with_server(scenario: fn()) {
+  scenarios.run(main, settings: arguments.words().list(), files: [("roas.json", roas)], scenario)
+}
+
+// Returns the reply, which is empty if there was none.
+fn ask(request: [u8], client: Str = "client") -> Text {
+  udp_connect_to(client, 8090)
+  write_bytes(client, request, 1s).bytes().utf8_lossy()
+}
+
+// Returns the text at a path such as "deciding.prefix".
+fn field(reply: Str, path: Str) -> Text {
+  document = json.parse(reply) catch _ { panic("the reply isn't JSON") }
+  var node = document.root()
+  for name in path.split('.') { node = node.at(name) }
+  node.as_text() else "no {path} in {reply}"
+}
+
+fn verdict(route: Str) -> Text { field(ask("check q {route}"), "verdict") }
+
+test "a route is valid, invalid or unknown" {
+  with_server(() => {
+    expect verdict("192.0.2.0/24 AS64500") == "valid"
+    expect verdict("192.0.2.0/25 AS64500") == "invalid"
+    expect verdict("198.51.100.0/24 AS64500") == "unknown"
+    expect verdict("2001:db8:1::/48 64501") == "valid"
+    expect verdict("2001:db8:1::/48 64500") == "invalid"
+    expect verdict("2001:db9::/32 64501") == "unknown"
+  })
+}
+
+test "a reply repeats the id and the route" {
+  with_server(() => {
+    reply = ask("check  tool-7.a\t2001:0DB8::/32 64501\r\n")
+    expect field(reply, "id") == "tool-7.a"
+    expect field(reply, "prefix") == "2001:db8::/32"
+    expect field(reply, "asn") == "AS64501"
+  })
+}
+
+test "a malformed query gets an error, and no verdict" {
+  with_server(() => {
+    expect ask("check q 192.0.2.0/24 4294967296")
+      == `{"id":"q","error":"bad_asn","message":"expected an AS number from 0 to 4294967295"}`
+        + "\n"
+    expect field(ask("check q 192.0.2.1/24 1"), "error") == "bad_prefix"
+    expect field(ask(concat(["check q ", [0xff], " 1"])), "error") == "bad_prefix"
+    expect field(ask("check q 192.0.2.0/24"), "error") == "bad_arguments"
+    expect field(ask("check q 192.0.2.0/24 1 2"), "error") == "bad_arguments"
+  })
+}
+
+test "what isn't a request gets no reply, and that includes the server's own replies" {
+  with_server(() => {
+    expect ask("hello there") == ""
+    expect ask([0, 1, 0xff]) == ""
+    expect ask("check q 192.0.2.0/24 1".pad_end(1233)) == ""
+    expect ask(ask("check q 192.0.2.0/24 1")) == ""
+    expect ask(ask("check q")) == ""
+    expect verdict("192.0.2.0/24 64500") == "valid"
+  })
+}
+
+test "the server doesn't start with a file that's missing or damaged" {
+  scenarios.run(main, autostart: false, () => {
+    expect scenarios.run_command(arguments).exit_code == 2
+    scenarios.write_file("roas.json", roas.replace(":24", ":23"))
+    result = scenarios.run_command(arguments)
+    expect result.exit_code == 2
+    expect result.stderr.contains("the maxLength of 192.0.2.0/24 must be 24 to 32")
+  })
+}
+
+test "SIGTERM stops the server cleanly" {
+  with_server(() => {
+    since = checkpoint()
+    send_sigterm()
+    expect since.exit_codes() == [0]
+  })
+}

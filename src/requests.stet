@@ -1,0 +1,34 @@
+// Parses a datagram, which holds one request: a verb, an id and the verb's arguments.
+import ./routes { Asn, Route }
+
+pub const max_id_size = 64
+const id_characters = ascii_set_where(c => c is 'a'..='z' | 'A'..='Z' | '0'..='9' | '-' | '_' | '.')
+
+// A name that replies repeat. It's short and needs no escapes, so there's always room for it.
+pub type Id = Text
+  where 1 <= it.size <= max_id_size and it.bytes.all(c => id_characters.has(c)),
+    "must be 1 to 64 letters, digits, dots, dashes or underscores"
+
+pub type Verb = check
+
+pub data Request { verb: Verb, id: Id, arguments: List<Text> }
+
+pub table Refusal | message: Str {
+  bad_arguments   | "expected: check ID PREFIX ASN"
+  bad_prefix      | "expected a block such as 192.0.2.0/24, with no bits set past its length"
+  bad_asn         | "expected an AS number from 0 to 4294967295"
+}
+
+// Returns none unless the datagram begins with a verb and an id.
+pub fn parse(datagram: [u8]) -> Request? {
+  words = datagram.words().map(word => word.utf8_lossy())
+  [verb, id, ..] = words[..] else return none
+  Request { verb: try Verb.from_name(verb), id: try Id.of(id), arguments: words[2..] }
+}
+
+pub fn Request.route(self) -> Route fails Refusal {
+  [prefix, asn] = @arguments[..] else fail :bad_arguments
+  block = routes.parse_block(prefix) else fail :bad_prefix
+  origin = Asn.read(asn) else fail :bad_asn
+  Route { block, origin }
+}

@@ -1,0 +1,44 @@
+// Announced routes, and how one authorization bears on one route (RFC 6811).
+import addr
+
+// An IPv4 or IPv6 address block, with no bit set past its prefix.
+pub type Block = addr.Net where addr.Net.new(it.first, it.prefix_length) == it
+
+// A bare address is refused. Read as a /32, a route whose length was forgotten would look invalid.
+pub fn parse_block(text: Str) -> Block? {
+  if not text.has('/') { return none }
+  Block.of(try addr.parse_net(text))
+}
+
+// The number of an autonomous system, which is read as 64500 or AS64500.
+pub data Asn { number: u32 }
+
+pub Asn is Shown {
+  fn text(self) -> Text { "AS{@number}" }
+}
+
+pub Asn is FromText {
+  is_number = true
+  misfit = "must be an AS number from 0 to 4294967295"
+
+  fn read(text: Str) -> Asn? {
+    digits = text.strip_prefix("AS") else text.strip_prefix("as") else text
+    Asn { number: try u32.of(try digits.parse_digits(10)) }
+  }
+}
+
+pub data Route { block: Block, origin: Asn }
+
+// Lets `origin` announce `block`, and any part of it whose prefix is at most `max_length` bits.
+pub data Authorization { block: Block, origin: Asn, max_length: Int }
+
+pub fn Authorization.covers(self, route: Route) -> Bool { @block.contains_net(route.block) }
+
+// What an authorization says of a route that it covers.
+pub type Finding = matches | too_long | other_origin
+
+pub fn Authorization.finding(self, route: Route) -> Finding {
+  // An authorization for AS0 says that nobody may announce the block.
+  if @origin != route.origin or @origin.number == 0 { return :other_origin }
+  if route.block.prefix_length > @max_length { :too_long } else { :matches }
+}

@@ -1,0 +1,45 @@
+// Receives datagrams, and answers each request with one datagram.
+import net
+import tasks
+import ./replies
+import ./requests { Refusal, Request }
+import ./routes { Authorization }
+import ./verdicts
+
+const max_request_size = 1232
+
+data Datagram { sender: net.Peer, bytes: List<u8> }
+
+// Returns true if it was canceled, and false if the socket failed.
+pub fn serve(socket: net.Socket, published: [Authorization]) -> Bool {
+  tasks.workers<Datagram>(
+    limits: tasks.request_limits,
+    () => receive(socket),
+    datagram => respond(socket, datagram, published),
+  )
+  tasks.is_canceled()
+}
+
+fn receive(socket: net.Socket) -> tasks.Next<Datagram> {
+  var bytes = List<u8>()
+  match Udp.receive(socket, edit bytes, max_request_size) {
+    :ok(_, sender) => :ok(Datagram { sender, bytes })
+    :refused | :timed_out => :not_yet
+    :closed | :canceled | :malformed => :done
+  }
+}
+
+fn respond(socket: net.Socket, datagram: Datagram, published: [Authorization]) {
+  // Only requests are answered, or one forged datagram could set two servers refusing each other's
+  // replies forever.
+  request = requests.parse(datagram.bytes) else return
+  reply = answer(request, published) catch refusal { replies.refusal(request.id, refusal) }
+
+  // A reply that can't be sent is like one that's lost on the way: the client asks again.
+  _ = Udp.reply(socket, datagram.sender, reply)
+}
+
+fn answer(request: Request, published: [Authorization]) -> Text fails Refusal {
+  route = request.route()
+  replies.check(request.id, route, verdicts.judge(route, published))
+}

@@ -1,0 +1,45 @@
+import ./samples
+
+fn verdict_of(prefix: Str, origin: u32, published: [Authorization]) -> Verdict {
+  judge(samples.route(prefix, origin), published)
+}
+
+test "a route needs the authorized origin, and a prefix that isn't too long" {
+  published = [samples.authorization("10.0.0.0/16", 1, 20)]
+  expect verdict_of("10.0.0.0/16", 1, published) == :valid
+  expect verdict_of("10.0.240.0/20", 1, published) == :valid
+  expect verdict_of("10.0.240.0/21", 1, published) == :invalid
+  expect verdict_of("10.0.0.0/16", 2, published) == :invalid
+}
+
+test "a wider route, or one next door, isn't covered" {
+  published = [samples.authorization("10.0.0.0/16", 1, 20)]
+  expect verdict_of(each("10.0.0.0/15", "10.1.0.0/16", "9.255.255.255/32"), 1, published)
+    == :unknown
+}
+
+test "one match outweighs any number of closer authorizations that disagree" {
+  var published = List.filled_by(200, i => samples.authorization("10.0.0.0/24", u32(i + 2), 24))
+  expect verdict_of("10.0.0.0/24", 1, published) == :invalid
+  published.insert(each(0, 100, 200), samples.authorization("10.0.0.0/8", 1, 24))
+  expect verdict_of("10.0.0.0/24", 1, published) == :valid
+}
+
+test "the origin and the length have to fit the same authorization" {
+  published = [
+    samples.authorization("10.0.0.0/8", 1, 8),
+    samples.authorization("10.0.0.0/8", 2, 24),
+  ]
+  expect verdict_of("10.0.0.0/24", 1, published) == :invalid
+}
+
+test "an authorization for AS0 matches nobody" {
+  published = [samples.authorization("10.0.0.0/8", 0, 32)]
+  expect verdict_of("10.0.0.0/8", each(0, 1), published) == :invalid
+}
+
+test "IPv4 and IPv6 never cover each other" {
+  expect verdict_of("10.0.0.0/8", 1, [samples.authorization("::/0", 1, 128)]) == :unknown
+  all_ipv4 = [samples.authorization("0.0.0.0/0", 1, 32)]
+  expect verdict_of(each("::/0", "::ffff:10.0.0.0/104"), 1, all_ipv4) == :unknown
+}
