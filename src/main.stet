@@ -5,6 +5,7 @@ import net
 import serving
 import tasks
 import ./formats
+import ./index { Index }
 import ./server
 
 data Options is cli.Cli {
@@ -17,7 +18,7 @@ fn main() -> u8 {
   options = cli.read<Options>("verdicts") catch e { return cli.report(e) }
   _serving = serving.begin()
   contents = io.read(options.authorizations.path()) catch e { return io.report(2, "verdicts: {e}") }
-  published = formats.parse_authorizations(contents) catch e {
+  published = Index.of(formats.parse_authorizations(contents)) catch e {
     return io.report(2, "verdicts: {e.reason}")
   }
 

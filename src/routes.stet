@@ -10,6 +10,9 @@ pub fn parse_block(text: Str) -> Block? {
   Block.of(try addr.parse_net(text))
 }
 
+// A record that applies to the routes inside one block.
+pub trait HasBlock { indexed_block(self) -> Block uses nothing }
+
 // The number of an autonomous system, which is read as 64500 or AS64500.
 pub data Asn { number: u32 }
 
@@ -32,7 +35,9 @@ pub data Route { block: Block, origin: Asn }
 // Lets `origin` announce `block`, and any part of it whose prefix is at most `max_length` bits.
 pub data Authorization { block: Block, origin: Asn, max_length: Int }
 
-pub fn Authorization.covers(self, route: Route) -> Bool { @block.contains_net(route.block) }
+pub Authorization is HasBlock {
+  fn indexed_block(self) -> Block { @block }
+}
 
 // What an authorization says of a route that it covers.
 pub type Finding = matches | too_long | other_origin

@@ -1,6 +1,7 @@
 // Receives datagrams, and answers each request with one datagram.
 import net
 import tasks
+import ./index { Index }
 import ./replies
 import ./requests { Refusal, Request }
 import ./routes { Authorization }
@@ -11,7 +12,7 @@ const max_request_size = 1232
 data Datagram { sender: net.Peer, bytes: List<u8> }
 
 // Returns true if it was canceled, and false if the socket failed.
-pub fn serve(socket: net.Socket, published: [Authorization]) -> Bool {
+pub fn serve(socket: net.Socket, published: Index<Authorization>) -> Bool {
   tasks.workers<Datagram>(
     limits: tasks.request_limits,
     () => receive(socket),
@@ -29,7 +30,7 @@ fn receive(socket: net.Socket) -> tasks.Next<Datagram> {
   }
 }
 
-fn respond(socket: net.Socket, datagram: Datagram, published: [Authorization]) {
+fn respond(socket: net.Socket, datagram: Datagram, published: Index<Authorization>) {
   // Only requests are answered, or one forged datagram could set two servers refusing each other's
   // replies forever.
   request = requests.parse(datagram.bytes) else return
@@ -39,7 +40,7 @@ fn respond(socket: net.Socket, datagram: Datagram, published: [Authorization]) {
   _ = Udp.reply(socket, datagram.sender, reply)
 }
 
-fn answer(request: Request, published: [Authorization]) -> Text fails Refusal {
+fn answer(request: Request, published: Index<Authorization>) -> Text fails Refusal {
   route = request.route()
   replies.check(request.id, route, verdicts.judge(route, published))
 }

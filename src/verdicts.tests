@@ -1,7 +1,7 @@
 import ./samples
 
 fn verdict_of(prefix: Str, origin: u32, published: [Authorization]) -> Verdict {
-  judge(samples.route(prefix, origin), published)
+  judge(samples.route(prefix, origin), Index.of(published))
 }
 
 test "a route needs the authorized origin, and a prefix that isn't too long" {
