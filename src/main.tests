@@ -52,6 +52,16 @@ test "a reply repeats the id and the route" {
   })
 }
 
+test "a verdict comes with the record that decided it" {
+  with_server(() => {
+    expect ask("check q 192.0.2.128/25 64500")
+      == `{"id":"q","prefix":"192.0.2.128/25","asn":"AS64500","verdict":"invalid","deciding":`
+        + `{"prefix":"192.0.2.0/24","asn":"AS64500","maxLength":24,"finding":"too_long"},`
+        + `"others":[],"omitted":0}`
+        + "\n"
+  })
+}
+
 test "a malformed query gets an error, and no verdict" {
   with_server(() => {
     expect ask("check q 192.0.2.0/24 4294967296")

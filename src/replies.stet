@@ -1,18 +1,71 @@
-// Writes replies, each of which is one line of JSON.
+// Writes replies, each of which is one line of JSON that fits in a datagram.
+import format
 import json { Json }
 import ./requests { Id, Refusal }
-import ./routes { Asn, Block, Route }
-import ./verdicts { Verdict }
+import ./routes { Asn, Block, Finding, Route }
+import ./verdicts { Evidence, Judgment, Verdict }
 
-data CheckReply is Json { id: Id, prefix: Block, asn: Asn, verdict: Verdict }
+// The most that any IPv6 path carries without fragments, which firewalls often drop.
+pub const max_reply_size = 1232
+
+data Record { prefix: Block, asn: Asn, max_length: Int, finding: Finding }
+Record is Json { casing = :camel }
+
+// A judgment as it's sent. `omitted` counts the records that there was no room for.
+data Answer is Json { verdict: Verdict, deciding: Record?, others: List<Record>, omitted: Int }
+
+data CheckReply is Json { id: Id, prefix: Block, asn: Asn, answer: format.Flat<Answer> }
 data RefusalReply is Json { id: Id, error: Text, message: Text }
 
-fn line<T: Json>(reply: T) -> Text { json.encode(reply) + "\n" }
-
-pub fn check(id: Id, route: Route, verdict: Verdict) -> Text {
-  line(CheckReply { id, prefix: route.block, asn: route.origin, verdict })
+pub fn check(id: Id, route: Route, judgment: Judgment) -> Text {
+  fullest_that_fits(judgment.others.size, room => {
+    line(CheckReply {
+      id,
+      prefix: route.block,
+      asn: route.origin,
+      answer: format.Flat(trimmed(judgment, room)),
+    })
+  })
 }
 
 pub fn refusal(id: Id, reason: Refusal) -> Text {
   line(RefusalReply { id, error: reason.name, message: reason.message })
+}
+
+fn line<T: Json>(reply: T) -> Text { json.encode(reply) + "\n" }
+
+// `write` makes the reply that has room for so many other records, of which there are `count`.
+fn fullest_that_fits(count: Size, write: fn(Size) -> Text) -> Text {
+  var reply = write(0)
+  if reply.size > max_reply_size {
+    panic("ids are short enough to leave room for a deciding record")
+  }
+
+  // Counting up stops after a dozen records, even if there are a million.
+  for room in 1..count + 1 {
+    fuller = write(room)
+    if fuller.size > max_reply_size { break }
+    reply = fuller
+  }
+
+  reply
+}
+
+fn trimmed(judgment: Judgment, room: Size) -> Answer {
+  kept = judgment.others.first_items(room)
+  Answer {
+    verdict: judgment.verdict,
+    deciding: judgment.deciding.map(record_of),
+    others: kept.map(record_of),
+    omitted: judgment.others.size - kept.size,
+  }
+}
+
+fn record_of(evidence: Evidence) -> Record {
+  Record {
+    prefix: evidence.authorization.block,
+    asn: evidence.authorization.origin,
+    max_length: evidence.authorization.max_length,
+    finding: evidence.finding,
+  }
 }

@@ -39,7 +39,7 @@ pub Authorization is HasBlock {
   fn indexed_block(self) -> Block { @block }
 }
 
-// What an authorization says of a route that it covers.
+// What an authorization says of a route that it covers, from the closest fit to the furthest.
 pub type Finding = matches | too_long | other_origin
 
 pub fn Authorization.finding(self, route: Route) -> Finding {

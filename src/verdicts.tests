@@ -1,7 +1,7 @@
 import ./samples
 
 fn verdict_of(prefix: Str, origin: u32, published: [Authorization]) -> Verdict {
-  judge(samples.route(prefix, origin), Index.of(published))
+  judge(samples.route(prefix, origin), Index.of(published)).verdict
 }
 
 test "a route needs the authorized origin, and a prefix that isn't too long" {
@@ -42,4 +42,14 @@ test "IPv4 and IPv6 never cover each other" {
   expect verdict_of("10.0.0.0/8", 1, [samples.authorization("::/0", 1, 128)]) == :unknown
   all_ipv4 = [samples.authorization("0.0.0.0/0", 1, 32)]
   expect verdict_of(each("::/0", "::ffff:10.0.0.0/104"), 1, all_ipv4) == :unknown
+}
+
+test "the deciding record is the closest to a match, and then the most specific" {
+  wide = samples.authorization("10.0.0.0/8", 1, 8)
+  narrow = samples.authorization("10.0.0.0/12", 1, 12)
+  stranger = samples.authorization("10.0.0.0/16", 2, 16)
+  judgment = judge(samples.route("10.0.0.0/16", 1), Index.of([wide, stranger, narrow]))
+  expect judgment.deciding?.authorization == narrow
+  expect judgment.others.map(record => record.authorization) == [wide, stranger]
+  expect judgment.others.map(record => record.finding) == [:too_long, :other_origin]
 }
