@@ -1,14 +1,24 @@
 // Writes replies, each of which is one line of JSON that fits in a datagram.
 import format
 import json { Json }
-import ./requests { Id, Refusal }
+import ./exceptions { Exception }
+import ./ids { Id }
+import ./requests { Refusal }
 import ./routes { Asn, Block, Finding, Route }
 import ./verdicts { Evidence, Judgment, Verdict }
 
 // The most that any IPv6 path carries without fragments, which firewalls often drop.
 pub const max_reply_size = 1232
 
-data Record { prefix: Block, asn: Asn, max_length: Int, finding: Finding }
+data Record {
+  prefix: Block,
+  asn: Asn,
+  max_length: Int,
+  finding: Finding,
+  asserted_by: Exception?,
+  filtered_by: Exception?,
+}
+
 Record is Json { casing = :camel }
 
 // A judgment as it's sent. `omitted` counts the records that there was no room for.
@@ -67,5 +77,7 @@ fn record_of(evidence: Evidence) -> Record {
     asn: evidence.authorization.origin,
     max_length: evidence.authorization.max_length,
     finding: evidence.finding,
+    asserted_by: if evidence.standing is :asserted(exception) { exception } else { none },
+    filtered_by: if evidence.standing is :filtered(exception) { exception } else { none },
   }
 }

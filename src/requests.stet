@@ -1,13 +1,6 @@
 // Parses a datagram, which holds one request: a verb, an id and the verb's arguments.
+import ./ids { Id }
 import ./routes { Asn, Route }
-
-pub const max_id_size = 64
-const id_characters = ascii_set_where(c => c is 'a'..='z' | 'A'..='Z' | '0'..='9' | '-' | '_' | '.')
-
-// A name that replies repeat. It's short and needs no escapes, so there's always room for it.
-pub type Id = Text
-  where 1 <= it.size <= max_id_size and it.bytes.all(c => id_characters.has(c)),
-    "must be 1 to 64 letters, digits, dots, dashes or underscores"
 
 pub type Verb = check
 

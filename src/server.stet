@@ -1,6 +1,7 @@
 // Receives datagrams, and answers each request with one datagram.
 import net
 import tasks
+import ./exceptions { Exceptions }
 import ./index { Index }
 import ./replies
 import ./requests { Refusal, Request }
@@ -42,5 +43,5 @@ fn respond(socket: net.Socket, datagram: Datagram, published: Index<Authorizatio
 
 fn answer(request: Request, published: Index<Authorization>) -> Text fails Refusal {
   route = request.route()
-  replies.check(request.id, route, verdicts.judge(route, published))
+  replies.check(request.id, route, verdicts.judge(route, published, Exceptions(), Clock.now()))
 }

@@ -1,7 +1,7 @@
 import ./samples
 
 fn verdict_of(prefix: Str, origin: u32, published: [Authorization]) -> Verdict {
-  judge(samples.route(prefix, origin), Index.of(published)).verdict
+  judge(samples.route(prefix, origin), Index.of(published), Exceptions(), samples.at(0)).verdict
 }
 
 test "a route needs the authorized origin, and a prefix that isn't too long" {
@@ -48,8 +48,69 @@ test "the deciding record is the closest to a match, and then the most specific"
   wide = samples.authorization("10.0.0.0/8", 1, 8)
   narrow = samples.authorization("10.0.0.0/12", 1, 12)
   stranger = samples.authorization("10.0.0.0/16", 2, 16)
-  judgment = judge(samples.route("10.0.0.0/16", 1), Index.of([wide, stranger, narrow]))
+  judgment = judge(
+    samples.route("10.0.0.0/16", 1),
+    Index.of([wide, stranger, narrow]),
+    Exceptions(),
+    samples.at(0),
+  )
   expect judgment.deciding?.authorization == narrow
   expect judgment.others.map(record => record.authorization) == [wide, stranger]
   expect judgment.others.map(record => record.finding) == [:too_long, :other_origin]
+}
+
+// Judges 10.1.0.0/16 from AS1.
+fn judge_with(
+  published: [Authorization],
+  local: Exceptions,
+  now: Moment = samples.at(0),
+) -> Judgment {
+  judge(samples.route("10.1.0.0/16", 1), Index.of(published), local, now)
+}
+
+const expiry = samples.at(100)
+
+test "an assertion makes a route valid until the moment that it expires" {
+  published = [samples.authorization("10.0.0.0/8", 2, 8)]
+  local = Exceptions(assertions: [samples.assertion("10.1.0.0/16", 1, 16, expiry)])
+  expect judge_with(published, local, expiry - 1us).verdict == :valid
+  expect judge_with(published, local, expiry) == judge_with(published, Exceptions())
+}
+
+test "a filter that removes the only cover makes a route unknown until it expires, and is named" {
+  published = [samples.authorization("10.0.0.0/8", 2, 8)]
+  filter = samples.filter("10.0.0.0/8", none, expiry)
+  filtered = judge_with(published, Exceptions([filter]), expiry - 1us)
+  expect filtered.verdict == :unknown
+  expect filtered.deciding?.standing == :filtered(filter.exception)
+  expect judge_with(published, Exceptions([filter]), expiry).verdict == :invalid
+}
+
+test "a filter leaves wider authorizations and other origins alone" {
+  filters = [samples.filter("10.1.0.0/16", none, expiry), samples.filter("0.0.0.0/0", 2, expiry)]
+  expect judge_with([samples.authorization("10.0.0.0/8", 1, 16)], Exceptions(filters)).verdict
+    == :valid
+}
+
+test "a filter doesn't remove an assertion" {
+  local = Exceptions(
+    [samples.filter("0.0.0.0/0", none, expiry)],
+    [samples.assertion("10.1.0.0/16", 1, 16, expiry)],
+  )
+  expect judge_with([], local).verdict == :valid
+}
+
+test "a filtered match leads the other evidence, with the filter that lasts longest" {
+  published = [u32(2), 3, 1].map(origin => samples.authorization("10.0.0.0/8", origin, 16))
+  filters = [u32(5), 9, 7].map(seconds => samples.filter("10.0.0.0/8", 1, samples.at(seconds)))
+  judgment = judge_with(published, Exceptions(filters))
+  expect judgment.verdict == :invalid
+  expect judgment.deciding?.authorization == published[0]
+  expect judgment.others[0].standing == :filtered(filters[1].exception)
+}
+
+test "a route that's valid anyway isn't credited to an assertion" {
+  local = Exceptions(assertions: [samples.assertion("10.1.0.0/16", 1, 16, expiry)])
+  expect judge_with([samples.authorization("10.0.0.0/8", 1, 16)], local).deciding?.standing
+    == :published
 }

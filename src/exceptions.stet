@@ -1,0 +1,33 @@
+// Local exceptions. They work as SLURM's do (RFC 8416), but each has a name and expires.
+import ./ids { Id }
+import ./index { Index }
+import ./routes { Asn, Authorization, Block, HasBlock }
+
+pub data Exception { id: Id, expires: Moment }
+
+pub fn Exception.is_live(self, now: Moment) -> Bool { now < @expires }
+
+// Adds a local authorization, which no filter can remove.
+pub data Assertion { exception: Exception, authorization: Authorization }
+
+pub Assertion is HasBlock {
+  fn indexed_block(self) -> Block { @authorization.block }
+}
+
+// Removes the published authorizations for `block` and its parts, or just those of one origin.
+pub data Filter { exception: Exception, block: Block, origin: Asn? }
+
+pub Filter is HasBlock {
+  fn indexed_block(self) -> Block { @block }
+}
+
+pub fn Filter.removes(self, authorization: Authorization) -> Bool {
+  (@origin is none or @origin == authorization.origin) and @block.contains_net(authorization.block)
+}
+
+// Expired ones stay here and are passed over by each query, so expiry needs no timer or reload.
+pub data Exceptions { filters: Index<Filter>, assertions: Index<Assertion> }
+
+pub fn Exceptions.new(filters: [Filter] = [], assertions: [Assertion] = []) -> Exceptions {
+  Exceptions { filters: Index.of(filters), assertions: Index.of(assertions) }
+}
