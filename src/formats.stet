@@ -1,6 +1,8 @@
 // Parses the operator's files. One bad entry spoils its whole file, since leaving an authorization
 // out could turn a valid route invalid.
 import json { Json }
+import ./exceptions { Assertion, Exception, Exceptions, Filter }
+import ./ids { Id }
 import ./routes { Asn, Authorization, Block }
 
 pub data BadFile { reason: LogLine }
@@ -13,6 +15,47 @@ AuthorizationEntry is Json { casing = :camel }
 pub fn parse_authorizations(contents: [u8]) -> List<Authorization> fails BadFile {
   file = json.decode<AuthorizationsFile>(contents) catch e { fail BadFile { reason: "{e}" } }
   file.roas.map(entry => checked_authorization(entry.prefix, entry.asn, entry.max_length))
+}
+
+// People write this file, so unknown members are refused: a filter with a misspelled `asn` would
+// otherwise remove the authorizations of every origin.
+data ExceptionsFile is Json {
+  filters: List<FilterEntry> = [],
+  assertions: List<AssertionEntry> = [],
+}
+
+data FilterEntry { id: Id, prefix: Text, asn: Asn?, expires: Moment, comment: Text? }
+
+data AssertionEntry {
+  id: Id,
+  prefix: Text,
+  asn: Asn,
+  max_length: Int,
+  expires: Moment,
+  comment: Text?,
+}
+
+FilterEntry is Json { null_is_none = false }
+AssertionEntry is Json { casing = :camel }
+
+pub fn parse_exceptions(contents: [u8]) -> Exceptions fails BadFile {
+  file = json.decode_strict<ExceptionsFile>(contents) catch e { fail BadFile { reason: "{e}" } }
+  Exceptions(file.filters.map(checked_filter), file.assertions.map(checked_assertion))
+}
+
+fn checked_filter(entry: FilterEntry) -> Filter fails BadFile {
+  Filter {
+    exception: Exception { id: entry.id, expires: entry.expires },
+    block: checked_block(entry.prefix),
+    origin: entry.asn,
+  }
+}
+
+fn checked_assertion(entry: AssertionEntry) -> Assertion fails BadFile {
+  Assertion {
+    exception: Exception { id: entry.id, expires: entry.expires },
+    authorization: checked_authorization(entry.prefix, entry.asn, entry.max_length),
+  }
 }
 
 fn checked_block(prefix: Str) -> Block fails BadFile {

@@ -4,30 +4,33 @@ import io
 import net
 import serving
 import tasks
-import ./formats
-import ./index { Index }
+import ./installed { Installed }
 import ./server
 
 data Options is cli.Cli {
   listen: net.Address,       // where to receive queries
   authorizations: cli.File,  // the verified authorizations, as an RPKI validator exports them
+  exceptions: cli.File?,     // the local exceptions
 }
 
 // Exits with 0 when it's told to stop, 2 for a bad option or file, and 1 if the socket fails.
 fn main() -> u8 {
   options = cli.read<Options>("verdicts") catch e { return cli.report(e) }
   _serving = serving.begin()
-  contents = io.read(options.authorizations.path()) catch e { return io.report(2, "verdicts: {e}") }
-  published = Index.of(formats.parse_authorizations(contents)) catch e {
-    return io.report(2, "verdicts: {e.reason}")
+  files = installed.Files {
+    authorizations: options.authorizations.path(),
+    exceptions: options.exceptions?.path(),
   }
 
+  snapshot = files.load() catch e { return io.report(2, "verdicts: {e}") }
   socket = net.listen_udp(options.listen.host, options.listen.port) catch e {
     return io.report(1, "verdicts: {e}")
   }
 
   Console.line("listening on {options.listen}")
-  was_stopped =
-    tasks.cancel_when(() => server.serve(socket, published), () => { _ = Signal.wait_for_term() })
-  if was_stopped { 0 } else { io.report(1, "verdicts: the socket failed") }
+  with Installed = take snapshot {
+    was_stopped =
+      tasks.cancel_when(() => server.serve(socket), () => { _ = Signal.wait_for_term() })
+    if was_stopped { 0 } else { io.report(1, "verdicts: the socket failed") }
+  }
 }

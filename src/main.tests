@@ -1,5 +1,6 @@
 // These tests run the real main on a simulated network, disk and clock.
 import json
+import time
 import server/scenarios { checkpoint, send_sigterm, udp_connect_to, write_bytes }
 
 with scenarios
@@ -10,10 +11,26 @@ const roas = `
   {"prefix":"2001:db8::/32","asn":64501,"maxLength":48}]}
   `
 
-const arguments = "--listen 127.0.0.1:8090 --authorizations roas.json"
+const arguments = "--listen 127.0.0.1:8090 --authorizations roas.json --exceptions local.json"
 
-fn with_server(scenario: fn()) {
-  scenarios.run(main, settings: arguments.words().list(), files: [("roas.json", roas)], scenario)
+// Lets AS64510 announce 192.0.2.0/24.
+const assertion_file = `
+  {"assertions":[{"id":"NOC-1","prefix":"192.0.2.0/24","asn":64510,"maxLength":24,
+    "expires":"2100-01-01T00:00:00Z"}]}
+  `
+
+fn with_server(local: Str = `{}`, scenario: fn()) {
+  scenarios.run(
+    main,
+    settings: arguments.words().list(),
+    files: [("roas.json", roas), ("local.json", local)],
+    scenario,
+  )
+}
+
+fn set_clock(text: Str) {
+  moment = time.parse(text) else panic("a test's time is well formed")
+  scenarios.move_clock(moment - Clock.now())
 }
 
 // Returns the reply, which is empty if there was none.
@@ -85,6 +102,19 @@ test "what isn't a request gets no reply, and that includes the server's own rep
   })
 }
 
+test "an exception expires while the server runs, with no reload" {
+  with_server(assertion_file, () => {
+    set_clock("2099-12-31T23:59:58Z")
+    reply = ask("check q 192.0.2.0/24 64510")
+    expect field(reply, "verdict") == "valid"
+    expect field(reply, "deciding.assertedBy.id") == "NOC-1"
+    expect field(reply, "deciding.assertedBy.expires") == "2100-01-01T00:00:00.000Z"
+
+    scenarios.wait(2s)
+    expect verdict("192.0.2.0/24 64510") == "invalid"
+  })
+}
+
 test "the server doesn't start with a file that's missing or damaged" {
   scenarios.run(main, autostart: false, () => {
     expect scenarios.run_command(arguments).exit_code == 2
@@ -92,6 +122,11 @@ test "the server doesn't start with a file that's missing or damaged" {
     result = scenarios.run_command(arguments)
     expect result.exit_code == 2
     expect result.stderr.contains("the maxLength of 192.0.2.0/24 must be 24 to 32")
+
+    scenarios.write_file("roas.json", roas)
+    expect scenarios.run_command(arguments).exit_code == 2
+    scenarios.write_file("local.json", assertion_file.replace("expires", "until"))
+    expect scenarios.run_command(arguments).exit_code == 2
   })
 }
 

@@ -1,23 +1,20 @@
 // Receives datagrams, and answers each request with one datagram.
 import net
 import tasks
-import ./exceptions { Exceptions }
-import ./index { Index }
+import ./installed { Installed }
 import ./replies
 import ./requests { Refusal, Request }
-import ./routes { Authorization }
-import ./verdicts
 
 const max_request_size = 1232
 
 data Datagram { sender: net.Peer, bytes: List<u8> }
 
 // Returns true if it was canceled, and false if the socket failed.
-pub fn serve(socket: net.Socket, published: Index<Authorization>) -> Bool {
+pub fn serve(socket: net.Socket) -> Bool {
   tasks.workers<Datagram>(
     limits: tasks.request_limits,
     () => receive(socket),
-    datagram => respond(socket, datagram, published),
+    datagram => respond(socket, datagram),
   )
   tasks.is_canceled()
 }
@@ -31,17 +28,17 @@ fn receive(socket: net.Socket) -> tasks.Next<Datagram> {
   }
 }
 
-fn respond(socket: net.Socket, datagram: Datagram, published: Index<Authorization>) {
+fn respond(socket: net.Socket, datagram: Datagram) {
   // Only requests are answered, or one forged datagram could set two servers refusing each other's
   // replies forever.
   request = requests.parse(datagram.bytes) else return
-  reply = answer(request, published) catch refusal { replies.refusal(request.id, refusal) }
+  reply = answer(request) catch refusal { replies.refusal(request.id, refusal) }
 
   // A reply that can't be sent is like one that's lost on the way: the client asks again.
   _ = Udp.reply(socket, datagram.sender, reply)
 }
 
-fn answer(request: Request, published: Index<Authorization>) -> Text fails Refusal {
+fn answer(request: Request) -> Text fails Refusal {
   route = request.route()
-  replies.check(request.id, route, verdicts.judge(route, published, Exceptions(), Clock.now()))
+  replies.check(request.id, route, Installed.snapshot().judge(route, Clock.now()))
 }
