@@ -1,42 +1,88 @@
 // The authorizations and exceptions that real verdicts come from.
+import cores
 import io
 import settings
+import tasks
 import ./exceptions { Exceptions }
-import ./formats
+import ./formats { BadFile }
 import ./index { Index }
 import ./routes { Authorization, Route }
 import ./verdicts { Judgment }
 
-pub shared port Installed = Snapshot { snapshot }
+const check_interval = 1s
 
-// Each request takes one of these, which copies no records.
-pub data Snapshot { published: Frozen<Index<Authorization>>, local: Frozen<Exceptions> }
+pub shared port Installed = Snapshot { snapshot, set_published, set_local }
+
+pub data Loaded<T: Owned> { contents: Frozen<T>, at: Moment }
+
+// Each request takes one of these, which copies no records, and a reload doesn't disturb it.
+pub data Snapshot { published: Loaded<Index<Authorization>>, local: Loaded<Exceptions> }
 
 pub fn Snapshot.snapshot(self) -> Snapshot { self }
 
+pub fn Snapshot.set_published(edit self, take loaded: Loaded<Index<Authorization>>) {
+  @published = loaded
+}
+
+pub fn Snapshot.set_local(edit self, take loaded: Loaded<Exceptions>) { @local = loaded }
+
 pub fn Snapshot.judge(self, route: Route, now: Moment) -> Judgment {
-  verdicts.judge(route, @published.value, @local.value, now)
+  verdicts.judge(route, @published.contents.value, @local.contents.value, now)
 }
 
 pub data Files { authorizations: Path, exceptions: Path? }
 
 pub fn Files.load(self) -> Snapshot {
   Snapshot {
-    published: load_authorizations(@authorizations),
-    local: if @exceptions is some(path) { load_exceptions(path) } else { Frozen.of(Exceptions()) },
+    published: load_published(@authorizations),
+    local: match @exceptions {
+      some(path) => load_local(path)
+      none => Loaded { contents: Frozen.of(Exceptions()), at: Clock.now() }
+    },
   }
 }
 
-fn load_authorizations(path: Path) -> Frozen<Index<Authorization>> {
-  contents = io.read(path)
-  Frozen.of(Index.of(formats.parse_authorizations(contents))) catch e {
-    fail settings.invalid("--authorizations", e.reason)
-  }
+// Reloads each file when it changes, or on SIGHUP, until it's canceled. They're watched separately,
+// so that a slip in the exceptions doesn't hold up new authorizations.
+pub fn Files.watch(self) {
+  _ = tasks.all(
+    () => settings.on_reload(
+      [@authorizations],
+      check_interval,
+      _ => load_published(@authorizations),
+      loaded => Installed.set_published(loaded),
+    ),
+    () => {
+      path = @exceptions else return
+      settings.on_reload(
+        [path],
+        check_interval,
+        _ => load_local(path),
+        loaded => Installed.set_local(loaded),
+      )
+    },
+  )
 }
 
-fn load_exceptions(path: Path) -> Frozen<Exceptions> {
-  contents = io.read(path)
-  Frozen.of(formats.parse_exceptions(contents)) catch e {
-    fail settings.invalid("--exceptions", e.reason)
+fn load_published(path: Path) -> Loaded<Index<Authorization>> {
+  load("--authorizations", path, bytes => Index.of(formats.parse_authorizations(bytes)))
+}
+
+fn load_local(path: Path) -> Loaded<Exceptions> {
+  load("--exceptions", path, formats.parse_exceptions)
+}
+
+// Parses on another core, so that queries are still answered while a large file loads.
+fn load<T: Copy + Owned>(
+  option: Literal,
+  path: Path,
+  parse: pure fn([u8]) -> T fails BadFile,
+) -> Loaded<T> {
+  bytes = io.read(path)
+  parsed = cores.compute(() => Frozen.of(parse(bytes))) catch e {
+    fail settings.invalid(option, "{path.display()}: {e.reason}")
   }
+
+  contents = parsed else fail settings.invalid(option, "loading was interrupted")
+  Loaded { contents, at: Clock.now() }
 }

@@ -13,6 +13,10 @@ data Options is cli.Cli {
   exceptions: cli.File?,     // the local exceptions
 }
 
+fn reload_until_stopped(files: installed.Files) {
+  tasks.cancel_when(() => files.watch(), () => { _ = Signal.wait_for_term() })
+}
+
 // Exits with 0 when it's told to stop, 2 for a bad option or file, and 1 if the socket fails.
 fn main() -> u8 {
   options = cli.read<Options>("verdicts") catch e { return cli.report(e) }
@@ -29,8 +33,7 @@ fn main() -> u8 {
 
   Console.line("listening on {options.listen}")
   with Installed = take snapshot {
-    was_stopped =
-      tasks.cancel_when(() => server.serve(socket), () => { _ = Signal.wait_for_term() })
+    was_stopped = tasks.cancel_when(() => server.serve(socket), () => reload_until_stopped(files))
     if was_stopped { 0 } else { io.report(1, "verdicts: the socket failed") }
   }
 }

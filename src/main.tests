@@ -1,7 +1,8 @@
 // These tests run the real main on a simulated network, disk and clock.
 import json
+import tasks
 import time
-import server/scenarios { checkpoint, send_sigterm, udp_connect_to, write_bytes }
+import server/scenarios { checkpoint, reload_config, send_sigterm, udp_connect_to, write_bytes }
 
 with scenarios
 
@@ -112,6 +113,79 @@ test "an exception expires while the server runs, with no reload" {
 
     scenarios.wait(2s)
     expect verdict("192.0.2.0/24 64510") == "invalid"
+  })
+}
+
+test "a changed file is picked up, with or without SIGHUP" {
+  with_server(() => {
+    reload_config([("local.json", assertion_file)])
+    scenarios.wait(100ms)
+    expect verdict("192.0.2.0/24 64510") == "valid"
+
+    scenarios.write_file("roas.json", roas.replace("AS64500", "AS7"))
+    scenarios.wait(3s)
+    expect verdict("192.0.2.0/24 7") == "valid"
+    expect verdict("192.0.2.0/24 64500") == "invalid"
+  })
+}
+
+test "the last good files stay in use if they're damaged or removed" {
+  with_server(assertion_file, () => {
+    scenarios.wait(3s)
+    before = ask("status q")
+    since = checkpoint()
+    name = each("roas.json", "local.json")
+    match each(0..3) {
+      0 => scenarios.remove_file(name)
+      1 => scenarios.write_file(name, "")
+      else => scenarios.write_file(name, roas.replace("AS64500", "AS7").replace(":48", ":8"))
+    }
+
+    scenarios.wait(5s)
+    expect since.was_logged(name)
+    expect ask("status q") == before
+    expect verdict("192.0.2.0/24 64500") == "valid"
+    expect verdict("192.0.2.0/24 64510") == "valid"
+    expect verdict("192.0.2.0/24 7") == "invalid"
+  })
+}
+
+test "a damaged exceptions file holds up neither expiry nor new authorizations" {
+  with_server(assertion_file, () => {
+    reload_config([("local.json", "oops"), ("roas.json", roas.replace("AS64500", "AS7"))])
+    set_clock("2100-01-01T00:00:00Z")
+    scenarios.wait(100ms)
+    expect verdict("192.0.2.0/24 7") == "valid"
+    expect verdict("192.0.2.0/24 64510") == "invalid"
+  })
+}
+
+test "clients that ask together during a reload each get their own answer" {
+  with_server(() => {
+    (replies, _) = simulate(
+      only: [],
+      () => tasks.all(
+        () => tasks.map_index(3, i => ask("check q{i} 192.0.2.0/24 {64500 + i}", "client-{i}")),
+        () => reload_config([("roas.json", roas.replace(":24", ":25"))]),
+      ),
+    )
+
+    expect replies.map(reply => field(reply, "id")) == ["q0", "q1", "q2"]
+    expect replies.map(reply => field(reply, "verdict")) == ["valid", "invalid", "invalid"]
+  })
+}
+
+test "status says how much is loaded, and when it was" {
+  with_server(() => {
+    scenarios.wait(3s)
+    set_clock("2090-01-01T00:00:00Z")
+    scenarios.write_file("local.json", assertion_file)
+    scenarios.wait(3s)
+    reply = ask("status q")
+    expect reply.contains(`"authorizations":2,`) and reply.contains(`"filters":0,"assertions":1,`)
+    expect field(reply, "authorizationsLoaded") < "2090"
+    expect field(reply, "exceptionsLoaded").starts_with("2090-01-01T00:00:0")
+    expect field(ask("status q now"), "error") == "bad_arguments"
   })
 }
 

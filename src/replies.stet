@@ -3,6 +3,7 @@ import format
 import json { Json }
 import ./exceptions { Exception }
 import ./ids { Id }
+import ./installed { Snapshot }
 import ./requests { Refusal }
 import ./routes { Asn, Block, Finding, Route }
 import ./verdicts { Evidence, Judgment, Verdict }
@@ -27,6 +28,17 @@ data Answer is Json { verdict: Verdict, deciding: Record?, others: List<Record>,
 data CheckReply is Json { id: Id, prefix: Block, asn: Asn, answer: format.Flat<Answer> }
 data RefusalReply is Json { id: Id, error: Text, message: Text }
 
+data StatusReply {
+  id: Id,
+  authorizations: Int,
+  authorizations_loaded: Moment,
+  filters: Int,
+  assertions: Int,
+  exceptions_loaded: Moment,
+}
+
+StatusReply is Json { casing = :camel }
+
 pub fn check(id: Id, route: Route, judgment: Judgment) -> Text {
   fullest_that_fits(judgment.others.size, room => {
     line(CheckReply {
@@ -35,6 +47,17 @@ pub fn check(id: Id, route: Route, judgment: Judgment) -> Text {
       asn: route.origin,
       answer: format.Flat(trimmed(judgment, room)),
     })
+  })
+}
+
+pub fn status(id: Id, snapshot: Snapshot) -> Text {
+  line(StatusReply {
+    id,
+    authorizations: snapshot.published.contents.size,
+    authorizations_loaded: snapshot.published.at,
+    filters: snapshot.local.contents.filters.size,
+    assertions: snapshot.local.contents.assertions.size,
+    exceptions_loaded: snapshot.local.at,
   })
 }
 

@@ -2,12 +2,12 @@
 import ./ids { Id }
 import ./routes { Asn, Route }
 
-pub type Verb = check
+pub type Verb = check | status
 
 pub data Request { verb: Verb, id: Id, arguments: List<Text> }
 
 pub table Refusal | message: Str {
-  bad_arguments   | "expected: check ID PREFIX ASN"
+  bad_arguments   | "expected `check ID PREFIX ASN` or `status ID`"
   bad_prefix      | "expected a block such as 192.0.2.0/24, with no bits set past its length"
   bad_asn         | "expected an AS number from 0 to 4294967295"
 }

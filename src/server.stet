@@ -39,6 +39,14 @@ fn respond(socket: net.Socket, datagram: Datagram) {
 }
 
 fn answer(request: Request) -> Text fails Refusal {
-  route = request.route()
-  replies.check(request.id, route, Installed.snapshot().judge(route, Clock.now()))
+  match request.verb {
+    :check => {
+      route = request.route()
+      replies.check(request.id, route, Installed.snapshot().judge(route, Clock.now()))
+    }
+    :status => {
+      if not request.arguments.is_empty() { fail :bad_arguments }
+      replies.status(request.id, Installed.snapshot())
+    }
+  }
 }
