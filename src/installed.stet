@@ -30,6 +30,11 @@ pub fn Snapshot.judge(self, route: Route, now: Moment) -> Judgment {
   verdicts.judge(route, @published.contents.value, @local.contents.value, now)
 }
 
+// The judgment if `proposed` took the place of the installed exceptions.
+pub fn Snapshot.preview(self, route: Route, proposed: Exceptions, now: Moment) -> Judgment {
+  verdicts.judge(route, @published.contents.value, proposed, now)
+}
+
 pub data Files { authorizations: Path, exceptions: Path? }
 
 pub fn Files.load(self) -> Snapshot {

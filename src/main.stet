@@ -5,12 +5,14 @@ import net
 import serving
 import tasks
 import ./installed { Installed }
+import ./pending { LastParse, ParseCache }
 import ./server
 
 data Options is cli.Cli {
   listen: net.Address,       // where to receive queries
   authorizations: cli.File,  // the verified authorizations, as an RPKI validator exports them
   exceptions: cli.File?,     // the local exceptions
+  pending: cli.File?,        // a proposed exceptions file to preview, which needn't exist yet
 }
 
 fn reload_until_stopped(files: installed.Files) {
@@ -32,8 +34,11 @@ fn main() -> u8 {
   }
 
   Console.line("listening on {options.listen}")
-  with Installed = take snapshot {
-    was_stopped = tasks.cancel_when(() => server.serve(socket), () => reload_until_stopped(files))
+  with Installed = take snapshot, LastParse = ParseCache {} {
+    was_stopped = tasks.cancel_when(
+      () => server.serve(socket, options.pending?.path()),
+      () => reload_until_stopped(files),
+    )
     if was_stopped { 0 } else { io.report(1, "verdicts: the socket failed") }
   }
 }

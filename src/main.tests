@@ -12,13 +12,18 @@ const roas = `
   {"prefix":"2001:db8::/32","asn":64501,"maxLength":48}]}
   `
 
-const arguments = "--listen 127.0.0.1:8090 --authorizations roas.json --exceptions local.json"
+const arguments =
+  "--listen 127.0.0.1:8090 --authorizations roas.json --exceptions local.json --pending next.json"
 
 // Lets AS64510 announce 192.0.2.0/24.
 const assertion_file = `
   {"assertions":[{"id":"NOC-1","prefix":"192.0.2.0/24","asn":64510,"maxLength":24,
     "expires":"2100-01-01T00:00:00Z"}]}
   `
+
+// Removes the authorization for 192.0.2.0/24.
+const filter_file =
+  `{"filters":[{"id":"NOC-2","prefix":"192.0.0.0/8","expires":"2100-01-01T00:00:00Z"}]}`
 
 fn with_server(local: Str = `{}`, scenario: fn()) {
   scenarios.run(
@@ -40,7 +45,7 @@ fn ask(request: [u8], client: Str = "client") -> Text {
   write_bytes(client, request, 1s).bytes().utf8_lossy()
 }
 
-// Returns the text at a path such as "deciding.prefix".
+// Returns the text at a path such as "current.deciding.prefix".
 fn field(reply: Str, path: Str) -> Text {
   document = json.parse(reply) catch _ { panic("the reply isn't JSON") }
   var node = document.root()
@@ -48,7 +53,13 @@ fn field(reply: Str, path: Str) -> Text {
   node.as_text() else "no {path} in {reply}"
 }
 
-fn verdict(route: Str) -> Text { field(ask("check q {route}"), "verdict") }
+fn verdict(route: Str) -> Text { field(ask("check q {route}"), "current.verdict") }
+
+// Returns the current verdict and the pending one.
+fn preview(route: Str) -> (Text, Text) {
+  reply = ask("preview q {route}")
+  (field(reply, "current.verdict"), field(reply, "pending.verdict"))
+}
 
 test "a route is valid, invalid or unknown" {
   with_server(() => {
@@ -73,9 +84,9 @@ test "a reply repeats the id and the route" {
 test "a verdict comes with the record that decided it" {
   with_server(() => {
     expect ask("check q 192.0.2.128/25 64500")
-      == `{"id":"q","prefix":"192.0.2.128/25","asn":"AS64500","verdict":"invalid","deciding":`
+      == `{"id":"q","prefix":"192.0.2.128/25","asn":"AS64500","current":{"verdict":"invalid","deciding":`
         + `{"prefix":"192.0.2.0/24","asn":"AS64500","maxLength":24,"finding":"too_long"},`
-        + `"others":[],"omitted":0}`
+        + `"others":[],"omitted":0}}`
         + "\n"
   })
 }
@@ -107,9 +118,9 @@ test "an exception expires while the server runs, with no reload" {
   with_server(assertion_file, () => {
     set_clock("2099-12-31T23:59:58Z")
     reply = ask("check q 192.0.2.0/24 64510")
-    expect field(reply, "verdict") == "valid"
-    expect field(reply, "deciding.assertedBy.id") == "NOC-1"
-    expect field(reply, "deciding.assertedBy.expires") == "2100-01-01T00:00:00.000Z"
+    expect field(reply, "current.verdict") == "valid"
+    expect field(reply, "current.deciding.assertedBy.id") == "NOC-1"
+    expect field(reply, "current.deciding.assertedBy.expires") == "2100-01-01T00:00:00.000Z"
 
     scenarios.wait(2s)
     expect verdict("192.0.2.0/24 64510") == "invalid"
@@ -171,7 +182,7 @@ test "clients that ask together during a reload each get their own answer" {
     )
 
     expect replies.map(reply => field(reply, "id")) == ["q0", "q1", "q2"]
-    expect replies.map(reply => field(reply, "verdict")) == ["valid", "invalid", "invalid"]
+    expect replies.map(reply => field(reply, "current.verdict")) == ["valid", "invalid", "invalid"]
   })
 }
 
@@ -186,6 +197,70 @@ test "status says how much is loaded, and when it was" {
     expect field(reply, "authorizationsLoaded") < "2090"
     expect field(reply, "exceptionsLoaded").starts_with("2090-01-01T00:00:0")
     expect field(ask("status q now"), "error") == "bad_arguments"
+  })
+}
+
+test "a preview changes no real verdict, and foretells the answer once the file is installed" {
+  with_server(assertion_file, () => {
+    before = ask("check q 192.0.2.0/24 64510")
+    scenarios.write_file("next.json", filter_file)
+    expect preview("192.0.2.0/24 64510") == ("valid", "unknown")
+    foretold = json.parse(ask("preview q 192.0.2.0/24 64510")).at("pending").json() catch _ {
+      panic("the reply isn't JSON")
+    }
+
+    expect field(foretold, "deciding.filteredBy.id") == "NOC-2"
+
+    scenarios.wait(5s)
+    expect ask("check q 192.0.2.0/24 64510") == before
+
+    reload_config([("local.json", filter_file)])
+    scenarios.wait(100ms)
+    expect ask("check q 192.0.2.0/24 64510").contains(`"current":` + foretold)
+  })
+}
+
+test "a preview uses the pending file as it is now, or says why it can't" {
+  with_server(() => {
+    expect field(ask("preview q 192.0.2.0/24 64510"), "error") == "no_pending_file"
+    scenarios.write_file("next.json", assertion_file)
+    expect preview("192.0.2.0/24 64510") == ("invalid", "valid")
+    scenarios.write_file("next.json", assertion_file.replace("64510", "64511"))
+    expect preview("192.0.2.0/24 64510") == ("invalid", "invalid")
+
+    scenarios.write_file("next.json", assertion_file.replace(":24", ":23"))
+    for _ in 0..2 {
+      reply = ask("preview q 192.0.2.0/24 64510")
+      expect field(reply, "error") == "bad_pending_file"
+      expect field(reply, "message") == "the maxLength of 192.0.2.0/24 must be 24 to 32"
+    }
+
+    expect verdict("192.0.2.0/24 64500") == "valid"
+    scenarios.remove_file("next.json")
+    expect field(ask("preview q 192.0.2.0/24 64510"), "error") == "no_pending_file"
+  })
+}
+
+test "pending exceptions expire too" {
+  with_server(() => {
+    scenarios.write_file("next.json", assertion_file)
+    expect preview("192.0.2.0/24 64510") == ("invalid", "valid")
+    set_clock("2100-01-01T00:00:00Z")
+    expect preview("192.0.2.0/24 64510") == ("invalid", "invalid")
+  })
+}
+
+test "previews and checks that arrive together don't disturb each other" {
+  with_server(() => {
+    scenarios.write_file("next.json", assertion_file)
+    verbs = ["preview", "check", "preview"]
+    replies = simulate(
+      only: [],
+      () => tasks.map_index(3, i => ask("{verbs[i]} q 192.0.2.0/24 64510", "client-{i}")),
+    )
+    for reply in replies { expect field(reply, "current.verdict") == "invalid" }
+    expect field(replies[0], "pending.verdict") == "valid" and replies[2] == replies[0]
+    expect not replies[1].contains("pending")
   })
 }
 

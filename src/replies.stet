@@ -1,5 +1,4 @@
 // Writes replies, each of which is one line of JSON that fits in a datagram.
-import format
 import json { Json }
 import ./exceptions { Exception }
 import ./ids { Id }
@@ -10,6 +9,9 @@ import ./verdicts { Evidence, Judgment, Verdict }
 
 // The most that any IPv6 path carries without fragments, which firewalls often drop.
 pub const max_reply_size = 1232
+
+// A message may quote the pending file, and JSON's escapes can make each byte into six.
+const max_message_size = 160
 
 data Record {
   prefix: Block,
@@ -25,7 +27,7 @@ Record is Json { casing = :camel }
 // A judgment as it's sent. `omitted` counts the records that there was no room for.
 data Answer is Json { verdict: Verdict, deciding: Record?, others: List<Record>, omitted: Int }
 
-data CheckReply is Json { id: Id, prefix: Block, asn: Asn, answer: format.Flat<Answer> }
+data VerdictReply is Json { id: Id, prefix: Block, asn: Asn, current: Answer, pending: Answer? }
 data RefusalReply is Json { id: Id, error: Text, message: Text }
 
 data StatusReply {
@@ -39,13 +41,16 @@ data StatusReply {
 
 StatusReply is Json { casing = :camel }
 
-pub fn check(id: Id, route: Route, judgment: Judgment) -> Text {
-  fullest_that_fits(judgment.others.size, room => {
-    line(CheckReply {
+// Only a preview has a `pending` judgment. The two get room for equally many other records.
+pub fn verdict(id: Id, route: Route, current: Judgment, pending: Judgment? = none) -> Text {
+  count = max(current.others.size, pending?.others.size else 0)
+  fullest_that_fits(count, room => {
+    line(VerdictReply {
       id,
       prefix: route.block,
       asn: route.origin,
-      answer: format.Flat(trimmed(judgment, room)),
+      current: trimmed(current, room),
+      pending: pending.map(judgment => trimmed(judgment, room)),
     })
   })
 }
@@ -62,7 +67,15 @@ pub fn status(id: Id, snapshot: Snapshot) -> Text {
 }
 
 pub fn refusal(id: Id, reason: Refusal) -> Text {
-  line(RefusalReply { id, error: reason.name, message: reason.message })
+  (error, message): (Str, Str) = match reason {
+    :bad_arguments => ("bad_arguments", "check and preview take ID PREFIX ASN, and status takes ID")
+    :bad_prefix => ("bad_prefix", "expected ADDRESS/LENGTH, with no bits set past the length")
+    :bad_asn => ("bad_asn", "expected an AS number from 0 to 4294967295")
+    :no_pending_file => ("no_pending_file", "there is no pending file")
+    :bad_pending_file(why) => ("bad_pending_file", why.first_bytes(max_message_size))
+  }
+
+  line(RefusalReply { id, error, message })
 }
 
 fn line<T: Json>(reply: T) -> Text { json.encode(reply) + "\n" }

@@ -1,3 +1,4 @@
+import time
 import ./samples
 
 fn evidence(origin: u32, finding: Finding) -> Evidence {
@@ -13,10 +14,11 @@ test "a reply has as many other records as fit, and counts the rest" {
   id: Id = "q".repeat(each(1..=ids.max_size))
   others = List.filled_by(count, i => evidence(u32(1000 + i), :other_origin))
   judgment = Judgment { verdict: :valid, deciding: evidence(1, :matches), others }
-  text = check(id, samples.route("10.0.0.0/8", 1), judgment)
+  text = verdict(id, samples.route("10.0.0.0/8", 1), judgment)
   expect text.size <= 1232
 
-  reply = json.parse(text)
+  document = json.parse(text)
+  reply = document.at("current")
   expect reply.at("verdict").text() == "valid"
   expect reply.at("deciding").at("asn").text() == "AS1"
 
@@ -24,4 +26,42 @@ test "a reply has as many other records as fit, and counts the rest" {
   for at, record in kept { expect record.at("asn").text() == "AS{1000 + at}" }
   expect kept.size + reply.at("omitted").int() == count
   if kept.size < count { expect text.size + ",".size + kept[0].json().size > 1232 }
+}
+
+test "the longest possible preview still has both verdicts and both deciding records" {
+  id: Id = "i".repeat(ids.max_size)
+  prefix = "ffff:ffff:ffff:ffff:ffff:ffff:ffff:ffff/128"
+  origin = u32.max_value()
+  exception = Exception {
+    id,
+    expires: time.parse("9999-12-31T23:59:59.999999Z") else panic("it's a time"),
+  }
+
+  asserted = Evidence {
+    authorization: samples.authorization(prefix, origin - 1, 128),
+    finding: :other_origin,
+    standing: :asserted(exception),
+  }
+
+  filtered = Evidence { ..asserted, standing: :filtered(exception) }
+  text = verdict(
+    id,
+    samples.route(prefix, origin),
+    Judgment { verdict: :invalid, deciding: asserted, others: List.filled(1000, asserted) },
+    Judgment { verdict: :unknown, deciding: filtered, others: List.filled(1000, filtered) },
+  )
+
+  // That leaves room for both counts of omitted records to have all of an Int's digits.
+  expect text.size + 2 * 19 <= 1232
+
+  reply = json.parse(text)
+  expect reply.at("current").at("verdict").text() == "invalid"
+  expect reply.at("current").at("deciding").at("assertedBy").at("id").text() == id
+  expect reply.at("pending").at("verdict").text() == "unknown"
+  expect reply.at("pending").at("deciding").at("filteredBy").at("id").text() == id
+  expect reply.at("pending").at("omitted").int() == 1000
+}
+
+test "a refusal fits, whatever it quotes" {
+  expect refusal("i".repeat(ids.max_size), :bad_pending_file("\0".repeat(5000))).size <= 1232
 }

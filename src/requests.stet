@@ -2,15 +2,16 @@
 import ./ids { Id }
 import ./routes { Asn, Route }
 
-pub type Verb = check | status
+pub type Verb = check | preview | status
 
 pub data Request { verb: Verb, id: Id, arguments: List<Text> }
 
-pub table Refusal | message: Str {
-  bad_arguments   | "expected `check ID PREFIX ASN` or `status ID`"
-  bad_prefix      | "expected a block such as 192.0.2.0/24, with no bits set past its length"
-  bad_asn         | "expected an AS number from 0 to 4294967295"
-}
+pub type Refusal =
+  | bad_arguments
+  | bad_prefix
+  | bad_asn
+  | no_pending_file
+  | bad_pending_file(reason: Text)
 
 // Returns none unless the datagram begins with a verb and an id.
 pub fn parse(datagram: [u8]) -> Request? {

@@ -2,6 +2,7 @@
 import net
 import tasks
 import ./installed { Installed }
+import ./pending
 import ./replies
 import ./requests { Refusal, Request }
 
@@ -10,11 +11,11 @@ const max_request_size = 1232
 data Datagram { sender: net.Peer, bytes: List<u8> }
 
 // Returns true if it was canceled, and false if the socket failed.
-pub fn serve(socket: net.Socket) -> Bool {
+pub fn serve(socket: net.Socket, pending_file: Path?) -> Bool {
   tasks.workers<Datagram>(
     limits: tasks.request_limits,
     () => receive(socket),
-    datagram => respond(socket, datagram),
+    datagram => respond(socket, datagram, pending_file),
   )
   tasks.is_canceled()
 }
@@ -28,21 +29,35 @@ fn receive(socket: net.Socket) -> tasks.Next<Datagram> {
   }
 }
 
-fn respond(socket: net.Socket, datagram: Datagram) {
+fn respond(socket: net.Socket, datagram: Datagram, pending_file: Path?) {
   // Only requests are answered, or one forged datagram could set two servers refusing each other's
   // replies forever.
   request = requests.parse(datagram.bytes) else return
-  reply = answer(request) catch refusal { replies.refusal(request.id, refusal) }
+  reply = answer(request, pending_file) catch refusal { replies.refusal(request.id, refusal) }
 
   // A reply that can't be sent is like one that's lost on the way: the client asks again.
   _ = Udp.reply(socket, datagram.sender, reply)
 }
 
-fn answer(request: Request) -> Text fails Refusal {
+fn answer(request: Request, pending_file: Path?) -> Text fails Refusal {
   match request.verb {
     :check => {
       route = request.route()
-      replies.check(request.id, route, Installed.snapshot().judge(route, Clock.now()))
+      replies.verdict(request.id, route, Installed.snapshot().judge(route, Clock.now()))
+    }
+    :preview => {
+      route = request.route()
+      proposed = pending.load(pending_file)
+
+      // With one snapshot and one moment, the verdicts differ only by what the file changes.
+      snapshot = Installed.snapshot()
+      now = Clock.now()
+      replies.verdict(
+        request.id,
+        route,
+        snapshot.judge(route, now),
+        snapshot.preview(route, proposed.value, now),
+      )
     }
     :status => {
       if not request.arguments.is_empty() { fail :bad_arguments }
