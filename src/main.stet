@@ -1,4 +1,5 @@
 // A UDP server that checks whether a network is authorized to announce an address block.
+import addr
 import cli
 import io
 import net
@@ -8,12 +9,15 @@ import ./installed { Installed }
 import ./pending { LastParse, ParseCache }
 import ./server
 
-data Options is cli.Cli {
+data Options {
   listen: net.Address,       // where to receive queries
   authorizations: cli.File,  // the verified authorizations, as an RPKI validator exports them
   exceptions: cli.File?,     // the local exceptions
   pending: cli.File?,        // a proposed exceptions file to preview, which needn't exist yet
+  allow: List<addr.Net>,     // a network whose queries are answered, as this machine's always are
 }
+
+Options is cli.Cli { allow as "--allow" }
 
 fn reload_until_stopped(files: installed.Files) {
   tasks.cancel_when(() => files.watch(), () => { _ = Signal.wait_for_term() })
@@ -33,12 +37,13 @@ fn main() -> u8 {
     return io.report(1, "verdicts: {e}")
   }
 
-  Console.line("listening on {options.listen}")
+  port = LocalPort.of_socket(socket) else panic("a UDP socket has a port")
+  Console.line("listening on {options.listen.line_with_port(port)}")
+
+  config = server.Config { allowed: options.allow, pending_file: options.pending?.path() }
   with Installed = take snapshot, LastParse = ParseCache {} {
-    was_stopped = tasks.cancel_when(
-      () => server.serve(socket, options.pending?.path()),
-      () => reload_until_stopped(files),
-    )
+    was_stopped =
+      tasks.cancel_when(() => server.serve(socket, config), () => reload_until_stopped(files))
     if was_stopped { 0 } else { io.report(1, "verdicts: the socket failed") }
   }
 }

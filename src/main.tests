@@ -279,6 +279,23 @@ test "the server doesn't start with a file that's missing or damaged" {
   })
 }
 
+test "a sender outside the allowed networks gets no reply" {
+  (allowed, is_answered) = each(("0.0.0.0/0", true), ("203.0.113.0/24", false))
+  settings = ["--listen", "0.0.0.0:8090", "--authorizations", "roas.json", "--allow", allowed]
+  scenarios.run(main, settings: settings, files: [("roas.json", roas)], () => {
+    expect verdict("192.0.2.0/24 64500") == "valid"
+    expect scenarios.main_host().address() == "10.0.0.1"
+    got_reply = scenarios.host("stranger").run_function(() => {
+      :ok(socket) = Udp.connect("10.0.0.1", 8090) else panic("there's no socket")
+      expect Udp.write(socket, "status q") is :sent
+      var bytes = List<u8>()
+      tasks.limit_waits(1s, () => Udp.receive(socket, edit bytes, 1232) is :ok(_, _))
+    })
+
+    expect got_reply == is_answered
+  })
+}
+
 test "SIGTERM stops the server cleanly" {
   with_server(() => {
     since = checkpoint()

@@ -1,4 +1,5 @@
 // Receives datagrams, and answers each request with one datagram.
+import addr
 import net
 import tasks
 import ./installed { Installed }
@@ -8,14 +9,30 @@ import ./requests { Refusal, Request }
 
 const max_request_size = 1232
 
+pub data Config { allowed: List<addr.Net>, pending_file: Path? }
+
+// A reply can be 80 times the size of its request, and a sender's address can be forged, so a
+// server that answered everyone could be used to flood anyone.
+fn Config.allows(self, sender: addr.Addr) -> Bool {
+  is_loopback(sender) or @allowed.any(network => network.contains(sender))
+}
+
+// Addr.scope won't do, since it also counts remote 6to4 and NAT64 addresses that embed 127.0.0.1.
+fn is_loopback(address: addr.Addr) -> Bool {
+  match address {
+    :v4(bits) => (bits >> 24) == 127
+    :v6(high, low) => high == 0 and low == 1
+  }
+}
+
 data Datagram { sender: net.Peer, bytes: List<u8> }
 
 // Returns true if it was canceled, and false if the socket failed.
-pub fn serve(socket: net.Socket, pending_file: Path?) -> Bool {
+pub fn serve(socket: net.Socket, config: Config) -> Bool {
   tasks.workers<Datagram>(
     limits: tasks.request_limits,
     () => receive(socket),
-    datagram => respond(socket, datagram, pending_file),
+    datagram => respond(socket, datagram, config),
   )
   tasks.is_canceled()
 }
@@ -29,11 +46,16 @@ fn receive(socket: net.Socket) -> tasks.Next<Datagram> {
   }
 }
 
-fn respond(socket: net.Socket, datagram: Datagram, pending_file: Path?) {
+fn respond(socket: net.Socket, datagram: Datagram, config: Config) {
+  sender = datagram.sender.endpoint() else return
+  if not config.allows(sender.address) { return }
+
   // Only requests are answered, or one forged datagram could set two servers refusing each other's
   // replies forever.
   request = requests.parse(datagram.bytes) else return
-  reply = answer(request, pending_file) catch refusal { replies.refusal(request.id, refusal) }
+  reply = answer(request, config.pending_file) catch refusal {
+    replies.refusal(request.id, refusal)
+  }
 
   // A reply that can't be sent is like one that's lost on the way: the client asks again.
   _ = Udp.reply(socket, datagram.sender, reply)
