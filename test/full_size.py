@@ -1,0 +1,126 @@
+#!/usr/bin/env python3
+"""Runs the built server on a million authorizations, which is about all that the RPKI holds."""
+import ipaddress
+import json
+import os
+import random
+import socket
+import subprocess
+import time
+
+IPV4_COUNT = 750_000
+IPV6_COUNT = 200_000
+CROWD_SIZE = 50_000  # authorizations for one block, as a hostile holder could publish
+EXCEPTION_COUNT = 1_000  # of each kind
+CROWDED = "203.0.113.0/24"
+
+
+def ipv4(n, length=24):
+    return f"{ipaddress.IPv4Address((1 << 24) + (n << 8))}/{length}"
+
+
+def ipv6(n, length=48):
+    return f"2a00:{n >> 16:x}:{n & 0xffff:x}::/{length}"
+
+
+def roa(prefix, asn, max_length):
+    return {"prefix": prefix, "asn": asn, "maxLength": max_length}
+
+
+def install(name, contents):
+    with open("staged", "w") as file:
+        file.write(json.dumps(contents))
+    os.replace("staged", name)
+
+
+def ask(request):
+    client.send(request.encode())
+    reply = client.recv(65536)
+    assert len(reply) <= 1232, request
+    return json.loads(reply)
+
+
+def expect_verdict(prefix, asn, verdict):
+    reply = ask(f"check q {prefix} {asn}")
+    assert reply["current"]["verdict"] == verdict, reply
+    return reply["current"]
+
+
+def check_ordinary_routes():
+    rng = random.Random(1)
+    for _ in range(3_000):
+        n = rng.randrange(IPV4_COUNT)
+        expect_verdict(ipv4(n), n + 1, "valid")
+        expect_verdict(ipv4(n, 25), n + 1, "invalid")
+        expect_verdict(ipv4(n + IPV4_COUNT), n + 1, "unknown")
+        n = rng.randrange(IPV6_COUNT)
+        expect_verdict(ipv6(n, 64), n + 1, "valid")
+        expect_verdict(ipv6(n), n + 2, "invalid")
+        expect_verdict(ipv6(n + IPV6_COUNT, 128), n + 1, "unknown")
+
+
+def check_crowded_block():
+    answer = expect_verdict(CROWDED, CROWD_SIZE, "valid")
+    assert answer["deciding"]["asn"] == f"AS{CROWD_SIZE}", answer
+    assert 1 + len(answer["others"]) + answer["omitted"] == CROWD_SIZE, answer
+    expect_verdict(CROWDED, CROWD_SIZE + 1, "invalid")
+
+
+def check_previews():
+    terms = {"id": "e" * 64, "expires": "9999-01-01T00:00:00Z"}
+    install("next.json", {
+        "filters": [{**terms, "prefix": "0.0.0.0/0", "asn": n + 1} for n in range(EXCEPTION_COUNT)],
+        "assertions": [{**terms, **roa(ipv4(n), 0, 24)} for n in range(0, 2 * EXCEPTION_COUNT, 2)],
+    })
+    for n in range(EXCEPTION_COUNT):
+        reply = ask(f"preview q {ipv4(n)} {n + 1}")
+        assert reply["current"]["verdict"] == "valid", reply
+        assert reply["pending"]["verdict"] == ("unknown" if n % 2 else "invalid"), reply
+
+
+def check_largest_request():
+    reply = ask(f"preview {'q' * 64} {CROWDED} 1".ljust(1232))
+    assert reply["current"]["verdict"] == "valid", reply
+    assert reply["pending"]["verdict"] == "invalid", reply
+
+
+def check_reload():
+    """Queries go on throughout, and see the old authorizations until they see the new."""
+    install("roas.json", {"roas": roas + [roa("198.51.100.0/24", 7, 24)]})
+    deadline = time.monotonic() + 120
+    while ask("status q")["authorizations"] == len(roas):
+        assert time.monotonic() < deadline, "the file wasn't reloaded"
+        expect_verdict(ipv6(IPV6_COUNT - 1), IPV6_COUNT, "valid")
+    expect_verdict("198.51.100.0/24", 7, "valid")
+
+
+roas = (
+    [roa(ipv4(n), n + 1, 24) for n in range(IPV4_COUNT)]
+    + [roa(ipv6(n), f"AS{n + 1}", 64) for n in range(IPV6_COUNT)]
+    + [roa(CROWDED, n + 1, 24) for n in range(CROWD_SIZE)]
+)
+install("roas.json", {"roas": roas})
+options = ["--listen", "127.0.0.1:0", "--authorizations", "roas.json", "--pending", "next.json"]
+server = subprocess.Popen([os.environ["PROGRAM"], *options], stdout=subprocess.PIPE, text=True)
+try:
+    ready = server.stdout.readline()
+    assert ready.startswith("listening on 127.0.0.1:"), ready
+    client = socket.socket(socket.AF_INET, socket.SOCK_DGRAM)
+    client.settimeout(30)
+    client.connect(("127.0.0.1", int(ready.rpartition(":")[2])))
+
+    # Neither of these gets a reply, or the first check would read it in place of its own.
+    client.send(b"")
+    client.send(b"status q".ljust(8000))
+
+    for check in [
+        check_ordinary_routes, check_crowded_block, check_previews, check_largest_request, check_reload
+    ]:
+        began = time.monotonic()
+        check()
+        print(f"{check.__name__}: {time.monotonic() - began:.2f} s")
+
+    server.terminate()
+    assert server.wait(30) == 0
+finally:
+    server.kill()
