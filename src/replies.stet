@@ -41,8 +41,41 @@ data StatusReply {
 
 StatusReply is Json { casing = :camel }
 
+// Whether an answer has the judgment's verdict and deciding record, and accounts for the others.
+spec fn is_faithful(answer: Answer, judgment: Judgment) -> Bool {
+  answer.verdict == judgment.verdict
+    and answer.others.size + answer.omitted == judgment.others.size
+    and match judgment.deciding {
+      some(evidence) => answer.deciding is some(record) and describes(record, evidence)
+      none => answer.deciding is none
+    }
+}
+
+spec fn describes(record: Record, evidence: Evidence) -> Bool {
+  record.prefix == evidence.authorization.block
+    and record.asn == evidence.authorization.origin
+    and record.max_length == evidence.authorization.max_length
+    and record.finding == evidence.finding
+    and match evidence.standing {
+      :published => record.asserted_by is none and record.filtered_by is none
+      :asserted(exception) => record.asserted_by == exception and record.filtered_by is none
+      :filtered(exception) => record.asserted_by is none and record.filtered_by == exception
+    }
+}
+
 // Only a preview has a `pending` judgment. The two get room for equally many other records.
 pub fn verdict(id: Id, route: Route, current: Judgment, pending: Judgment? = none) -> Text {
+  claim result.size <= 1232
+  claim any reply: VerdictReply {
+    json.means(result, reply)
+      and is_faithful(reply.current, current)
+      and (if pending is some(judgment) {
+        reply.pending is some(answer) and is_faithful(answer, judgment)
+      } else {
+        reply.pending is none
+      })
+  }
+
   count = max(current.others.size, pending?.others.size else 0)
   fullest_that_fits(count, room => {
     line(VerdictReply {
@@ -98,6 +131,8 @@ fn fullest_that_fits(count: Size, write: fn(Size) -> Text) -> Text {
 }
 
 fn trimmed(judgment: Judgment, room: Size) -> Answer {
+  claim is_faithful(result, judgment)
+
   kept = judgment.others.first_items(room)
   Answer {
     verdict: judgment.verdict,

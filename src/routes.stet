@@ -10,6 +10,10 @@ pub fn parse_block(text: Str) -> Block? {
   Block.of(try addr.parse_net(text))
 }
 
+pub proof fn containment_is_transitive(outer: Block, middle: Block, inner: Block) {
+  claim if outer.contains_net(middle) and middle.contains_net(inner) { outer.contains_net(inner) }
+}
+
 // A record that applies to the routes inside one block.
 pub trait HasBlock { indexed_block(self) -> Block uses nothing }
 

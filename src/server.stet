@@ -29,6 +29,9 @@ data Datagram { sender: net.Peer, bytes: List<u8> }
 
 // Returns true if it was canceled, and false if the socket failed.
 pub fn serve(socket: net.Socket, config: Config) -> Bool {
+  // No request, not even a preview, changes what real verdicts come from.
+  claim never uses Installed except [Installed.snapshot]
+
   tasks.workers<Datagram>(
     limits: tasks.request_limits,
     () => receive(socket),

@@ -16,12 +16,73 @@ pub data Evidence { authorization: Authorization, finding: Finding, standing: St
 // with the closest to a match first.
 pub data Judgment { verdict: Verdict, deciding: Evidence?, others: List<Evidence> }
 
+// The rules' terms, for claims. They use none of this program's code, so that a slip there can't
+// change them too.
+spec fn covers(authorization: Authorization, route: Route) -> Bool {
+  authorization.block.contains_net(route.block)
+}
+
+spec fn matches(authorization: Authorization, route: Route) -> Bool {
+  covers(authorization, route)
+    and authorization.origin == route.origin
+    and route.origin.number != 0
+    and route.block.prefix_length <= authorization.max_length
+}
+
+spec fn is_filtered(authorization: Authorization, filters: [Filter], now: Moment) -> Bool {
+  any filter in filters {
+    now < filter.exception.expires
+      and filter.block.contains_net(authorization.block)
+      and (filter.origin is none or filter.origin == authorization.origin)
+  }
+}
+
+spec fn is_asserted(authorization: Authorization, assertions: [Assertion], now: Moment) -> Bool {
+  any assertion in assertions {
+    now < assertion.exception.expires and assertion.authorization == authorization
+  }
+}
+
+spec fn is_in_force(
+  authorization: Authorization,
+  published: Index<Authorization>,
+  local: Exceptions,
+  now: Moment,
+) -> Bool {
+  is_asserted(authorization, local.assertions.records, now)
+    or (published.records.has(authorization)
+      and not is_filtered(authorization, local.filters.records, now))
+}
+
+spec fn counts(record: Evidence) -> Bool { record.standing is not :filtered(_) }
+
+spec fn is_accurate(record: Evidence, route: Route) -> Bool {
+  covers(record.authorization, route)
+    and (record.finding is :matches) == matches(record.authorization, route)
+}
+
 pub fn judge(
   route: Route,
   published: Index<Authorization>,
   local: Exceptions,
   now: Moment,
 ) -> Judgment {
+  // One match makes a route valid, however many others disagree, and a covered route isn't unknown.
+  claim every authorization: Authorization {
+    if is_in_force(authorization, published, local, now) {
+      (result.verdict is :valid or not matches(authorization, route))
+        and (result.verdict is not :unknown or not covers(authorization, route))
+    }
+  }
+
+  // Nobody is called valid or invalid without a record in force to show for it.
+  claim if result.verdict is not :unknown {
+    result.deciding is some(record)
+      and is_in_force(record.authorization, published, local, now)
+      and covers(record.authorization, route)
+      and matches(record.authorization, route) == (result.verdict is :valid)
+  }
+
   weigh(published_evidence(route, published, local, now) + asserted_evidence(route, local, now))
 }
 
@@ -31,24 +92,66 @@ fn published_evidence(
   local: Exceptions,
   now: Moment,
 ) -> List<Evidence> {
+  claim every record in result {
+    published.records.has(record.authorization)
+      and is_accurate(record, route)
+      and counts(record) != is_filtered(record.authorization, local.filters.records, now)
+  }
+
+  claim every authorization in published.records {
+    if covers(authorization, route) {
+      any record in result { record.authorization == authorization }
+    }
+  }
+
   filters = local.filters.covering(route.block).filter(filter => filter.exception.is_live(now))
-  published.covering(route.block).map(authorization => {
+
+  // A filter that removes a covering authorization covers the route too, so none was missed.
+  prove every filter in local.filters.records {
+    every authorization in published.records {
+      if filter.removes(authorization) and covers(authorization, route) {
+        filter.block.contains_net(route.block)
+      }
+    }
+  } by {
+    routes.containment_is_transitive(filter.block, authorization.block, route.block)
+  }
+
+  covering = published.covering(route.block)
+  evidence = covering.map(authorization => {
     Evidence {
       authorization,
       finding: authorization.finding(route),
       standing: standing_under(filters, authorization),
     }
   })
+
+  prove every at, authorization in covering { evidence[at].authorization == authorization }
+  evidence
 }
 
 // Names the filter that lasts longest, since the authorization comes back when that one expires.
 fn standing_under(filters: [Filter], authorization: Authorization) -> Standing {
+  claim (result is :filtered(_)) == any filter in filters { filter.removes(authorization) }
+
   removing = filters.filter(filter => filter.removes(authorization))
   longest = removing.max_by(filter => filter.exception.expires) else return :published
   :filtered(longest.exception)
 }
 
 fn asserted_evidence(route: Route, local: Exceptions, now: Moment) -> List<Evidence> {
+  claim every record in result {
+    is_asserted(record.authorization, local.assertions.records, now)
+      and is_accurate(record, route)
+      and counts(record)
+  }
+
+  claim every assertion in local.assertions.records {
+    if now < assertion.exception.expires and covers(assertion.authorization, route) {
+      any record in result { record.authorization == assertion.authorization }
+    }
+  }
+
   live =
     local.assertions.covering(route.block).filter(assertion => assertion.exception.is_live(now))
   live.map(assertion => {
@@ -64,6 +167,20 @@ fn asserted_evidence(route: Route, local: Exceptions, now: Moment) -> List<Evide
 // Of the records that count, the closest to a match decides. If several tie, the first does. If
 // none counts, the closest of the filtered ones explains why the route is unknown.
 fn weigh(take evidence: List<Evidence>) -> Judgment {
+  claim every record in old evidence {
+    if counts(record) {
+      result.verdict is not :unknown
+        and (record.finding is not :matches or result.verdict is :valid)
+    }
+  }
+
+  claim if result.verdict is not :unknown {
+    result.deciding is some(record)
+      and (old evidence).has(record)
+      and counts(record)
+      and (record.finding is :matches) == (result.verdict is :valid)
+  }
+
   if evidence.is_empty() {
     return Judgment { verdict: :unknown, deciding: none, others: [] }
   }
