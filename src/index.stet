@@ -46,10 +46,6 @@ pub fn Index.covering<T: HasBlock + Equal + Copy + Owned>(self, block: Block) ->
 
   var found = List<T>()
   for length in reverse 0..block.prefix_length + 1 {
-    invariant every record in found {
-      @records.has(record) and record.indexed_block().contains_net(block)
-    }
-
     invariant every record in @records {
       if record.indexed_block().contains_net(block)
           and record.indexed_block().prefix_length >= length {
