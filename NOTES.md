@@ -9,6 +9,8 @@
   one. So a filter can cost a route its valid verdict, but no exception sets a verdict directly.
 - **Does an authorization for AS0 match a route from AS0?** SPEC.md makes no exception for it. Here
   it covers its block and matches nothing, as RFC 6483 and RFC 6811 say.
+- **Do authorizations go stale?** Here they don't. If the validator stops, its last good export is
+  used indefinitely, whatever expiry times it holds. `status` says when it was loaded.
 
 ## Rules that must always hold
 1. One matching authorization makes my route valid, however many others disagree.
@@ -19,3 +21,20 @@
 5. A preview gives the verdict that I'd get if the pending file were installed, and changes nobody's
    real verdict.
 6. A damaged file is never used, in whole or in part.
+
+## Other rules
+- A prefix needs its length, and no bits set past it. It's refused, and never rounded.
+- IPv4 and IPv6 never cover each other, and an IPv4-mapped block counts as IPv6.
+- An AS number is written 64500, AS64500 or as64500. The dotted form, such as 1.10, is refused.
+- `maxLength` is required, and runs from the prefix's own length to 32 or 128.
+- Filtering all of an origin's authorizations takes two filters, for 0.0.0.0/0 and ::/0.
+- Exceptions may share an id, such as a ticket's. It has the same form as a request's.
+- An expired exception may stay in its file. It's never shown as evidence, but `status` counts it.
+- Expiry goes by the system clock, so setting that back can bring an exception back.
+- Evidence is ordered by finding, then published before asserted, then most specific first, then as
+  in its file. The first record that isn't filtered decides.
+- If several filters remove an authorization, the one that expires last is named.
+- A preview's two answers get room for equally many other records.
+- A missing or damaged pending file fails the preview. An earlier version is never used instead.
+- Removing or emptying the exceptions file keeps its exceptions in force. To drop them, write `{}`.
+- The exit code is 0 after SIGTERM, 2 for a bad option or file, and 1 if the socket fails.

@@ -1,3 +1,86 @@
 # Route Origin Verdicts
 
-A UDP server that checks whether a network is authorized to announce an address block.
+A UDP server that checks whether a network is authorized to announce an IPv4 or IPv6 block
+(RFC 6811). It applies expiring local exceptions to verified authorizations, answers `valid`,
+`invalid` or `unknown` with evidence, and previews the verdict under a pending exceptions file.
+
+## Running it
+
+    stet build
+    tmp/main --listen 127.0.0.1:8323 --authorizations example/roas.json \
+      --exceptions example/exceptions.json --pending example/pending.json
+
+Then ask from another bash:
+
+    exec 3<>/dev/udp/127.0.0.1/8323
+    echo 'preview q1 2001:db8:7::/48 AS64510' >&3; head -n 1 <&3
+
+The reply is one line, which is spread out here:
+
+```json
+{"id":"q1","prefix":"2001:db8:7::/48","asn":"AS64510",
+ "current":{"verdict":"invalid",
+  "deciding":{"prefix":"2001:db8::/32","asn":"AS64500","maxLength":48,"finding":"other_origin"},
+  "others":[],"omitted":0},
+ "pending":{"verdict":"valid",
+  "deciding":{"prefix":"2001:db8:7::/48","asn":"AS64510","maxLength":48,"finding":"matches",
+   "assertedBy":{"id":"NOC-42","expires":"2099-01-01T00:00:00.000Z"}},
+  "others":[{"prefix":"2001:db8::/32","asn":"AS64500","maxLength":48,"finding":"other_origin"}],
+  "omitted":0}}
+```
+
+`--exceptions` and `--pending` are optional. Only loopback senders are answered until you add
+`--allow NETWORK` for each network that your tools are on. Keep those narrow: queries aren't
+authenticated, and a forged one can aim a much larger reply at any allowed address.
+
+## Protocol
+Each request is one datagram of words, and each reply is one datagram of JSON. Neither is ever over
+1,232 bytes. Requests change nothing, so if no reply comes, ask again.
+
+| Request | Reply |
+|-|-|
+| `check ID PREFIX ASN` | The answer, under `current` |
+| `preview ID PREFIX ASN` | That, and under `pending` the answer if the pending file replaced the exceptions |
+| `status ID` | How many records are loaded, and when each file was last loaded |
+
+You choose the ID, and the reply repeats it. It's 1 to 64 letters, digits, dots, dashes or
+underscores. A datagram that doesn't begin with a verb and an ID gets no reply. A request that can't
+be served gets a `message` and an `error`: `bad_arguments`, `bad_prefix`, `bad_asn`,
+`no_pending_file` or `bad_pending_file`.
+
+The evidence is the authorizations that cover the route. Each one's `finding` is `matches`,
+`too_long` or `other_origin`. One with `assertedBy` is local, and one with `filteredBy` didn't count.
+`deciding` is a match for a valid route, and the nearest miss for an invalid one. An unknown route
+has one only if filters removed all that covered it. `others` has as many of the rest as fit, and
+`omitted` counts those that didn't.
+
+## Files
+**Authorizations** are a `roas` list as RPKI validators export it, like
+[example/roas.json](example/roas.json). Other members are ignored.
+
+**Exceptions,** installed or pending, look like [example/pending.json](example/pending.json). Each
+needs an `id`, a `prefix` and an `expires` time, and unknown members are refused. As in SLURM
+(RFC 8416), a *filter* removes the published authorizations for its prefix and anything inside it,
+or only those of its `asn`. An *assertion* adds an authorization, which no filter removes.
+
+One bad entry spoils its file. The server won't start on bad authorizations or exceptions. It
+reloads them within seconds of a change, or on SIGHUP, and if that fails it logs why and keeps the
+last good version. Replace a file by renaming a new one over it. The pending file is read for every
+preview. A million authorizations load in about a second and take 250 MB, or 430 MB during a reload.
+
+## How far it's checked
+Proved, for any route, time, and loaded authorizations and exceptions:
+- One matching authorization in force makes a route valid, however many others disagree. It's
+  invalid exactly when one covers it and none matches, and otherwise unknown. "In force" means
+  published and not removed by an unexpired filter, or added by an unexpired assertion.
+- A valid or invalid verdict has a deciding record that's in force and bears it out.
+- The JSON written for a verdict fits in a datagram, has the untrimmed verdict and deciding record,
+  and counts what it left out.
+- No request changes the installed authorizations or exceptions.
+
+That the deciding records alone always fit is checked on every reply, and tested with the longest
+possible ones.
+
+Only tested: parsing requests and files, refusing damaged files, reloading, which files and time a
+check or preview is judged by, the rest of the evidence and its order, and who gets a reply.
+test/full_size.py, which needs Python 3, runs the built server on a million authorizations.
