@@ -36,5 +36,6 @@
 - If several filters remove an authorization, the one that expires last is named.
 - A preview's two answers get room for equally many other records.
 - A missing or damaged pending file fails the preview. An earlier version is never used instead.
+- Previews take turns to read the pending file. One that waits over a second is refused as `busy`.
 - Removing or emptying the exceptions file keeps its exceptions in force. To drop them, write `{}`.
 - The exit code is 0 after SIGTERM, 2 for a bad option or file, and 1 if the socket fails.

@@ -46,7 +46,7 @@ Each request is one datagram of words, and each reply is one datagram of JSON. N
 You choose the ID, and the reply repeats it. It's 1 to 64 letters, digits, dots, dashes or
 underscores. A datagram that doesn't begin with a verb and an ID gets no reply. A request that can't
 be served gets a `message` and an `error`: `bad_arguments`, `bad_prefix`, `bad_asn`,
-`no_pending_file` or `bad_pending_file`.
+`no_pending_file`, `bad_pending_file` or `busy`.
 
 The evidence is the authorizations that cover the route. Each one's `finding` is `matches`,
 `too_long` or `other_origin`. One with `assertedBy` is local, and one with `filteredBy` didn't count.

@@ -3,10 +3,11 @@ import addr
 import cli
 import io
 import net
+import semaphore
 import serving
 import tasks
 import ./installed { Installed }
-import ./pending { LastParse, ParseCache }
+import ./pending { LastParse, ParseCache, ReadingTurn }
 import ./server
 
 data Options {
@@ -41,7 +42,7 @@ fn main() -> u8 {
   Console.line("listening on {options.listen.line_with_port(port)}")
 
   config = server.Config { allowed: options.allow, pending_file: options.pending?.path() }
-  with Installed = take snapshot, LastParse = ParseCache {} {
+  with Installed = take snapshot, LastParse = ParseCache {}, ReadingTurn = semaphore.Semaphore(1) {
     was_stopped =
       tasks.cancel_when(() => server.serve(socket, config), () => reload_until_stopped(files))
     if was_stopped { 0 } else { io.report(1, "verdicts: the socket failed") }

@@ -106,6 +106,7 @@ pub fn refusal(id: Id, reason: Refusal) -> Text {
     :bad_asn => ("bad_asn", "expected an AS number from 0 to 4294967295")
     :no_pending_file => ("no_pending_file", "there is no pending file")
     :bad_pending_file(why) => ("bad_pending_file", why.first_bytes(max_message_size))
+    :busy => ("busy", "too many previews are waiting, so try again")
   }
 
   line(RefusalReply { id, error, message })

@@ -12,6 +12,7 @@ pub type Refusal =
   | bad_asn
   | no_pending_file
   | bad_pending_file(reason: Text)
+  | busy
 
 // Returns none unless the datagram begins with a verb and an id.
 pub fn parse(datagram: [u8]) -> Request? {
