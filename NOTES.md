@@ -30,6 +30,8 @@
 - Filtering all of an origin's authorizations takes two filters, for 0.0.0.0/0 and ::/0.
 - Exceptions may share an id, such as a ticket's. It has the same form as a request's.
 - An expired exception may stay in its file. It's never shown as evidence, but `status` counts it.
+- An expiry is shown in UTC, to the microsecond. Past the year 9999 that isn't RFC 3339: the year has
+  a sign and six digits, as in `+010000-01-01T23:58:59.000Z`. A file may write it that way too.
 - Expiry goes by the system clock, so setting that back can bring an exception back.
 - Evidence is ordered by finding, then published before asserted, then most specific first, then as
   in its file. The first record that isn't filtered decides.

@@ -127,6 +127,26 @@ test "an exception expires while the server runs, with no reload" {
   })
 }
 
+test "the longest request is answered when its exceptions expire after the year 9999" {
+  id = "i".repeat(64)
+  prefix = "ffff:ffff:ffff:ffff:ffff:ffff:ffff:ffff/128"
+  file = assertion_file
+    .replace("NOC-1", id)
+    .replace("192.0.2.0/24", prefix)
+    .replace(`64510,"maxLength":24`, `4294967294,"maxLength":128`)
+    .replace("2100-01-01T00:00:00Z", "9999-12-31T23:59:59.999999-23:59")
+  with_server(file, () => {
+    scenarios.write_file("next.json", file)
+    reply = ask("preview {id} {prefix} 4294967295")
+    expect reply.size <= 1232
+    for answer in ["current", "pending"] {
+      expect field(reply, "{answer}.verdict") == "invalid"
+      expect field(reply, "{answer}.deciding.assertedBy.expires")
+        == "+010000-01-01T23:58:59.999999Z"
+    }
+  })
+}
+
 test "a changed file is picked up, with or without SIGHUP" {
   with_server(() => {
     reload_config([("local.json", assertion_file)])

@@ -1,4 +1,3 @@
-import time
 import ./samples
 
 fn evidence(origin: u32, finding: Finding) -> Evidence {
@@ -32,11 +31,10 @@ test "the longest possible preview still has both verdicts and both deciding rec
   id: Id = "i".repeat(ids.max_size)
   prefix = "ffff:ffff:ffff:ffff:ffff:ffff:ffff:ffff/128"
   origin = u32.max_value()
-  exception = Exception {
-    id,
-    expires: time.parse("9999-12-31T23:59:59.999999Z") else panic("it's a time"),
-  }
 
+  // These are the ends of a Moment's range, whose years have a sign and six digits.
+  expires = Moment.checked_from_micros(each(1 << 59, -(1 << 59))) else panic("it's in range")
+  exception = Exception { id, expires }
   asserted = Evidence {
     authorization: samples.authorization(prefix, origin - 1, 128),
     finding: :other_origin,
@@ -57,6 +55,8 @@ test "the longest possible preview still has both verdicts and both deciding rec
   reply = json.parse(text)
   expect reply.at("current").at("verdict").text() == "invalid"
   expect reply.at("current").at("deciding").at("assertedBy").at("id").text() == id
+  expect reply.at("current").at("deciding").at("assertedBy").at("expires").text().size
+    == "+010000-01-01T23:58:59.999999Z".size
   expect reply.at("pending").at("verdict").text() == "unknown"
   expect reply.at("pending").at("deciding").at("filteredBy").at("id").text() == id
   expect reply.at("pending").at("omitted").int() == 1000
