@@ -100,6 +100,8 @@ pub fn status(id: Id, snapshot: Snapshot) -> Text {
 }
 
 pub fn refusal(id: Id, reason: Refusal) -> Text {
+  claim result.size <= 1232
+
   (error, message): (Str, Str) = match reason {
     :bad_arguments => ("bad_arguments", "check and preview take ID PREFIX ASN, and status takes ID")
     :bad_prefix => ("bad_prefix", "expected ADDRESS/LENGTH, with no bits set past the length")
@@ -109,14 +111,33 @@ pub fn refusal(id: Id, reason: Refusal) -> Text {
     :busy => ("busy", "too many previews are waiting, so try again")
   }
 
+  error_line(id, error, message)
+}
+
+fn error_line(id: Id, error: Str, message: Str) -> Text {
+  proved require error.size <= 16 and message.size <= max_message_size
+  claim result.size <= 1232
+
+  prove json.quoted(id).size <= 66 by { limit_quoted_size(id) }
+  proof limit_quoted_size(error)
+  proof limit_quoted_size(message)
   line(RefusalReply { id, error, message })
 }
 
 fn line<T: Json>(reply: T) -> Text { json.encode(reply) + "\n" }
 
+proof fn limit_quoted_size(text: [u8]) {
+  claim json.quoted(text).size <= 6 * text.size + 2
+  claim if every c in text { c >= ' ' and c != '"' and c != '\\' } {
+    json.quoted(text).size == text.size + 2
+  }
+}
+
 // `write` makes the reply that has room for so many other records, of which there are `count`.
 fn fullest_that_fits(count: Size, write: fn(Size) -> Text) -> Text {
   var reply = write(0)
+
+  // The prover can't follow the encoder through a whole reply, so replies.tests bounds its size.
   if reply.size > max_reply_size {
     panic("ids are short enough to leave room for a deciding record")
   }

@@ -1,3 +1,4 @@
+import addr
 import ./samples
 
 fn evidence(origin: u32, finding: Finding) -> Evidence {
@@ -60,6 +61,66 @@ test "the longest possible preview still has both verdicts and both deciding rec
   expect reply.at("pending").at("verdict").text() == "unknown"
   expect reply.at("pending").at("deciding").at("filteredBy").at("id").text() == id
   expect reply.at("pending").at("omitted").int() == 1000
+}
+
+const longest_id: Id = "i".repeat(ids.max_size)
+const longest_moment = Moment.checked_from_micros(1 << 59) else panic("it's in range")
+
+// No reply that has only its deciding records is longer than this. Each field has the longest value
+// of its type, even where the server never sends one, such as a negative count.
+fn longest_bare_reply() -> VerdictReply {
+  prefix = samples.block("ffff:ffff:ffff:ffff:ffff:ffff:ffff:ffff/128")
+  asn = Asn { number: u32.max_value() }
+  exception = Exception { id: longest_id, expires: longest_moment }
+  deciding = Record {
+    prefix,
+    asn,
+    max_length: Int.min_value(),
+    finding: Finding.all.max_by(finding => finding.name.size) else panic("there are findings"),
+    asserted_by: exception,
+    filtered_by: exception,
+  }
+
+  answer = Answer {
+    verdict: Verdict.all.max_by(each => each.name.size) else panic("there are verdicts"),
+    deciding,
+    others: [],
+    omitted: Int.min_value(),
+  }
+
+  VerdictReply { id: longest_id, prefix, asn, current: answer, pending: answer }
+}
+
+test "the deciding records and a status fit, with the longest value in every field" {
+  expect line(longest_bare_reply()).size <= 1232
+
+  longest_status = StatusReply {
+    id: longest_id,
+    authorizations: Int.min_value(),
+    authorizations_loaded: longest_moment,
+    filters: Int.min_value(),
+    assertions: Int.min_value(),
+    exceptions_loaded: longest_moment,
+  }
+
+  expect line(longest_status).size <= 1232
+}
+
+test "no block or moment is written at more length than those that are taken as the longest" (
+  address: addr.Addr,
+  length: u8,
+  moment: Moment,
+) {
+  expect json.encode(moment).size <= json.encode(longest_moment).size
+  if addr.Net.new(address, length) is some(block) {
+    expect json.encode(block).size <= json.encode(longest_bare_reply().prefix).size
+  }
+}
+
+test "no character of an id takes more than a byte in a reply" {
+  for byte in 0..256 {
+    if Id.of("{Char(u8(byte))}") is some(id) { expect json.encode(id).size == `"i"`.size }
+  }
 }
 
 test "a refusal fits, whatever it quotes" {
