@@ -35,7 +35,8 @@
 - Expiry goes by the system clock, so setting that back can bring an exception back.
 - Evidence is ordered by finding, then published before asserted, then most specific first, then as
   in its file. The first record that isn't filtered decides.
-- If several filters remove an authorization, the one that expires last is named.
+- If several filters remove an authorization, the one that expires last is named. Of those that tie,
+  it's the most specific, and then the first in its file.
 - A preview's two answers get room for equally many other records.
 - A missing or damaged pending file fails the preview. An earlier version is never used instead.
 - Previews take turns to read the pending file. One that waits over a second is refused as `busy`.

@@ -1,80 +1,82 @@
-// Compares whole judgments with a plain model, in a world so small that records keep overlapping.
-// The model writes a block as its leading bits, so covering is just starting with them.
-import ./exceptions { Exceptions }
+// Compares whole judgments with the plain model.
+import ./exceptions { Assertion, Exception, Exceptions, Filter }
 import ./index { Index }
+import ./plain { Grant, Local, Outcome, Prefix, Record, Terms }
+import ./routes { Asn, Authorization }
 import ./samples
-import ./verdicts { Verdict }
+import ./verdicts { Evidence, Judgment }
+import ./worlds { GrantDraw, Hour, LocalDraw, Origin, Place, Rung, World }
 
-table Place | bits: Str | prefix: Str   | length: Int {
-  all_v4    | "v4 "     | "0.0.0.0/0"   | 0
-  low       | "v4 0"    | "0.0.0.0/1"   | 1
-  high      | "v4 1"    | "128.0.0.0/1" | 1
-  highest   | "v4 11"   | "192.0.0.0/2" | 2
-  all_v6    | "v6 "     | "::/0"        | 0
-  high_v6   | "v6 1"    | "8000::/1"    | 1
+fn authorization(grant: Grant) -> Authorization {
+  samples.authorization(grant.prefix.written(), grant.origin, grant.max_length)
 }
 
-type Few = u32 where it <= 2
+fn exception(terms: Terms) -> Exception { Exception { id: terms.id, expires: terms.expires } }
 
-data Grant { place: Place, origin: Few, extra_bits: Few }
-data Removal { place: Place, origin: Few?, expires: Few }
-
-fn Place.holds(self, other: Place) -> Bool { other.bits.starts_with(@bits) }
-fn Grant.max_length(self) -> Int { @place.length + @extra_bits }
-
-test "verdicts and the amount of evidence agree with a plain model" (
-  published: List<Grant>,
-  removals: List<Removal>,
-  asserted: List<(Grant, Few)>,
-  now: Few,
-) {
-  added = asserted.filter(((_, expires)) => now < expires).map(((grant, _)) => grant)
-  kept = published.filter(grant => {
-    not removals.any(removal => {
-      now < removal.expires
-        and removal.place.holds(grant.place)
-        and (removal.origin else grant.origin) == grant.origin
-    })
-  })
-
-  index = Index.of(
-    published.map(
-      grant => samples.authorization(grant.place.prefix, grant.origin, grant.max_length())
-    )
+fn exceptions_of(local: Local) -> Exceptions {
+  Exceptions(
+    local.removals.map(removal => Filter {
+      exception: exception(removal.terms),
+      block: samples.block(removal.prefix.written()),
+      origin: removal.origin.map(number => Asn { number }),
+    }),
+    local.additions.map(addition => Assertion {
+      exception: exception(addition.terms),
+      authorization: authorization(addition.grant),
+    }),
   )
-  local = Exceptions(
-    removals.map(
-      removal => samples.filter(removal.place.prefix, removal.origin, samples.at(removal.expires))
-    ),
-    asserted.map(
-      ((grant, expires)) => samples.assertion(
-        grant.place.prefix,
-        grant.origin,
-        grant.max_length(),
-        samples.at(expires),
-      )
-    ),
-  )
+}
 
-  for place in Place.all {
-    for origin in [u32(0), 1, 2] {
-      covering = (kept + added).filter(grant => grant.place.holds(place))
-      has_match = origin != 0
-        and covering.any(grant => grant.origin == origin and place.length <= grant.max_length())
-      expected: Verdict = if has_match {
-        :valid
-      } else if covering.is_empty() {
-        :unknown
-      } else {
-        :invalid
-      }
+fn record_of(evidence: Evidence) -> Record {
+  Record {
+    grant: Grant.of(evidence.authorization),
+    finding: evidence.finding.name,
+    asserted_by: if evidence.standing is :asserted(by) { Terms.of(by) } else { none },
+    filtered_by: if evidence.standing is :filtered(by) { Terms.of(by) } else { none },
+  }
+}
 
-      judgment = verdicts.judge(samples.route(place.prefix, origin), index, local, samples.at(now))
-      expect judgment.verdict == expected
+fn outcome_of(judgment: Judgment) -> Outcome {
+  Outcome {
+    verdict: judgment.verdict.name,
+    deciding: judgment.deciding.map(record_of),
+    others: judgment.others.map(record_of),
+  }
+}
 
-      evidence_count = (published + added).count(grant => grant.place.holds(place))
-      expect (judgment.deciding is none) == (evidence_count == 0)
-      expect judgment.others.size == max(evidence_count - 1, 0)
+fn compare_every_route(world: World, grants: [GrantDraw], draw: LocalDraw, hour: Hour) {
+  published = grants.map(grant => world.grant(grant))
+  local = world.local(draw)
+  index = Index.of(published.map(authorization))
+  installed = exceptions_of(local)
+  now = worlds.at(hour)
+  for place in worlds.all_places() {
+    prefix = world.prefix(place)
+    for origin in Origin.all {
+      route = samples.route(prefix.written(), origin.number)
+      expect outcome_of(verdicts.judge(route, index, installed, now))
+        == plain.judge(prefix, origin.number, published, local, now)
     }
   }
+}
+
+test "the verdict, the deciding record and the rest, in order, agree with a plain model" (
+  world: World,
+  grants: List<GrantDraw>,
+  local: LocalDraw,
+  hour: Hour,
+) {
+  compare_every_route(world, grants, local, hour)
+}
+
+// Generated lists are short, and a sort may treat a long one differently.
+test "they also agree when every block has an authorization for every origin" (
+  world: World,
+  local: LocalDraw,
+  reach: Rung,
+) {
+  grants = worlds.all_places()
+    .flat_map(place => { Origin.all.map(origin => GrantDraw { place, origin, reach }) })
+
+  compare_every_route(world, grants, local, 0)
 }

@@ -1,0 +1,113 @@
+// A plain model of the rules in SPEC.md and NOTES.md, which shares no code with the program.
+// It writes a block as its leading bits, so covering is just starting with them.
+import ./exceptions { Exception }
+import ./routes { Authorization, Block }
+
+pub data Prefix { is_v6: Bool, bits: Text }
+pub data Grant { prefix: Prefix, origin: u32, max_length: Int }
+pub data Terms { id: Text, expires: Moment }
+pub data Removal { terms: Terms, prefix: Prefix, origin: u32? }
+pub data Addition { terms: Terms, grant: Grant }
+pub data Local { removals: List<Removal> = [], additions: List<Addition> = [] }
+
+pub data Record { grant: Grant, finding: Text, asserted_by: Terms?, filtered_by: Terms? }
+pub data Outcome { verdict: Text, deciding: Record?, others: List<Record> }
+
+pub fn bits_of(bytes: [u8]) -> Text { bytes.map(byte => Int(byte).to_radix(2, 8)).join("") }
+
+pub fn Prefix.of(block: Block) -> Prefix {
+  bits = bits_of(block.first.bytes())
+  Prefix { is_v6: bits.size == 128, bits: bits[..block.prefix_length] }
+}
+
+pub fn Grant.of(authorization: Authorization) -> Grant {
+  Authorization { block, origin, max_length } = authorization
+  Grant { prefix: Prefix.of(block), origin: origin.number, max_length }
+}
+
+pub fn Terms.of(exception: Exception) -> Terms {
+  Terms { id: exception.id, expires: exception.expires }
+}
+
+pub fn Prefix.address_size(self) -> Int {
+  if @is_v6 { 128 } else { 32 }
+}
+
+pub fn Prefix.holds(self, other: Prefix) -> Bool {
+  @is_v6 == other.is_v6 and other.bits.starts_with(@bits)
+}
+
+// Writes an IPv6 address in full, with no `::`.
+pub fn Prefix.written(self) -> Text {
+  parts = @bits.pad_end(@address_size(), '0').bytes
+    .chunks(if @is_v6 { 16 } else { 8 })
+    .map(part => part.parse_digits(2) else panic("they're bits"))
+  address = if @is_v6 {
+    parts.map(part => part.hex(4)).join(":")
+  } else {
+    parts.map(part => "{part}").join(".")
+  }
+
+  "{address}/{@bits.size}"
+}
+
+pub fn judge(
+  prefix: Prefix,
+  origin: u32,
+  published: [Grant],
+  local: Local,
+  now: Moment,
+) -> Outcome {
+  var covering = List<Record>()
+  for grant in published {
+    if not grant.prefix.holds(prefix) { continue }
+    finding = finding_of(grant, prefix, origin)
+    filtered_by = named_filter(grant, local.removals, now)
+    covering.push(Record { grant, finding, asserted_by: none, filtered_by })
+  }
+
+  for addition in local.additions {
+    Addition { terms, grant } = addition
+    if now >= terms.expires or not grant.prefix.holds(prefix) { continue }
+    finding = finding_of(grant, prefix, origin)
+    covering.push(Record { grant, finding, asserted_by: terms, filtered_by: none })
+  }
+
+  counted = covering.filter(record => record.filtered_by is none)
+  verdict = if counted.any(record => record.finding == "matches") {
+    "valid"
+  } else if counted.is_empty() {
+    "unknown"
+  } else {
+    "invalid"
+  }
+
+  var others = covering.sorted_by(
+    record => (
+      ["matches", "too_long", "other_origin"].find(record.finding) else panic("it's one of them"),
+      record.asserted_by is not none,
+      -record.grant.prefix.bits.size,
+    )
+  )
+  if others.is_empty() { return Outcome { verdict, deciding: none, others } }
+
+  deciding = others.remove(others.find_where(record => record.filtered_by is none) else 0)
+  Outcome { verdict, deciding, others }
+}
+
+fn finding_of(grant: Grant, prefix: Prefix, origin: u32) -> Text {
+  if origin == 0 or origin != grant.origin { return "other_origin" }
+  if prefix.bits.size <= grant.max_length { "matches" } else { "too_long" }
+}
+
+fn named_filter(grant: Grant, removals: [Removal], now: Moment) -> Terms? {
+  removing = removals.filter(removal => {
+    now < removal.terms.expires
+      and removal.prefix.holds(grant.prefix)
+      and (removal.origin else grant.origin) == grant.origin
+  })
+
+  ranked =
+    removing.sorted_by(removal => (-removal.terms.expires.micros(), -removal.prefix.bits.size))
+  ranked.first()?.terms
+}

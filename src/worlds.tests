@@ -1,0 +1,77 @@
+// Generated records that keep overlapping. Their blocks all lie on the path to one address, or one
+// bit off it, at the lengths where an address or one of its 64-bit halves begins or ends.
+import ./plain { Addition, Grant, Local, Prefix, Removal, Terms }
+
+pub table Rung | v4: Int | v6: Int {
+  everything   | 0       | 0
+  half         | 1       | 1
+  quarter      | 2       | 32
+  wide         | 8       | 63
+  middle       | 23      | 64
+  narrow       | 24      | 65
+  pair         | 31      | 127
+  host         | 32      | 128
+}
+
+pub table Origin | number: u32 {
+  ours           | 64500
+  theirs         | 4_294_967_295
+  nobody         | 0
+}
+
+// A number of hours after the world begins.
+pub type Hour = u8 where it <= 3
+
+pub data Place { is_v6: Bool, rung: Rung, is_aside: Bool }
+pub data GrantDraw { place: Place, origin: Origin, reach: Rung }
+pub data RemovalDraw { place: Place, origin: Origin?, expires: Hour }
+pub data LocalDraw { removals: List<RemovalDraw>, additions: List<(GrantDraw, Hour)> }
+
+// IPv4 blocks take their bits from the start of `address`.
+pub data World { address: [u8; 16] }
+
+pub fn all_places() -> List<Place> {
+  Rung.all.flat_map(rung => {
+    [false, true].flat_map(is_v6 => [false, true].map(is_aside => Place { is_v6, rung, is_aside }))
+  })
+}
+
+pub fn at(hour: Hour) -> Moment { Moment.from_seconds(4_000_000_000) + 1h * hour }
+
+fn Rung.length(self, is_v6: Bool) -> Int {
+  if is_v6 { @v6 } else { @v4 }
+}
+
+pub fn World.prefix(self, place: Place) -> Prefix {
+  var bits = copy plain.bits_of(@address)[..place.rung.length(place.is_v6)]
+  if place.is_aside and bits.pop() is some(last) {
+    bits.push(if last == '0' { '1' } else { '0' })
+  }
+
+  Prefix { is_v6: place.is_v6, bits }
+}
+
+pub fn World.grant(self, draw: GrantDraw) -> Grant {
+  prefix = @prefix(draw.place)
+  max_length = max(prefix.bits.size, draw.reach.length(prefix.is_v6))
+  Grant { prefix, origin: draw.origin.number, max_length }
+}
+
+// Each exception gets its own id, so that a test can tell which one was named.
+pub fn World.local(self, draw: LocalDraw) -> Local {
+  var local = Local {}
+  for number, removal in draw.removals {
+    local.removals.push(Removal {
+      terms: Terms { id: "filter-{number}", expires: at(removal.expires) },
+      prefix: @prefix(removal.place),
+      origin: removal.origin?.number,
+    })
+  }
+
+  for number, (grant, expires) in draw.additions {
+    terms = Terms { id: "assertion-{number}", expires: at(expires) }
+    local.additions.push(Addition { terms, grant: @grant(grant) })
+  }
+
+  local
+}
