@@ -1,4 +1,6 @@
+import ./plain { Addition, Grant, Local, Prefix, Removal, Terms }
 import ./samples
+import ./writing { AnyId, AnyPrefix, Style }
 
 const export = `
   {"metadata":{"generated":1},"roas":[
@@ -64,4 +66,98 @@ test "one slip spoils an exceptions file" {
   for (right, wrong) in slips {
     expect parse_exceptions(local.replace(right, wrong)) fails BadFile { .. }
   }
+}
+
+test "an exceptions file that's cut short anywhere is refused" {
+  for size in 0..local.size {
+    expect parse_exceptions(local.bytes[..size]) fails BadFile { .. }
+  }
+}
+
+// From a day into the year 0 to a day before the year 10000, in microseconds.
+type Expiry = Int where -62_167_132_800_000_000 <= it <= 253_402_214_400_000_000
+
+data AnyGrant { place: AnyPrefix, origin: u32, extra_bits: u8 }
+data AnyTerms { id: AnyId, expires: Expiry }
+
+fn AnyGrant.grant(self) -> Grant {
+  prefix = @place.prefix()
+  max_length = min(prefix.bits.size + @extra_bits, prefix.address_size())
+  Grant { prefix, origin: @origin, max_length }
+}
+
+fn AnyTerms.terms(self) -> Terms {
+  expires = Moment.checked_from_micros(@expires) else panic("it's in range")
+  Terms { id: writing.id_of(@id), expires }
+}
+
+fn with_repeats<T: Copy + Owned>(entries: [T]) -> List<T> { entries + entries.first_items(2) }
+
+test "the authorizations that are loaded are exactly those that were written" (
+  draws: List<AnyGrant>,
+  style: Style,
+) {
+  written = with_repeats(draws).map(draw => draw.grant())
+  expect parse_authorizations(style.authorizations_file(written)).map(Grant.of) == written
+}
+
+test "the exceptions that are loaded are exactly those that were written" (
+  filters: List<(AnyTerms, AnyPrefix, u32?)>,
+  assertions: List<(AnyTerms, AnyGrant)>,
+  style: Style,
+) {
+  removals = with_repeats(filters).map(((terms, place, origin)) => {
+    Removal { terms: terms.terms(), prefix: place.prefix(), origin }
+  })
+
+  additions = with_repeats(assertions)
+    .map(((terms, grant)) => { Addition { terms: terms.terms(), grant: grant.grant() } })
+
+  loaded = parse_exceptions(style.exceptions_file(Local { removals, additions }))
+  expect loaded.filters.size == removals.size and loaded.assertions.size == additions.size
+
+  // An index doesn't list its records, so ask it for those of each block that was written.
+  for prefix in removals.map(each => each.prefix) + additions.map(each => each.grant.prefix) {
+    block = samples.block(prefix.written())
+    expect loaded.filters.covering(block).filter(each => each.block == block).map(removal_of)
+      == removals.filter(each => each.prefix == prefix)
+    expect loaded.assertions.covering(block)
+        .filter(each => each.authorization.block == block)
+        .map(addition_of)
+      == additions.filter(each => each.grant.prefix == prefix)
+  }
+}
+
+fn removal_of(filter: Filter) -> Removal {
+  Removal {
+    terms: Terms.of(filter.exception),
+    prefix: Prefix.of(filter.block),
+    origin: filter.origin?.number,
+  }
+}
+
+fn addition_of(assertion: Assertion) -> Addition {
+  Addition { terms: Terms.of(assertion.exception), grant: Grant.of(assertion.authorization) }
+}
+
+test "a maxLength that's just out of range spoils either file, wherever its entry is" (
+  before: List<AnyGrant>,
+  bad: AnyGrant,
+  after: List<AnyGrant>,
+  is_too_short: Bool,
+  style: Style,
+) {
+  var grants = (before + [bad] + after).map(draw => draw.grant())
+  edit spoiled = grants[before.size]
+  spoiled.max_length = if is_too_short {
+    spoiled.prefix.bits.size - 1
+  } else {
+    spoiled.prefix.address_size() + 1
+  }
+
+  expect parse_authorizations(style.authorizations_file(grants)) fails BadFile { .. }
+
+  terms = Terms { id: "x", expires: samples.at(0) }
+  additions = grants.map(grant => Addition { terms, grant })
+  expect parse_exceptions(style.exceptions_file(Local { additions })) fails BadFile { .. }
 }
