@@ -29,5 +29,7 @@ pub fn Filter.removes(self, authorization: Authorization) -> Bool {
 pub data Exceptions { filters: Index<Filter>, assertions: Index<Assertion> }
 
 pub fn Exceptions.new(filters: [Filter] = [], assertions: [Assertion] = []) -> Exceptions {
+  claim result.filters.records == filters and result.assertions.records == assertions
+
   Exceptions { filters: Index.of(filters), assertions: Index.of(assertions) }
 }

@@ -12,7 +12,32 @@ data AuthorizationsFile is Json { roas: List<AuthorizationEntry> }
 data AuthorizationEntry { prefix: Text, asn: Asn, max_length: Int }
 AuthorizationEntry is Json { casing = :camel }
 
+spec fn is_authorization(prefix: Str, asn: Asn, max_length: Int, loaded: Authorization) -> Bool {
+  routes.names_block(prefix, loaded.block)
+    and loaded.origin == asn
+    and loaded.max_length == max_length
+    and loaded.block.prefix_length <= max_length
+    and max_length <= (if loaded.block.first is :v4(_) { 32 } else { 128 })
+}
+
+// Whether the file is well formed and has just these authorizations, in this order.
+pub spec fn lists_authorizations(contents: [u8], loaded: [Authorization]) -> Bool {
+  any file: AuthorizationsFile {
+    is_utf8(json.unmarked(contents))
+      and json.means(json.unmarked(contents), file)
+      and file.roas.size == loaded.size
+      and every at, entry in file.roas {
+        is_authorization(entry.prefix, entry.asn, entry.max_length, loaded[at])
+      }
+  }
+}
+
 pub fn parse_authorizations(contents: [u8]) -> List<Authorization> fails BadFile {
+  claim if succeeds { lists_authorizations(contents, result) }
+  claim every loaded: List<Authorization> {
+    if lists_authorizations(contents, loaded) { succeeds }
+  }
+
   file = json.decode<AuthorizationsFile>(contents) catch e { fail BadFile { reason: "{e}" } }
   file.roas.map(entry => checked_authorization(entry.prefix, entry.asn, entry.max_length))
 }
@@ -38,12 +63,44 @@ data AssertionEntry {
 FilterEntry is Json { null_is_none = false }
 AssertionEntry is Json { casing = :camel }
 
+spec fn is_filter(entry: FilterEntry, loaded: Filter) -> Bool {
+  loaded.exception.id == entry.id
+    and loaded.exception.expires == entry.expires
+    and routes.names_block(entry.prefix, loaded.block)
+    and loaded.origin == entry.asn
+}
+
+spec fn is_assertion(entry: AssertionEntry, loaded: Assertion) -> Bool {
+  loaded.exception.id == entry.id
+    and loaded.exception.expires == entry.expires
+    and is_authorization(entry.prefix, entry.asn, entry.max_length, loaded.authorization)
+}
+
+// Whether the file is well formed and has just these exceptions, in this order.
+pub spec fn lists_exceptions(contents: [u8], loaded: Exceptions) -> Bool {
+  any file: ExceptionsFile {
+    is_utf8(json.unmarked(contents))
+      and json.means_strictly(json.unmarked(contents), file)
+      and file.filters.size == loaded.filters.records.size
+      and file.assertions.size == loaded.assertions.records.size
+      and (every at, entry in file.filters { is_filter(entry, loaded.filters.records[at]) })
+      and every at, entry in file.assertions { is_assertion(entry, loaded.assertions.records[at]) }
+  }
+}
+
 pub fn parse_exceptions(contents: [u8]) -> Exceptions fails BadFile {
+  claim if succeeds { lists_exceptions(contents, result) }
+  claim every loaded: Exceptions {
+    if lists_exceptions(contents, loaded) { succeeds }
+  }
+
   file = json.decode_strict<ExceptionsFile>(contents) catch e { fail BadFile { reason: "{e}" } }
   Exceptions(file.filters.map(checked_filter), file.assertions.map(checked_assertion))
 }
 
 fn checked_filter(entry: FilterEntry) -> Filter fails BadFile {
+  claim if succeeds { is_filter(entry, result) }
+
   Filter {
     exception: Exception { id: entry.id, expires: entry.expires },
     block: checked_block(entry.prefix),
@@ -52,6 +109,8 @@ fn checked_filter(entry: FilterEntry) -> Filter fails BadFile {
 }
 
 fn checked_assertion(entry: AssertionEntry) -> Assertion fails BadFile {
+  claim if succeeds { is_assertion(entry, result) }
+
   Assertion {
     exception: Exception { id: entry.id, expires: entry.expires },
     authorization: checked_authorization(entry.prefix, entry.asn, entry.max_length),

@@ -4,7 +4,7 @@ import ./routes { Asn, Route }
 
 pub type Verb = check | preview | status
 
-pub data Request { verb: Verb, id: Id, arguments: List<Text> }
+pub data Request { verb: Verb, id: Id, arguments: List<List<u8>> }
 
 pub type Refusal =
   | bad_arguments
@@ -14,16 +14,45 @@ pub type Refusal =
   | bad_pending_file(reason: Text)
   | busy
 
+// Whether the request has the datagram's words, and no others.
+pub spec fn is_written_in(request: Request, datagram: [u8]) -> Bool {
+  words = datagram.word_list()
+  words.size == 2 + request.arguments.size
+    and words[0] == request.verb.name
+    and words[1] == request.id
+    and every at, argument in request.arguments { words[2 + at] == argument }
+}
+
+pub spec fn names_route(arguments: [List<u8>], route: Route) -> Bool {
+  arguments.size == 2
+    and routes.names_block(arguments[0], route.block)
+    and routes.names_asn(arguments[1], route.origin)
+}
+
 // Returns none unless the datagram begins with a verb and an id.
 pub fn parse(datagram: [u8]) -> Request? {
-  words = datagram.words().map(word => word.utf8_lossy())
+  claim if result is some(request) { is_written_in(request, datagram) }
+  claim every request: Request {
+    if is_written_in(request, datagram) { result is not none }
+  }
+
+  words = datagram.words().map(word => copy word)
   [verb, id, ..] = words[..] else return none
-  Request { verb: try Verb.from_name(verb), id: try Id.of(id), arguments: words[2..] }
+  Request {
+    verb: try Verb.from_name(try verb.utf8()),
+    id: try Id.of(try id.utf8()),
+    arguments: words[2..],
+  }
 }
 
 pub fn Request.route(self) -> Route fails Refusal {
+  claim if succeeds { names_route(@arguments, result) }
+  claim every route: Route {
+    if names_route(@arguments, route) { succeeds and result == route }
+  }
+
   [prefix, asn] = @arguments[..] else fail :bad_arguments
-  block = routes.parse_block(prefix) else fail :bad_prefix
-  origin = Asn.read(asn) else fail :bad_asn
+  block = routes.parse_block(prefix.utf8() else fail :bad_prefix) else fail :bad_prefix
+  origin = Asn.read(asn.utf8() else fail :bad_asn) else fail :bad_asn
   Route { block, origin }
 }

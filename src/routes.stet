@@ -4,8 +4,21 @@ import addr
 // An IPv4 or IPv6 address block, with no bit set past its prefix.
 pub type Block = addr.Net where addr.Net.new(it.first, it.prefix_length) == it
 
+// Whether the text is the block's first address, a slash and its prefix length.
+pub spec fn names_block(text: [u8], block: Block) -> Bool {
+  text.has('/')
+    and addr.parsed_cidr(text) is some((first, length))
+    and first == block.first
+    and length == block.prefix_length
+}
+
 // A bare address is refused. Read as a /32, a route whose length was forgotten would look invalid.
 pub fn parse_block(text: Str) -> Block? {
+  claim if result is some(block) { names_block(text, block) }
+  claim every block: Block {
+    if names_block(text, block) { result == block }
+  }
+
   if not text.has('/') { return none }
   Block.of(try addr.parse_net(text))
 }
@@ -20,6 +33,11 @@ pub trait HasBlock { indexed_block(self) -> Block uses nothing }
 // The number of an autonomous system, which is read as 64500 or AS64500.
 pub data Asn { number: u32 }
 
+pub spec fn names_asn(text: [u8], asn: Asn) -> Bool {
+  digits = if text.starts_with("AS") or text.starts_with("as") { text[2..] } else { text }
+  digits.parse_digits(10) is some(number) and number == asn.number
+}
+
 pub Asn is Shown {
   fn text(self) -> Text { "AS{@number}" }
 }
@@ -29,6 +47,11 @@ pub Asn is FromText {
   misfit = "must be an AS number from 0 to 4294967295"
 
   fn read(text: Str) -> Asn? {
+    claim if result is some(asn) { names_asn(text, asn) }
+    claim every asn: Asn {
+      if names_asn(text, asn) { result == asn }
+    }
+
     digits = text.strip_prefix("AS") else text.strip_prefix("as") else text
     Asn { number: try u32.of(try digits.parse_digits(10)) }
   }
