@@ -1,5 +1,6 @@
 // Parses the operator's files. One bad entry spoils its whole file, since leaving an authorization
 // out could turn a valid route invalid.
+import io
 import json { Json }
 import ./exceptions { Assertion, Exception, Exceptions, Filter }
 import ./ids { Id }
@@ -86,6 +87,18 @@ pub spec fn lists_exceptions(contents: [u8], loaded: Exceptions) -> Bool {
       and (every at, entry in file.filters { is_filter(entry, loaded.filters.records[at]) })
       and every at, entry in file.assertions { is_assertion(entry, loaded.assertions.records[at]) }
   }
+}
+
+// Whether `loaded` is what these bytes give, whether they're installed or pending.
+pub spec fn loads_as(contents: [u8], loaded: Exceptions) -> Bool {
+  lists_exceptions(contents, loaded)
+    and parse_exceptions(contents) returns parsed
+    and identical(parsed, loaded)
+}
+
+// Whether a read of `path` gave bytes that load as these exceptions.
+pub spec fn was_read_from(path: Path, loaded: Exceptions) -> Bool {
+  any io.read(from, _) returned contents { from == path and loads_as(contents, loaded) }
 }
 
 pub fn parse_exceptions(contents: [u8]) -> Exceptions fails BadFile {

@@ -37,7 +37,22 @@ pub fn Snapshot.preview(self, route: Route, proposed: Exceptions, now: Moment) -
 
 pub data Files { authorizations: Path, exceptions: Path? }
 
+// Whether a read of `path` gave a file with just these authorizations.
+spec fn holds_authorizations(path: Path, loaded: Index<Authorization>) -> Bool {
+  any io.read(from, _) returned contents {
+    from == path and formats.lists_authorizations(contents, loaded.records)
+  }
+}
+
 pub fn Files.load(self) -> Snapshot {
+  claim if succeeds {
+    local = result.local.contents.value
+    holds_authorizations(@authorizations, result.published.contents.value) and match @exceptions {
+      some(path) => formats.was_read_from(path, local)
+      none => local.filters.records.is_empty() and local.assertions.records.is_empty()
+    }
+  }
+
   Snapshot {
     published: load_published(@authorizations),
     local: match @exceptions {
@@ -50,6 +65,15 @@ pub fn Files.load(self) -> Snapshot {
 // Reloads each file when it changes, or on SIGHUP, until it's canceled. They're watched separately,
 // so that a slip in the exceptions doesn't hold up new authorizations.
 pub fn Files.watch(self) {
+  // Only the whole of a well-formed file is ever installed, and only from its own path.
+  claim before Installed.set_published(loaded) {
+    holds_authorizations(@authorizations, loaded.contents.value)
+  }
+
+  claim before Installed.set_local(loaded) {
+    @exceptions is some(path) and formats.was_read_from(path, loaded.contents.value)
+  }
+
   _ = tasks.all(
     () => settings.on_reload(
       [@authorizations],
@@ -70,10 +94,14 @@ pub fn Files.watch(self) {
 }
 
 fn load_published(path: Path) -> Loaded<Index<Authorization>> {
+  claim if succeeds { holds_authorizations(path, result.contents.value) }
+
   load("--authorizations", path, bytes => Index.of(formats.parse_authorizations(bytes)))
 }
 
 fn load_local(path: Path) -> Loaded<Exceptions> {
+  claim if succeeds { formats.was_read_from(path, result.contents.value) }
+
   load("--exceptions", path, formats.parse_exceptions)
 }
 

@@ -20,6 +20,9 @@ data Options {
 
 Options is cli.Cli { allow as "--allow" }
 
+// Nothing but a reload changes what real verdicts come from.
+claim never uses Installed except [Installed.snapshot, installed.Files.watch]
+
 fn reload_until_stopped(files: installed.Files) {
   tasks.cancel_when(() => files.watch(), () => { _ = Signal.wait_for_term() })
 }

@@ -14,23 +14,37 @@ const max_wait = 1s
 // Previews take turns to read the file, or each one in a burst would hold its own copy in memory.
 pub shared port ReadingTurn = semaphore.Semaphore
 
-type Parsed = good(Frozen<Exceptions>) | bad(reason: Text)
+type Outcome = good(Frozen<Exceptions>) | bad(reason: Text)
+
+// Some bytes, and what they parse as.
+pub type Parse { source: List<u8>, outcome: Outcome }
+  claim match @outcome {
+    :good(proposed) => formats.loads_as(@source, proposed.value)
+    :bad(_) => every loaded: Exceptions { not formats.lists_exceptions(@source, loaded) }
+  }
+
+fn Parse.of(take source: List<u8>) -> Parse {
+  claim result.source == old source
+
+  outcome = Outcome.good(Frozen.of(formats.parse_exceptions(source))) catch e { :bad("{e.reason}") }
+  Parse { source, outcome }
+}
 
 // Saves parsing the same bytes again, as when a tool previews a whole routing table.
 pub shared port LastParse = ParseCache { get, put }
 
-pub data ParseCache { entry: (List<u8>, Parsed)? = none }
+pub data ParseCache { latest: Frozen<Parse>? = none }
 
-pub fn ParseCache.get(self, bytes: [u8]) -> Parsed? {
-  (source, parsed) = try @entry
-  if source == bytes { parsed } else { none }
-}
+pub fn ParseCache.get(self) -> Frozen<Parse>? { @latest }
 
-pub fn ParseCache.put(edit self, take bytes: List<u8>, take parsed: Parsed) {
-  @entry = (bytes, parsed)
-}
+pub fn ParseCache.put(edit self, take parse: Frozen<Parse>) { @latest = parse }
 
+// The exceptions come from a read that this call made, and never from an earlier version.
 pub fn load(file: Path?) -> Frozen<Exceptions> fails Refusal {
+  claim if succeeds {
+    file is some(path) and formats.was_read_from(path, result.value)
+  }
+
   path = file else fail :no_pending_file
   semaphore.with_permit(
     ReadingTurn,
@@ -42,19 +56,31 @@ pub fn load(file: Path?) -> Frozen<Exceptions> fails Refusal {
 }
 
 fn read_and_parse(path: Path) -> Frozen<Exceptions> fails Refusal {
+  claim if succeeds { formats.was_read_from(path, result.value) }
+
+  // A good file isn't called bad, as it might be if an earlier version was.
+  claim every io.read(_, _) returned contents {
+    every loaded: Exceptions {
+      if formats.lists_exceptions(contents, loaded) { succeeds }
+    }
+  }
+
   bytes = io.read(path) catch e {
     if e.reason is :missing { fail :no_pending_file }
     fail :bad_pending_file("it can't be read: {e.reason}")
   }
 
-  match LastParse.get(bytes) else parse_and_remember(bytes) {
+  match parse_or_recall(bytes).outcome {
     :good(proposed) => proposed
     :bad(reason) => fail :bad_pending_file(reason)
   }
 }
 
-fn parse_and_remember(take bytes: List<u8>) -> Parsed {
-  parsed = Parsed.good(Frozen.of(formats.parse_exceptions(bytes))) catch e { :bad("{e.reason}") }
-  LastParse.put(bytes, parsed)
-  parsed
+fn parse_or_recall(take bytes: List<u8>) -> Frozen<Parse> {
+  claim result.source == old bytes
+
+  if LastParse.get() is some(latest) and latest.source == bytes { return latest }
+  parse = Frozen.of(Parse.of(bytes))
+  LastParse.put(parse)
+  parse
 }
