@@ -23,6 +23,9 @@ Options is cli.Cli { allow as "--allow" }
 // Nothing but a reload changes what real verdicts come from.
 claim never uses Installed except [Installed.snapshot, installed.Files.watch]
 
+// The server's claims about its replies cover all that's sent.
+claim never uses Udp except [net.listen_udp, server.serve]
+
 fn reload_until_stopped(files: installed.Files) {
   tasks.cancel_when(() => files.watch(), () => { _ = Signal.wait_for_term() })
 }

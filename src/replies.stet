@@ -41,10 +41,13 @@ data StatusReply {
 
 StatusReply is Json { casing = :camel }
 
-// Whether an answer has the judgment's verdict and deciding record, and accounts for the others.
+// Whether an answer has the judgment's verdict and deciding record, and the first of the others,
+// and counts the rest.
 spec fn is_faithful(answer: Answer, judgment: Judgment) -> Bool {
   answer.verdict == judgment.verdict
+    and answer.omitted >= 0
     and answer.others.size + answer.omitted == judgment.others.size
+    and (every at, record in answer.others { describes(record, judgment.others[at]) })
     and match judgment.deciding {
       some(evidence) => answer.deciding is some(record) and describes(record, evidence)
       none => answer.deciding is none
@@ -63,18 +66,31 @@ spec fn describes(record: Record, evidence: Evidence) -> Bool {
     }
 }
 
+// Whether the text is JSON that names this id and route, and is faithful to each judgment.
+pub spec fn reports(
+  text: [u8],
+  id: Id,
+  route: Route,
+  current: Judgment,
+  pending: Judgment?,
+) -> Bool {
+  any reply: VerdictReply {
+    json.means(text, reply)
+      and reply.id == id
+      and reply.prefix == route.block
+      and reply.asn == route.origin
+      and is_faithful(reply.current, current)
+      and match pending {
+        some(judgment) => reply.pending is some(answer) and is_faithful(answer, judgment)
+        none => reply.pending is none
+      }
+  }
+}
+
 // Only a preview has a `pending` judgment. The two get room for equally many other records.
 pub fn verdict(id: Id, route: Route, current: Judgment, pending: Judgment? = none) -> Text {
   claim result.size <= 1232
-  claim any reply: VerdictReply {
-    json.means(result, reply)
-      and is_faithful(reply.current, current)
-      and (if pending is some(judgment) {
-        reply.pending is some(answer) and is_faithful(answer, judgment)
-      } else {
-        reply.pending is none
-      })
-  }
+  claim reports(result, id, route, current, pending)
 
   count = max(current.others.size, pending?.others.size else 0)
   fullest_that_fits(count, room => {
@@ -88,7 +104,13 @@ pub fn verdict(id: Id, route: Route, current: Judgment, pending: Judgment? = non
   })
 }
 
+pub spec fn is_status(text: [u8], id: Id) -> Bool {
+  any reply: StatusReply { json.means(text, reply) and reply.id == id }
+}
+
 pub fn status(id: Id, snapshot: Snapshot) -> Text {
+  claim is_status(result, id)
+
   line(StatusReply {
     id,
     authorizations: snapshot.published.contents.size,
@@ -99,8 +121,12 @@ pub fn status(id: Id, snapshot: Snapshot) -> Text {
   })
 }
 
+pub spec fn refuses(text: [u8], id: Id) -> Bool {
+  any reply: RefusalReply { json.means(text, reply) and reply.id == id }
+}
+
 pub fn refusal(id: Id, reason: Refusal) -> Text {
-  claim result.size <= 1232
+  claim result.size <= 1232 and refuses(result, id)
 
   (error, message): (Str, Str) = match reason {
     :bad_arguments => ("bad_arguments", "check and preview take ID PREFIX ASN, and status takes ID")
@@ -117,6 +143,7 @@ pub fn refusal(id: Id, reason: Refusal) -> Text {
 fn error_line(id: Id, error: Str, message: Str) -> Text {
   proved require error.size <= 16 and message.size <= max_message_size
   claim result.size <= 1232
+  claim refuses(result, id)
 
   prove json.quoted(id).size <= 66 by { limit_quoted_size(id) }
   proof limit_quoted_size(error)

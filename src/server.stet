@@ -4,6 +4,7 @@ import net
 import tasks
 import ./installed { Installed }
 import ./pending
+import ./promises { is_answer_to, is_reply_to, may_be_refused }
 import ./replies
 import ./requests { Refusal, Request }
 
@@ -31,6 +32,7 @@ data Datagram { sender: net.Peer, bytes: List<u8> }
 pub fn serve(socket: net.Socket, config: Config) -> Bool {
   // No request, not even a preview, changes what real verdicts come from.
   claim never uses Installed except [Installed.snapshot]
+  claim never uses Udp except [Udp.receive, respond]
 
   tasks.workers<Datagram>(
     limits: tasks.request_limits,
@@ -50,6 +52,14 @@ fn receive(socket: net.Socket) -> tasks.Next<Datagram> {
 }
 
 fn respond(socket: net.Socket, datagram: Datagram, config: Config) {
+  claim never uses Udp except [Udp.reply]
+  claim before Udp.reply(_, _, reply) {
+    any request: Request {
+      requests.is_written_in(request, datagram.bytes)
+        and is_reply_to(reply, request, config.pending_file)
+    }
+  }
+
   sender = datagram.sender.endpoint() else return
   if not config.allows(sender.address) { return }
 
@@ -65,6 +75,11 @@ fn respond(socket: net.Socket, datagram: Datagram, config: Config) {
 }
 
 fn answer(request: Request, pending_file: Path?) -> Text fails Refusal {
+  claim if succeeds { is_answer_to(result, request, pending_file) } else { may_be_refused(request) }
+
+  // A preview may wait for the file, and must see whatever expires or is reloaded meanwhile.
+  claim before pending.load(_) { Clock.now never called and Installed.snapshot never called }
+
   match request.verb {
     :check => {
       route = request.route()

@@ -61,27 +61,42 @@ spec fn is_accurate(record: Evidence, route: Route) -> Bool {
     and (record.finding is :matches) == matches(record.authorization, route)
 }
 
+// Whether a judgment keeps the rules, for these records at this moment.
+pub spec fn keeps_the_rules(
+  judgment: Judgment,
+  route: Route,
+  published: Index<Authorization>,
+  local: Exceptions,
+  now: Moment,
+) -> Bool {
+  // One match makes a route valid, however many others disagree, and a covered route isn't unknown.
+  misses_nothing = every authorization: Authorization {
+    if is_in_force(authorization, published, local, now) {
+      (judgment.verdict is :valid or not matches(authorization, route))
+        and (judgment.verdict is not :unknown or not covers(authorization, route))
+    }
+  }
+
+  // Nobody is called valid or invalid without a record in force to show for it.
+  is_borne_out = if judgment.verdict is not :unknown {
+    judgment.deciding is some(record)
+      and is_in_force(record.authorization, published, local, now)
+      and covers(record.authorization, route)
+      and matches(record.authorization, route) == (judgment.verdict is :valid)
+  } else {
+    true
+  }
+
+  misses_nothing and is_borne_out
+}
+
 pub fn judge(
   route: Route,
   published: Index<Authorization>,
   local: Exceptions,
   now: Moment,
 ) -> Judgment {
-  // One match makes a route valid, however many others disagree, and a covered route isn't unknown.
-  claim every authorization: Authorization {
-    if is_in_force(authorization, published, local, now) {
-      (result.verdict is :valid or not matches(authorization, route))
-        and (result.verdict is not :unknown or not covers(authorization, route))
-    }
-  }
-
-  // Nobody is called valid or invalid without a record in force to show for it.
-  claim if result.verdict is not :unknown {
-    result.deciding is some(record)
-      and is_in_force(record.authorization, published, local, now)
-      and covers(record.authorization, route)
-      and matches(record.authorization, route) == (result.verdict is :valid)
-  }
+  claim keeps_the_rules(result, route, published, local, now)
 
   weigh(published_evidence(route, published, local, now) + asserted_evidence(route, local, now))
 }

@@ -1,0 +1,83 @@
+// What a reply has to say, from the words of its request and the files that were read. The server
+// claims this of each datagram that it sends.
+import ./exceptions { Exceptions }
+import ./formats
+import ./installed { Installed, Snapshot }
+import ./pending
+import ./replies
+import ./requests { Request }
+import ./routes { Route }
+import ./verdicts { Judgment }
+
+pub spec fn is_reply_to(reply: [u8], request: Request, pending_file: Path?) -> Bool {
+  is_answer_to(reply, request, pending_file)
+    or (may_be_refused(request) and replies.refuses(reply, request.id) and reply.size <= 1232)
+}
+
+// A well-formed check is never refused, and a preview is only for the sake of the pending file.
+pub spec fn may_be_refused(request: Request) -> Bool {
+  is_malformed = every route: Route { not requests.names_route(request.arguments, route) }
+  match request.verb {
+    :check => is_malformed
+    :preview => is_malformed or pending.load failed _
+    :status => not request.arguments.is_empty()
+  }
+}
+
+pub spec fn is_answer_to(reply: [u8], request: Request, pending_file: Path?) -> Bool {
+  if request.verb is :status {
+    replies.is_status(reply, request.id)
+  } else {
+    reply.size <= 1232 and any route: Route {
+      requests.names_route(request.arguments, route)
+        and has_verdicts(reply, request, route, pending_file)
+    }
+  }
+}
+
+// Both verdicts come from one snapshot of what's installed and one reading of the clock.
+spec fn has_verdicts(reply: [u8], request: Request, route: Route, pending_file: Path?) -> Bool {
+  any Installed.snapshot() returned snapshot {
+    any Clock.now() returned now {
+      any current: Judgment {
+        is_judged(current, route, snapshot, snapshot.local.contents.value, now)
+          and if request.verb is :check {
+            replies.reports(reply, request.id, route, current, none)
+          } else {
+            any foretold: Judgment {
+              is_foretold(foretold, route, snapshot, pending_file, now)
+                and replies.reports(reply, request.id, route, current, foretold)
+            }
+          }
+      }
+    }
+  }
+}
+
+// An installed exceptions file meets `was_read_from` too, so this is what a check would then give.
+spec fn is_foretold(
+  judgment: Judgment,
+  route: Route,
+  snapshot: Snapshot,
+  pending_file: Path?,
+  now: Moment,
+) -> Bool {
+  pending_file is some(path) and any proposed: Exceptions {
+    formats.was_read_from(path, proposed) and is_judged(judgment, route, snapshot, proposed, now)
+  }
+}
+
+// The rules fix the verdict. Naming `judge` as well fixes the evidence, so that a check and a
+// preview can't differ in that either.
+spec fn is_judged(
+  judgment: Judgment,
+  route: Route,
+  snapshot: Snapshot,
+  local: Exceptions,
+  now: Moment,
+) -> Bool {
+  published = snapshot.published.contents.value
+  verdicts.keeps_the_rules(judgment, route, published, local, now)
+    and verdicts.judge(route, published, local, now) returns _
+    and verdicts.judge(route, published, local, now) == judgment
+}
