@@ -1,5 +1,7 @@
-// What a reply has to say, from the words of its request and the files that were read. The server
-// claims this of each datagram that it sends.
+// Who gets a reply and what it has to say, from the words of the request and the files that were
+// read. The server claims this of each datagram that it sends.
+import addr
+import net
 import ./exceptions { Exceptions }
 import ./formats
 import ./installed { Installed, Snapshot }
@@ -8,6 +10,14 @@ import ./replies
 import ./requests { Request }
 import ./routes { Route }
 import ./verdicts { Judgment }
+
+// Whether the sender is in 127.0.0.0/8, at ::1, or in a network that's allowed.
+pub spec fn is_welcome(sender: net.Peer, allowed: [addr.Net]) -> Bool {
+  endpoint = sender.endpoint() else return false
+  (endpoint.address is :v4(bits) and 0x7f00_0000 <= bits <= 0x7fff_ffff)
+    or endpoint.address == :v6(0, 1)
+    or any network in allowed { network.contains(endpoint.address) }
+}
 
 pub spec fn is_reply_to(reply: [u8], request: Request, pending_file: Path?) -> Bool {
   is_answer_to(reply, request, pending_file)

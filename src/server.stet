@@ -4,7 +4,7 @@ import net
 import tasks
 import ./installed { Installed }
 import ./pending
-import ./promises { is_answer_to, is_reply_to, may_be_refused }
+import ./promises { is_answer_to, is_reply_to, is_welcome, may_be_refused }
 import ./replies
 import ./requests { Refusal, Request }
 
@@ -53,6 +53,20 @@ fn receive(socket: net.Socket) -> tasks.Next<Datagram> {
 
 fn respond(socket: net.Socket, datagram: Datagram, config: Config) {
   claim never uses Udp except [Udp.reply]
+
+  // Each request from an allowed sender gets one reply, and nobody else gets any.
+  claim Udp.reply.calls.size <= 1
+  claim before Udp.reply(_, to, _) {
+    identical(to, datagram.sender) and is_welcome(datagram.sender, config.allowed)
+  }
+
+  claim every request: Request {
+    if requests.is_written_in(request, datagram.bytes)
+        and is_welcome(datagram.sender, config.allowed) {
+      Udp.reply called
+    }
+  }
+
   claim before Udp.reply(_, _, reply) {
     any request: Request {
       requests.is_written_in(request, datagram.bytes)
