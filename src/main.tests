@@ -3,6 +3,10 @@ import json
 import tasks
 import time
 import server/scenarios { checkpoint, reload_config, send_sigterm, udp_connect_to, write_bytes }
+import ./plain { Grant, Local, Outcome, Prefix, Record, Terms }
+import ./samples
+import ./worlds { GrantDraw, Hour, LocalDraw, Origin, Place, World }
+import ./writing { Style }
 
 with scenarios
 
@@ -25,11 +29,13 @@ const assertion_file = `
 const filter_file =
   `{"filters":[{"id":"NOC-2","prefix":"192.0.0.0/8","expires":"2100-01-01T00:00:00Z"}]}`
 
-fn with_server(local: Str = `{}`, scenario: fn()) {
+fn with_server(local: Str = `{}`, scenario: fn()) { with_files(roas, local, scenario) }
+
+fn with_files(published: Str, local: Str, scenario: fn()) {
   scenarios.run(
     main,
     settings: arguments.words().list(),
-    files: [("roas.json", roas), ("local.json", local)],
+    files: [("roas.json", published), ("local.json", local)],
     scenario,
   )
 }
@@ -322,4 +328,127 @@ test "SIGTERM stops the server cleanly" {
     send_sigterm()
     expect since.exit_codes() == [0]
   })
+}
+
+type Step =
+  | publish(List<GrantDraw>)
+  | propose(LocalDraw)
+  | install_pending
+  | cut_short_authorizations(List<GrantDraw>)
+  | cut_short_pending(LocalDraw)
+  | move_to(Hour)
+
+type Steps = List<Step> where it.size <= 8
+
+// What a server ought to be going by. `proposed` is none if the pending file is damaged.
+data Model { published: List<Grant>, local: Local, proposed: Local?, hour: Hour }
+
+test "each check and preview agrees with a plain model, as the files and the time change" (
+  world: World,
+  grants: List<GrantDraw>,
+  is_crowded: Bool,
+  first: LocalDraw,
+  steps: Steps,
+  route: (Place, Origin),
+  style: Style,
+) {
+  // A crowd has more evidence than fits in a reply.
+  published = world.grants(if is_crowded { grants + worlds.crowd(:middle) } else { grants })
+  var model = Model { published, local: Local {}, proposed: world.local(first), hour: 0 }
+  var pending_text = style.exceptions_file(world.local(first))
+  with_files(style.authorizations_file(published), `{}`, () => {
+    scenarios.write_file("next.json", pending_text)
+    for step in [Step.move_to(0)] + steps + [Step.install_pending] {
+      match step {
+        :publish(draws) => {
+          model.published = world.grants(draws)
+          reload_config([("roas.json", style.authorizations_file(model.published))])
+        }
+        :propose(draw) => {
+          model.proposed = world.local(draw)
+          pending_text = style.exceptions_file(world.local(draw))
+          scenarios.write_file("next.json", pending_text)
+        }
+        :install_pending => {
+          if model.proposed is some(proposed) { model.local = proposed }
+          reload_config([("local.json", pending_text)])
+        }
+        :cut_short_authorizations(draws) => {
+          reload_config([
+            ("roas.json", style.authorizations_file(world.grants(draws)).trim_suffix("\}")),
+          ])
+        }
+        :cut_short_pending(draw) => {
+          model.proposed = none
+          pending_text = style.exceptions_file(world.local(draw)).trim_suffix("\}")
+          scenarios.write_file("next.json", pending_text)
+        }
+        :move_to(hour) => {
+          model.hour = hour
+          scenarios.move_clock(worlds.at(hour) - Clock.now())
+        }
+      }
+
+      scenarios.wait(100ms)
+      model.expect_replies(world.prefix(route.0), route.1.number)
+    }
+  })
+}
+
+// The clock has run on since the hour began, but exceptions only expire on the hour.
+fn Model.expect_replies(self, prefix: Prefix, origin: u32) {
+  current = plain.judge(prefix, origin, @published, @local, worlds.at(@hour))
+  check = json.parse(ask("check c {prefix.written()} {origin}"))
+  expect_route(check.root(), "c", prefix, origin)
+  _ = expect_answer(check.at("current"), current)
+  expect check.root().get("pending") is none
+
+  preview_text = ask("preview p {prefix.written()} {origin}")
+  proposed = @proposed else {
+    expect field(preview_text, "error") == "bad_pending_file"
+    return
+  }
+
+  expect preview_text.size <= 1232
+  foretold = plain.judge(prefix, origin, @published, proposed, worlds.at(@hour))
+  reply = json.parse(preview_text)
+  expect_route(reply.root(), "p", prefix, origin)
+  kept = (expect_answer(reply.at("current"), current), expect_answer(reply.at("pending"), foretold))
+  room = max(kept.0, kept.1)
+  expect kept == (min(room, current.others.size), min(room, foretold.others.size))
+}
+
+fn expect_route(reply: json.Node, id: Str, prefix: Prefix, origin: u32) {
+  expect reply.at("id").text() == id
+  expect Prefix.of(samples.block(reply.at("prefix").text())) == prefix
+  expect reply.at("asn").text() == "AS{origin}"
+}
+
+// Returns how many of the other records the answer kept.
+fn expect_answer(answer: json.Node, expected: Outcome) -> Int {
+  expect answer.at("verdict").text() == expected.verdict
+  expect answer.get("deciding").map(record_in) == expected.deciding
+
+  others = answer.at("others").items().map(record_in)
+  expect others == expected.others.first_items(others.size)
+  expect others.size + answer.at("omitted").int() == expected.others.size
+  others.size
+}
+
+fn record_in(node: json.Node) -> Record {
+  Record {
+    grant: Grant {
+      prefix: Prefix.of(samples.block(node.at("prefix").text())),
+      origin: u32(node.at("asn").text().trim_prefix("AS").to_int() else panic("it's a number")),
+      max_length: node.at("maxLength").int(),
+    },
+    finding: node.at("finding").text(),
+    asserted_by: node.get("assertedBy").map(terms_in),
+    filtered_by: node.get("filteredBy").map(terms_in),
+  }
+}
+
+fn terms_in(node: json.Node) -> Terms {
+  expires = time.parse(node.at("expires").text()) else panic("it's a time")
+  Terms { id: node.at("id").text(), expires }
 }

@@ -45,7 +45,7 @@ fn outcome_of(judgment: Judgment) -> Outcome {
 }
 
 fn compare_every_route(world: World, grants: [GrantDraw], draw: LocalDraw, hour: Hour) {
-  published = grants.map(grant => world.grant(grant))
+  published = world.grants(grants)
   local = world.local(draw)
   index = Index.of(published.map(authorization))
   installed = exceptions_of(local)
@@ -75,8 +75,5 @@ test "they also agree when every block has an authorization for every origin" (
   local: LocalDraw,
   reach: Rung,
 ) {
-  grants = worlds.all_places()
-    .flat_map(place => { Origin.all.map(origin => GrantDraw { place, origin, reach }) })
-
-  compare_every_route(world, grants, local, 0)
+  compare_every_route(world, worlds.crowd(reach), local, 0)
 }

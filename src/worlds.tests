@@ -36,6 +36,11 @@ pub fn all_places() -> List<Place> {
   })
 }
 
+// An authorization for every origin in every place.
+pub fn crowd(reach: Rung) -> List<GrantDraw> {
+  all_places().flat_map(place => Origin.all.map(origin => GrantDraw { place, origin, reach }))
+}
+
 pub fn at(hour: Hour) -> Moment { Moment.from_seconds(4_000_000_000) + 1h * hour }
 
 fn Rung.length(self, is_v6: Bool) -> Int {
@@ -56,6 +61,8 @@ pub fn World.grant(self, draw: GrantDraw) -> Grant {
   max_length = max(prefix.bits.size, draw.reach.length(prefix.is_v6))
   Grant { prefix, origin: draw.origin.number, max_length }
 }
+
+pub fn World.grants(self, draws: [GrantDraw]) -> List<Grant> { draws.map(draw => @grant(draw)) }
 
 // Each exception gets its own id, so that a test can tell which one was named.
 pub fn World.local(self, draw: LocalDraw) -> Local {
