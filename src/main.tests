@@ -290,6 +290,59 @@ test "previews and checks that arrive together don't disturb each other" {
   })
 }
 
+test "previews that race with both files being replaced see the old one or the new" {
+  with_server(assertion_file, () => {
+    scenarios.write_file("next.json", assertion_file)
+    (replies, _) = simulate(
+      only: [],
+      () => tasks.all(
+        () => tasks.map_index(3, i => ask("preview q 192.0.2.0/24 64510", "client-{i}")),
+        () => reload_config([("local.json", filter_file), ("next.json", filter_file)]),
+      ),
+    )
+
+    // With the assertion it's valid, and with the filter it's unknown. With neither it's invalid.
+    for reply in replies {
+      expect field(reply, "current.verdict") is "valid" | "unknown"
+      expect field(reply, "pending.verdict") is "valid" | "unknown"
+    }
+
+    scenarios.wait(100ms)
+    expect preview("192.0.2.0/24 64510") == ("unknown", "unknown")
+  })
+}
+
+test "a pending file that can't be read fails the preview, though it was good before" {
+  with_server(() => {
+    scenarios.write_file("next.json", assertion_file)
+    expect preview("192.0.2.0/24 64510") == ("invalid", "valid")
+    scenarios.remove_file("next.json")
+    scenarios.write_file("next.json/now-a-folder", "")
+    expect field(ask("preview q 192.0.2.0/24 64510"), "error") == "bad_pending_file"
+  })
+}
+
+test "files that no option names aren't used" {
+  files: [(Str, [u8])] = [
+    ("roas.json", roas),
+    ("local.json", assertion_file),
+    ("next.json", assertion_file),
+  ]
+  settings = ["--listen", "127.0.0.1:8090", "--authorizations", "roas.json"]
+  scenarios.run(main, settings: settings, files: files, () => {
+    expect verdict("192.0.2.0/24 64510") == "invalid"
+    expect field(ask("preview q 192.0.2.0/24 64510"), "error") == "no_pending_file"
+  })
+}
+
+test "a bad option exits with 2, and a port that's taken with 1" {
+  with_server(() => {
+    expect scenarios.run_command("--listen 127.0.0.1:8091").exit_code == 2
+    expect scenarios.run_command(arguments + " --allow 10.0.0.1/8").exit_code == 2
+    expect scenarios.run_command(arguments).exit_code == 1
+  })
+}
+
 test "the server doesn't start with a file that's missing or damaged" {
   scenarios.run(main, autostart: false, () => {
     expect scenarios.run_command(arguments).exit_code == 2

@@ -126,3 +126,16 @@ test "no character of an id takes more than a byte in a reply" {
 test "a refusal fits, whatever it quotes" {
   expect refusal("i".repeat(ids.max_size), :bad_pending_file("\0".repeat(5000))).size <= 1232
 }
+
+test "each refusal has the error that README.md gives it" {
+  reasons: List<Refusal> = [
+    :bad_arguments,
+    :bad_prefix,
+    :bad_asn,
+    :no_pending_file,
+    :bad_pending_file("why"),
+    :busy,
+  ]
+  expect reasons.map(reason => json.parse(refusal("q", reason)).at("error").text())
+    == ["bad_arguments", "bad_prefix", "bad_asn", "no_pending_file", "bad_pending_file", "busy"]
+}
