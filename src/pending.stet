@@ -45,6 +45,13 @@ pub fn load(file: Path?) -> Frozen<Exceptions> fails Refusal {
     file is some(path) and formats.was_read_from(path, result.value)
   }
 
+  // A good file isn't called bad, as it might be if an earlier version was.
+  claim every io.read(_, _) returned contents {
+    every loaded: Exceptions {
+      if formats.lists_exceptions(contents, loaded) { succeeds }
+    }
+  }
+
   path = file else fail :no_pending_file
   semaphore.with_permit(
     ReadingTurn,
@@ -56,15 +63,6 @@ pub fn load(file: Path?) -> Frozen<Exceptions> fails Refusal {
 }
 
 fn read_and_parse(path: Path) -> Frozen<Exceptions> fails Refusal {
-  claim if succeeds { formats.was_read_from(path, result.value) }
-
-  // A good file isn't called bad, as it might be if an earlier version was.
-  claim every io.read(_, _) returned contents {
-    every loaded: Exceptions {
-      if formats.lists_exceptions(contents, loaded) { succeeds }
-    }
-  }
-
   bytes = io.read(path) catch e {
     if e.reason is :missing { fail :no_pending_file }
     fail :bad_pending_file("it can't be read: {e.reason}")
