@@ -20,7 +20,9 @@
 4. An exception counts until the moment that it expires, and never after.
 5. A preview gives the verdict that I'd get if the pending file were installed, and changes nobody's
    real verdict.
-6. A damaged file is never used, in whole or in part.
+6. A damaged file is never used, in whole or in part. A good one is used exactly as it's written.
+7. A verdict is about the route that I asked about, and comes with my ID.
+8. Only this machine and the allowed networks get replies, and never more than one for a request.
 
 ## Other rules
 - A prefix needs its length, and no bits set past it. It's refused, and never rounded.
@@ -30,8 +32,8 @@
 - Filtering all of an origin's authorizations takes two filters, for 0.0.0.0/0 and ::/0.
 - Exceptions may share an id, such as a ticket's. It has the same form as a request's.
 - An expired exception may stay in its file. It's never shown as evidence, but `status` counts it.
-- An expiry is shown in UTC, to the microsecond. Past the year 9999 that isn't RFC 3339: the year has
-  a sign and six digits, as in `+010000-01-01T23:58:59.000Z`. A file may write it that way too.
+- An expiry is shown in UTC, to the microsecond. Past the year 9999 that isn't RFC 3339: the year
+  has a sign and six digits, as in `+010000-01-01T23:58:59.000Z`. A file may write it that way too.
 - Expiry goes by the system clock, so setting that back can bring an exception back.
 - Evidence is ordered by finding, then published before asserted, then most specific first, then as
   in its file. The first record that isn't filtered decides.

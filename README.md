@@ -69,18 +69,43 @@ last good version. Replace a file by renaming a new one over it. The pending fil
 preview. A million authorizations load in about a second and take 250 MB, or 430 MB during a reload.
 
 ## How far it's checked
-Proved, for any route, time, and loaded authorizations and exceptions:
+**Proved of each reply that's sent** (src/promises.stet), for any datagram, files and time:
+- A request from this machine or an allowed network gets one reply, which goes to its sender and
+  repeats its ID. Nothing else is sent.
+- A well-formed `check` gets a verdict and never an error. The reply names the route that was
+  written in the request, and `current` comes from the installed authorizations and exceptions.
 - One matching authorization in force makes a route valid, however many others disagree. It's
   invalid exactly when one covers it and none matches, and otherwise unknown. "In force" means
   published and not removed by an unexpired filter, or added by an unexpired assertion.
 - A valid or invalid verdict has a deciding record that's in force and bears it out.
-- The JSON written for a verdict fits in a datagram, has the untrimmed verdict and deciding record,
-  and counts what it left out.
-- No request changes the installed authorizations or exceptions.
+- Trimming keeps the verdict and the deciding record, drops others only from the end, and counts
+  those that it drops.
+- `pending` has the verdict and the deciding record that a check would give at the same moment if
+  the pending file, as it was read for this request, were installed. Its other records are the same
+  too, though a preview may have room for fewer.
+- A refusal fits in a datagram.
 
-That the deciding records alone always fit is checked on every reply, and tested with the longest
-possible ones.
+**Proved of the files:**
+- What's loaded, at the start, in a reload or for a preview, has exactly the entries of one
+  well-formed file, with none lost, added or changed. A well-formed file always parses.
+- Only a reload changes the installed authorizations or exceptions, and no request does.
 
-Only tested: parsing requests and files, refusing damaged files, reloading, which files and time a
-check or preview is judged by, the rest of the evidence and its order, and who gets a reply.
+**Checked at run time:** that a verdict's deciding records fit in a datagram. If they didn't, the
+request would panic and get no reply. A test shows that they fit with the longest value in every
+field, including an expiry after the year 9999.
+
+**Where the proofs stop.** They rely on the claims of Stet's library, such as what JSON, a time or
+an address means, and they don't cover a request that's stopped by a panic, a limit or a shutdown.
+These are only tested:
+- Which evidence there is besides the deciding record, its order, which of several records decides,
+  `too_long` against `other_origin`, and which filter or assertion is named. A plain model checks
+  these on generated records, from /0 to /32 and /128, both directly and through the running server.
+- That a reply has as many other records as fit, the names of the JSON members, which error a
+  refusal gives, and what `status` says and that it fits.
+- That `main` puts each option to its use, that a datagram is taken whole from the socket, and the
+  exit codes.
+- That a changed file is noticed, that requests then see it, and that the last good one stays in use
+  until then.
+- That a preview gets its turn to read the pending file.
+
 test/full_size.py, which needs Python 3, runs the built server on a million authorizations.
