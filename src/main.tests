@@ -322,6 +322,18 @@ test "a pending file that can't be read fails the preview, though it was good be
   })
 }
 
+test "a preview of a file on a hung disk is refused, and checks are answered meanwhile" {
+  with_server(() => {
+    scenarios.write_file("next.json", assertion_file)
+    scenarios.set_disk_fault(:stalled("next.json"))
+    expect ask("preview q 192.0.2.0/24 64510", "previewer") == ""
+    expect ask("check q 192.0.2.0/24 64500").contains(`"verdict":"valid"`)
+
+    reply = write_bytes("previewer", "", 5s).bytes().utf8_lossy()
+    expect field(reply, "error") == "bad_pending_file"
+  })
+}
+
 test "files that no option names aren't used" {
   files: [(Str, [u8])] = [
     ("roas.json", roas),
