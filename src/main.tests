@@ -334,6 +334,68 @@ test "a preview of a file on a hung disk is refused, and checks are answered mea
   })
 }
 
+const file_names = ["roas.json", "local.json", "next.json"]
+
+// Hangs one file, and has the server reach for it in each way that it can.
+fn hang(name: Str) {
+  scenarios.write_file("next.json", assertion_file)
+  scenarios.wait(3s)
+  scenarios.set_disk_fault(:stalled(name))
+  _ = ask("preview q 192.0.2.0/24 64510", "previewer")
+  if each(false, true) { reload_config([]) }
+  scenarios.wait(each(2s, 2m))
+}
+
+test "whichever file hangs, checks are answered, and the other files are still reloaded" {
+  with_server(() => {
+    name = file_names[each(0..3)]
+    hang(name)
+    expect verdict("192.0.2.0/24 64500") == "valid"
+
+    if name != "roas.json" {
+      scenarios.write_file("roas.json", roas.replace("AS64500", "AS7"))
+    }
+
+    if name != "local.json" { scenarios.write_file("local.json", assertion_file) }
+    scenarios.wait(3s)
+    expect (verdict("192.0.2.0/24 7") == "valid") == (name != "roas.json")
+    expect (verdict("192.0.2.0/24 64510") == "valid") == (name != "local.json")
+  })
+}
+
+test "a file that hung is used again once its disk comes back" {
+  with_server(() => {
+    hang(file_names[each(0..3)])
+    scenarios.set_disk_fault(:ok)
+    scenarios.write_file("roas.json", roas.replace("AS64500", "AS7"))
+    scenarios.write_file("local.json", assertion_file)
+    scenarios.write_file("next.json", filter_file)
+    scenarios.wait(3s)
+    expect verdict("192.0.2.0/24 7") == "valid"
+    expect preview("192.0.2.0/24 64510") == ("valid", "unknown")
+  })
+}
+
+test "whichever file hangs, SIGTERM stops the server" {
+  with_server(() => {
+    hang(file_names[each(0..3)])
+    since = checkpoint()
+    send_sigterm()
+    expect since.exit_codes() == [0]
+  })
+}
+
+test "SIGTERM stops a server that's still waiting for its first files" {
+  scenarios.run(main, autostart: false, files: [("roas.json", roas), ("local.json", `{}`)], () => {
+    scenarios.set_disk_fault(:stalled(each("roas.json", "local.json")))
+    process = scenarios.start_command(arguments)
+    scenarios.wait(1s)
+    process.signal(:term)
+    expect process.wait_for_exit(1s) == 0
+    expect process.stdout() == ""
+  })
+}
+
 test "files that no option names aren't used" {
   files: [(Str, [u8])] = [
     ("roas.json", roas),
