@@ -68,6 +68,9 @@ reloads them within seconds of a change, or on SIGHUP, and if that fails it logs
 last good version. Replace a file by renaming a new one over it. The pending file is read for every
 preview. A million authorizations load in about a second and take 250 MB, or 430 MB during a reload.
 
+If a file's disk hangs, checks are still answered from the last good version. Nothing is logged, so
+watch the times in `status`.
+
 ## How far it's checked
 **Proved of each reply that's sent** (src/promises.stet), for any datagram, files and time:
 - A request from this machine or an allowed network gets one reply, which goes to its sender and
@@ -106,6 +109,7 @@ These are only tested:
   exit codes.
 - That a changed file is noticed, that requests then see it, and that the last good one stays in use
   until then.
-- That a preview gets its turn to read the pending file.
+- That a preview gets its turn, and reads the pending file in time.
+- That a hung disk stops neither checks, nor the other file's reloads, nor a shutdown.
 
 test/full_size.py, which needs Python 3, runs the built server on a million authorizations.

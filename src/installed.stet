@@ -11,7 +11,7 @@ import ./verdicts { Judgment }
 
 const check_interval = 1s
 
-pub shared port Installed = Snapshot { snapshot, set_published, set_local }
+pub locked port Installed = Snapshot { snapshot, set_published, set_local }
 
 pub data Loaded<T: Owned> { contents: Frozen<T>, at: Moment }
 
@@ -75,22 +75,23 @@ pub fn Files.watch(self) {
   }
 
   _ = tasks.all(
-    () => settings.on_reload(
-      [@authorizations],
-      check_interval,
-      _ => load_published(@authorizations),
-      loaded => Installed.set_published(loaded),
-    ),
+    () => watch_file(@authorizations, load_published, loaded => Installed.set_published(loaded)),
     () => {
       path = @exceptions else return
-      settings.on_reload(
-        [path],
-        check_interval,
-        _ => load_local(path),
-        loaded => Installed.set_local(loaded),
-      )
+      watch_file(path, load_local, loaded => Installed.set_local(loaded))
     },
   )
+}
+
+// If the file's disk hangs, only this task waits for it, and the last good version stays in use.
+fn watch_file<T: Owned>(
+  path: Path,
+  reload: concurrent fn(Path) -> T fails settings.Invalid | io.Error,
+  install: concurrent fn(take T),
+) {
+  cores.without_blocking(() => {
+    settings.on_reload([path], check_interval, _ => reload(path), install)
+  }) catch cores.Interrupted(_) {}
 }
 
 fn load_published(path: Path) -> Loaded<Index<Authorization>> {

@@ -1,6 +1,7 @@
 // A UDP server that checks whether a network is authorized to announce an address block.
 import addr
 import cli
+import cores
 import io
 import net
 import semaphore
@@ -26,8 +27,8 @@ claim never uses Installed except [Installed.snapshot, installed.Files.watch]
 // The server's claims about its replies cover all that's sent.
 claim never uses Udp except [net.listen_udp, server.serve]
 
-fn reload_until_stopped(files: installed.Files) {
-  tasks.cancel_when(() => files.watch(), () => { _ = Signal.wait_for_term() })
+fn until_stopped<R, E>(work: fn() -> R fails E) -> R fails E {
+  tasks.cancel_when(work, () => { _ = Signal.wait_for_term() })
 }
 
 // Exits with 0 when it's told to stop, 2 for a bad option or file, and 1 if the socket fails.
@@ -39,7 +40,10 @@ fn main() -> u8 {
     exceptions: options.exceptions?.path(),
   }
 
-  snapshot = files.load() catch e { return io.report(2, "verdicts: {e}") }
+  snapshot = until_stopped(() => cores.without_blocking(() => files.load())) catch e {
+    return if e is cores.Interrupted(_) { 0 } else { io.report(2, "verdicts: {e}") }
+  }
+
   socket = net.listen_udp(options.listen.host, options.listen.port) catch e {
     return io.report(1, "verdicts: {e}")
   }
@@ -49,8 +53,10 @@ fn main() -> u8 {
 
   config = server.Config { allowed: options.allow, pending_file: options.pending?.path() }
   with Installed = take snapshot, LastParse = ParseCache {}, ReadingTurn = semaphore.Semaphore(1) {
-    was_stopped =
-      tasks.cancel_when(() => server.serve(socket, config), () => reload_until_stopped(files))
+    was_stopped = tasks.cancel_when(
+      () => server.serve(socket, config),
+      () => until_stopped(() => files.watch()),
+    )
     if was_stopped { 0 } else { io.report(1, "verdicts: the socket failed") }
   }
 }

@@ -2,6 +2,7 @@
 //
 // It's read for every preview, and a bad one is refused. Falling back on the last good version, as
 // for the installed files, would show an engineer the effect of a file that they no longer have.
+import cores
 import io
 import semaphore
 import tasks
@@ -10,6 +11,7 @@ import ./formats
 import ./requests { Refusal }
 
 const max_wait = 1s
+const max_read_time = 5s
 
 // Previews take turns to read the file, or each one in a burst would hold its own copy in memory.
 pub shared port ReadingTurn = semaphore.Semaphore
@@ -45,10 +47,10 @@ pub fn load(file: Path?) -> Frozen<Exceptions> fails Refusal {
     file is some(path) and formats.was_read_from(path, result.value)
   }
 
-  // A good file isn't called bad, as it might be if an earlier version was.
+  // A good file that's read in time isn't called bad, as it might be if an earlier version was.
   claim every io.read(_, _) returned contents {
     every loaded: Exceptions {
-      if formats.lists_exceptions(contents, loaded) { succeeds }
+      if formats.lists_exceptions(contents, loaded) { succeeds or fails :slow_pending_file }
     }
   }
 
@@ -63,14 +65,24 @@ pub fn load(file: Path?) -> Frozen<Exceptions> fails Refusal {
 }
 
 fn read_and_parse(path: Path) -> Frozen<Exceptions> fails Refusal {
-  bytes = io.read(path) catch e {
-    if e.reason is :missing { fail :no_pending_file }
-    fail :bad_pending_file("it can't be read: {e.reason}")
+  // A disk that has hung mustn't hold up checks, or keep the turn for good.
+  bytes = tasks.limit_waits(
+    max_read_time,
+    () => cores.without_blocking(() => read_bytes(path)),
+  ) catch cores.Interrupted(_) {
+    fail :slow_pending_file
   }
 
   match parse_or_recall(bytes).outcome {
     :good(proposed) => proposed
     :bad(reason) => fail :bad_pending_file(reason)
+  }
+}
+
+fn read_bytes(path: Path) -> List<u8> fails Refusal {
+  io.read(path) catch e {
+    if e.reason is :missing { fail :no_pending_file }
+    fail :bad_pending_file("it can't be read: {e.reason}")
   }
 }
 

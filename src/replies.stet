@@ -134,6 +134,7 @@ pub fn refusal(id: Id, reason: Refusal) -> Text {
     :bad_asn => ("bad_asn", "expected an AS number from 0 to 4294967295")
     :no_pending_file => ("no_pending_file", "there is no pending file")
     :bad_pending_file(why) => ("bad_pending_file", why.first_bytes(max_message_size))
+    :slow_pending_file => ("bad_pending_file", "it took too long to read")
     :busy => ("busy", "too many previews are waiting, so try again")
   }
 

@@ -134,8 +134,11 @@ test "each refusal has the error that README.md gives it" {
     :bad_asn,
     :no_pending_file,
     :bad_pending_file("why"),
+    :slow_pending_file,
     :busy,
   ]
-  expect reasons.map(reason => json.parse(refusal("q", reason)).at("error").text())
-    == ["bad_arguments", "bad_prefix", "bad_asn", "no_pending_file", "bad_pending_file", "busy"]
+  expect reasons.map(reason => json.parse(refusal("q", reason)).at("error").text()) == [
+    "bad_arguments", "bad_prefix", "bad_asn", "no_pending_file", "bad_pending_file",
+    "bad_pending_file", "busy",
+  ]
 }

@@ -12,6 +12,7 @@ pub type Refusal =
   | bad_asn
   | no_pending_file
   | bad_pending_file(reason: Text)
+  | slow_pending_file
   | busy
 
 // Whether the request has the datagram's words, and no others.
