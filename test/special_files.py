@@ -1,0 +1,43 @@
+#!/usr/bin/env python3
+"""Points the built server's --pending at what a simulated disk can't hold, such as a named pipe."""
+import json
+import os
+import socket
+import subprocess
+
+
+def install(name, contents):
+    with open("staged", "w") as file:
+        json.dump(contents, file)
+    os.replace("staged", name)
+
+
+def preview():
+    client.send(b"preview q 192.0.2.0/24 1")
+    return json.loads(client.recv(65536))
+
+
+def expect_refusal_of(make):
+    """It's refused for what it is, and a good file that replaces it is used at once."""
+    make("next.json")
+    refusal = {"id": "q", "error": "bad_pending_file", "message": "it isn't a regular file"}
+    reply = preview()
+    assert reply == refusal, reply
+
+    os.remove("next.json")
+    install("next.json", {})
+    assert preview()["pending"]["verdict"] == "unknown"
+    os.remove("next.json")
+
+
+install("roas.json", {"roas": []})
+options = ["--listen", "127.0.0.1:0", "--authorizations", "roas.json", "--pending", "next.json"]
+server = subprocess.Popen([os.environ["PROGRAM"], *options], stdout=subprocess.PIPE, text=True)
+try:
+    client = socket.socket(socket.AF_INET, socket.SOCK_DGRAM)
+    client.settimeout(30)
+    client.connect(("127.0.0.1", int(server.stdout.readline().rpartition(":")[2])))
+
+    expect_refusal_of(os.mkfifo)
+finally:
+    server.kill()
