@@ -17,6 +17,15 @@ def preview():
     return json.loads(client.recv(65536))
 
 
+def make_socket(name):
+    with socket.socket(socket.AF_UNIX) as listener:
+        listener.bind(name)
+
+
+def link_to(target):
+    return lambda name: os.symlink(target, name)
+
+
 def expect_refusal_of(make):
     """It's refused for what it is, and a good file that replaces it is used at once."""
     make("next.json")
@@ -24,7 +33,7 @@ def expect_refusal_of(make):
     reply = preview()
     assert reply == refusal, reply
 
-    os.remove("next.json")
+    (os.rmdir if make is os.mkdir else os.remove)("next.json")
     install("next.json", {})
     assert preview()["pending"]["verdict"] == "unknown"
     os.remove("next.json")
@@ -38,6 +47,16 @@ try:
     client.settimeout(30)
     client.connect(("127.0.0.1", int(server.stdout.readline().rpartition(":")[2])))
 
-    expect_refusal_of(os.mkfifo)
+    for make in [os.mkfifo, make_socket, os.mkdir]:
+        expect_refusal_of(make)
+        make(make.__name__)
+        expect_refusal_of(link_to(make.__name__))
+
+    for device in ["/dev/null", "/dev/zero", "/dev/urandom"]:
+        expect_refusal_of(link_to(device))
+
+    install("proposal.json", {})
+    os.symlink("proposal.json", "next.json")
+    assert preview()["pending"]["verdict"] == "unknown"
 finally:
     server.kill()
