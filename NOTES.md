@@ -41,7 +41,8 @@
   it's the most specific, and then the first in its file.
 - A preview's two answers get room for equally many other records.
 - A missing or damaged pending file fails the preview. An earlier version is never used instead.
-- A pending file that takes over 5 seconds to read is refused as `bad_pending_file`.
+- A pending file is refused as `bad_pending_file` if it takes over 5 seconds to read, or if it isn't a
+  regular file or a link to one. So `--pending <(…)` doesn't work.
 - Previews take turns to read the pending file. One that waits over a second is refused as `busy`.
 - Removing or emptying the exceptions file keeps its exceptions in force. To drop them, write `{}`.
 - The exit code is 0 after SIGTERM, even while the first files are loading. It's 2 for a bad option

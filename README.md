@@ -113,3 +113,4 @@ These are only tested:
 - That a hung disk stops neither checks, nor the other file's reloads, nor a shutdown.
 
 test/full_size.py, which needs Python 3, runs the built server on a million authorizations.
+test/special_files.py gives it pipes and devices as the pending file.

@@ -79,8 +79,15 @@ fn read_and_parse(path: Path) -> Frozen<Exceptions> fails Refusal {
   }
 }
 
+// A pipe or a device may never end, and wouldn't give the next preview the same bytes.
 fn read_bytes(path: Path) -> List<u8> fails Refusal {
-  io.read(path) catch e {
+  {
+    if io.stat(path) is some(stat) and stat.kind is not :file {
+      fail Refusal.bad_pending_file("it isn't a regular file")
+    }
+
+    io.read(path)
+  } catch io.Error(e) {
     if e.reason is :missing { fail :no_pending_file }
     fail :bad_pending_file("it can't be read: {e.reason}")
   }
