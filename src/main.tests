@@ -396,6 +396,32 @@ test "SIGTERM stops a server that's still waiting for its first files" {
   })
 }
 
+// Sends this many copies of a request from one socket, without waiting for any reply.
+fn flood(request: Str, count: Size) {
+  scenarios.main_host().run_function(() => {
+    :ok(socket) = Udp.connect("127.0.0.1", 8090) else panic("there's no socket")
+    for sent in 0..count {
+      expect Udp.write(socket, request) is :sent
+      if sent % 50 == 0 { _ = tasks.sleep(1ms) }
+    }
+  })
+}
+
+// Like `ask`, but the reply is empty unless it comes long before a preview would give up its place.
+fn ask_briefly(request: Str) -> Text {
+  udp_connect_to("client", 8090)
+  write_bytes("client", request, 200ms).bytes().utf8_lossy()
+}
+
+test "a check is answered while many previews wait for their turn" {
+  with_server(() => {
+    scenarios.write_file("next.json", assertion_file)
+    scenarios.set_disk_fault(:stalled("next.json"))
+    flood("preview q 192.0.2.0/24 64510", 10_000)
+    expect ask_briefly("check q 192.0.2.0/24 64500").contains(`"verdict":"valid"`)
+  })
+}
+
 test "files that no option names aren't used" {
   files: [(Str, [u8])] = [
     ("roas.json", roas),
