@@ -422,6 +422,22 @@ test "a check is answered while many previews wait for their turn" {
   })
 }
 
+test "no flood of requests keeps a check or a status waiting, or previews once it's over" {
+  set_time_limit(120s)
+  with_server(() => {
+    scenarios.write_file("next.json", assertion_file)
+    scenarios.set_disk_fault(:stalled("next.json"), optional: true)
+    request = each("preview q ::/0 1", "preview q", "check q ::/0 1", "status q", "hello")
+    flood(request, each(500, 5_000, 20_000))
+    expect ask_briefly("check q 192.0.2.0/24 64500").contains(`"verdict":"valid"`)
+    expect ask_briefly("status q").contains(`"authorizations":2,`)
+
+    scenarios.set_disk_fault(:ok)
+    scenarios.wait(2s)
+    expect preview("192.0.2.0/24 64510") == ("invalid", "valid")
+  })
+}
+
 test "files that no option names aren't used" {
   files: [(Str, [u8])] = [
     ("roas.json", roas),
