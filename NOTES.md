@@ -43,7 +43,8 @@
 - A missing or damaged pending file fails the preview. An earlier version is never used instead.
 - A pending file is refused as `bad_pending_file` if it takes over 5 seconds to read, or if it isn't a
   regular file or a link to one. So `--pending <(…)` doesn't work.
-- Previews take turns to read the pending file. One that waits over a second is refused as `busy`.
+- Previews take turns to read the pending file. One that waits over a second is refused as `busy`,
+  and so is one that finds 4,096 others in line.
 - Removing or emptying the exceptions file keeps its exceptions in force. To drop them, write `{}`.
 - The exit code is 0 after SIGTERM, even while the first files are loading. It's 2 for a bad option
   or file, and 1 if the socket fails.

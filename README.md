@@ -110,6 +110,7 @@ These are only tested:
 - That a changed file is noticed, that requests then see it, and that the last good one stays in use
   until then.
 - That a preview gets its turn, and reads the pending file in time.
+- That a flood of previews doesn't keep checks waiting.
 - That a hung disk stops neither checks, nor the other file's reloads, nor a shutdown.
 
 test/full_size.py, which needs Python 3, runs the built server on a million authorizations.

@@ -8,7 +8,7 @@ import semaphore
 import serving
 import tasks
 import ./installed { Installed }
-import ./pending { LastParse, ParseCache, ReadingTurn }
+import ./pending { LastParse, ParseCache, PlaceInLine, ReadingTurn }
 import ./server
 
 data Options {
@@ -52,7 +52,10 @@ fn main() -> u8 {
   Console.line("listening on {options.listen.line_with_port(port)}")
 
   config = server.Config { allowed: options.allow, pending_file: options.pending?.path() }
-  with Installed = take snapshot, LastParse = ParseCache {}, ReadingTurn = semaphore.Semaphore(1) {
+  with Installed = take snapshot,
+      LastParse = ParseCache {},
+      ReadingTurn = semaphore.Semaphore(1),
+      PlaceInLine = semaphore.Semaphore(pending.max_in_line) {
     was_stopped = tasks.cancel_when(
       () => server.serve(socket, config),
       () => until_stopped(() => files.watch()),

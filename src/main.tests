@@ -1,5 +1,6 @@
 // These tests run the real main on a simulated network, disk and clock.
 import json
+import sim
 import tasks
 import time
 import server/scenarios { checkpoint, reload_config, send_sigterm, udp_connect_to, write_bytes }
@@ -435,6 +436,22 @@ test "no flood of requests keeps a check or a status waiting, or previews once i
     scenarios.set_disk_fault(:ok)
     scenarios.wait(2s)
     expect preview("192.0.2.0/24 64510") == ("invalid", "valid")
+  })
+}
+
+test "4,096 previews may wait together and be served, and only those after them are refused" {
+  set_time_limit(120s)
+  sim.set_max_delay(0ms)  // At 2 ms for each read, the last would wait over its second.
+  with_server(() => {
+    scenarios.write_file("next.json", assertion_file)
+    scenarios.set_disk_fault(:stalled("next.json"))
+    flood("preview q ::/0 1", 4095)
+    expect ask_briefly("preview last 192.0.2.0/24 64510") == ""
+    expect field(ask("preview extra 192.0.2.0/24 64510", "latecomer"), "error") == "busy"
+
+    scenarios.set_disk_fault(:ok)
+    reply = write_bytes("client", "", 1s).bytes().utf8_lossy()
+    expect field(reply, "id") == "last" and field(reply, "pending.verdict") == "valid"
   })
 }
 

@@ -10,11 +10,17 @@ import ./exceptions { Exceptions }
 import ./formats
 import ./requests { Refusal }
 
+// The most previews that may be reading the file or waiting to.
+pub const max_in_line = 4096
+
 const max_wait = 1s
 const max_read_time = 5s
 
 // Previews take turns to read the file, or each one in a burst would hold its own copy in memory.
 pub shared port ReadingTurn = semaphore.Semaphore
+
+// Each one that waits holds a worker, so an endless line would leave none for checks.
+pub shared port PlaceInLine = semaphore.Semaphore
 
 type Outcome = good(Frozen<Exceptions>) | bad(reason: Text)
 
@@ -55,11 +61,9 @@ pub fn load(file: Path?) -> Frozen<Exceptions> fails Refusal {
   }
 
   path = file else fail :no_pending_file
-  semaphore.with_permit(
-    ReadingTurn,
-    max_wait,
-    () => read_and_parse(path),
-  ) catch tasks.CancelReason(_) {
+  semaphore.with_permit(PlaceInLine, 0s, () => {
+    semaphore.with_permit(ReadingTurn, max_wait, () => read_and_parse(path))
+  }) catch tasks.CancelReason(_) {
     fail :busy
   }
 }

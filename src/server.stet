@@ -10,6 +10,9 @@ import ./requests { Refusal, Request }
 
 const max_request_size = 1232
 
+// However many previews wait, half of the workers are left for other requests.
+const max_workers = 2 * pending.max_in_line
+
 pub data Config { allowed: List<addr.Net>, pending_file: Path? }
 
 // A reply can be 80 times the size of its request, and a sender's address can be forged, so a
@@ -35,6 +38,7 @@ pub fn serve(socket: net.Socket, config: Config) -> Bool {
   claim never uses Udp except [Udp.receive, respond]
 
   tasks.workers<Datagram>(
+    max_tasks: max_workers,
     limits: tasks.request_limits,
     () => receive(socket),
     datagram => respond(socket, datagram, config),
