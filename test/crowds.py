@@ -1,5 +1,7 @@
 #!/usr/bin/env python3
 """Times the built server on a route that very many authorizations and filters all cover."""
+import functools
+import ipaddress
 import json
 import os
 import socket
@@ -16,6 +18,11 @@ def install(name, contents):
     with open("staged", "w") as file:
         file.write(json.dumps(contents))
     os.replace("staged", name)
+
+
+@functools.cache
+def enclosing(length):
+    return str(ipaddress.ip_network(CROWDED).supernet(new_prefix=length))
 
 
 def roa(prefix, asn):
@@ -45,9 +52,16 @@ def expect_verdict(roas, filters, verdict):
     assert 1 + len(answer["others"]) + answer["omitted"] == len(roas), answer
 
 
-# A hostile holder publishes a crowd, and the operator's script writes a filter for each of them.
-expect_verdict(
-    [roa(CROWDED, n + 1) for n in range(SIZE)],
-    [filter_on(CROWDED, asn=n + 1) for n in range(SIZE)],
-    "unknown",
-)
+# A hostile holder could publish any of these. AS1 is authorized in each.
+many_origins = [roa(CROWDED, n + 1) for n in range(SIZE)]
+one_origin = [roa(CROWDED, 1)] * SIZE
+nested = [roa(enclosing(n % 25), n + 1) for n in range(SIZE)]
+
+for roas in [many_origins, one_origin, nested]:
+    # These remove every authorization: one by one, by origin, and all at once.
+    expect_verdict(roas, [filter_on(each["prefix"], asn=each["asn"]) for each in roas], "unknown")
+    expect_verdict(roas, [filter_on("0.0.0.0/0", asn=n + 1) for n in range(SIZE)], "unknown")
+    expect_verdict(roas, [filter_on(enclosing(n % 25)) for n in range(SIZE)], "unknown")
+
+    # These remove none.
+    expect_verdict(roas, [filter_on(CROWDED, asn=SIZE + n + 1) for n in range(SIZE)], "valid")
