@@ -114,4 +114,5 @@ These are only tested:
 - That a hung disk stops neither checks, nor the other file's reloads, nor a shutdown.
 
 test/full_size.py, which needs Python 3, runs the built server on a million authorizations.
+test/crowds.py times it on 100,000 authorizations and filters that all cover one route, and
 test/special_files.py gives it pipes and devices as the pending file.

@@ -2,6 +2,7 @@
 import ./exceptions { Assertion, Exception, Exceptions, Filter }
 import ./index { Index }
 import ./routes { Authorization, Finding, Route }
+import ./shortlists { Shortlist }
 
 pub type Verdict = valid | invalid | unknown
 
@@ -132,12 +133,13 @@ fn published_evidence(
     routes.containment_is_transitive(filter.block, authorization.block, route.block)
   }
 
+  shortlist = Shortlist.of(filters)
   covering = published.covering(route.block)
   evidence = covering.map(authorization => {
     Evidence {
       authorization,
       finding: authorization.finding(route),
-      standing: standing_under(filters, authorization),
+      standing: standing_under(shortlist, authorization),
     }
   })
 
@@ -145,13 +147,12 @@ fn published_evidence(
   evidence
 }
 
-// Names the filter that lasts longest, since the authorization comes back when that one expires.
-fn standing_under(filters: [Filter], authorization: Authorization) -> Standing {
-  claim (result is :filtered(_)) == any filter in filters { filter.removes(authorization) }
+fn standing_under(shortlist: Shortlist, authorization: Authorization) -> Standing {
+  claim (result is :filtered(_))
+    == any filter in shortlist.filters { filter.removes(authorization) }
 
-  removing = filters.filter(filter => filter.removes(authorization))
-  longest = removing.max_by(filter => filter.exception.expires) else return :published
-  :filtered(longest.exception)
+  filter = shortlist.longest_removing(authorization) else return :published
+  :filtered(filter.exception)
 }
 
 fn asserted_evidence(route: Route, local: Exceptions, now: Moment) -> List<Evidence> {
