@@ -80,7 +80,9 @@ watch the times in `status`.
 - One matching authorization in force makes a route valid, however many others disagree. It's
   invalid exactly when one covers it and none matches, and otherwise unknown. "In force" means
   published and not removed by an unexpired filter, or added by an unexpired assertion.
-- A valid or invalid verdict has a deciding record that's in force and bears it out.
+- A valid or invalid verdict has a deciding record that's in force and bears it out. An unknown one
+  has one exactly when filters removed what covered the route, and it's marked `filteredBy`. A
+  deciding record says `matches` exactly when it does match.
 - Trimming keeps the verdict and the deciding record, drops others only from the end, and counts
   those that it drops.
 - `pending` has the verdict and the deciding record that a check would give at the same moment if

@@ -88,7 +88,20 @@ pub spec fn keeps_the_rules(
     true
   }
 
-  misses_nothing and is_borne_out
+  // The deciding record never says something other than the verdict does.
+  is_shown_truly = match judgment.deciding {
+    some(record) => is_accurate(record, route)
+      and if judgment.verdict is :unknown {
+        not counts(record)
+          and published.records.has(record.authorization)
+          and is_filtered(record.authorization, local.filters.records, now)
+      } else {
+        counts(record)
+      }
+    none => every authorization in published.records { not covers(authorization, route) }
+  }
+
+  misses_nothing and is_borne_out and is_shown_truly
 }
 
 pub fn judge(
@@ -190,11 +203,11 @@ fn weigh(take evidence: List<Evidence>) -> Judgment {
     }
   }
 
-  claim if result.verdict is not :unknown {
-    result.deciding is some(record)
-      and (old evidence).has(record)
-      and counts(record)
-      and (record.finding is :matches) == (result.verdict is :valid)
+  claim match result.deciding {
+    some(record) => (old evidence).has(record)
+      and counts(record) == (result.verdict is not :unknown)
+      and (counts(record) and record.finding is :matches) == (result.verdict is :valid)
+    none => (old evidence).is_empty() and result.verdict is :unknown
   }
 
   if evidence.is_empty() {
