@@ -11,6 +11,11 @@
   it covers its block and matches nothing, as RFC 6483 and RFC 6811 say.
 - **Do authorizations go stale?** Here they don't. If the validator stops, its last good export is
   used indefinitely, whatever expiry times it holds. `status` says when it was loaded.
+- **Should an export with no authorizations be refused?** Here `{"roas":[]}` is a good file. So if a
+  validator writes one by mistake, every route that no assertion covers becomes unknown, and only a
+  warning in the log says that the file shrank.
+- **Should an expiry past the year 9999 be refused?** Here it's accepted, and a client that insists
+  on RFC 3339 can't read it in a reply.
 
 ## Rules that must always hold
 1. One matching authorization makes my route valid, however many others disagree.
@@ -31,6 +36,7 @@
 - `maxLength` is required, and runs from the prefix's own length to 32 or 128.
 - Filtering all of an origin's authorizations takes two filters, for 0.0.0.0/0 and ::/0.
 - Exceptions may share an id, such as a ticket's. It has the same form as a request's.
+- An exception may have a `comment`. An assertion's may be null, but no member of a filter may.
 - An expired exception may stay in its file. It's never shown as evidence, but `status` counts it.
 - An expiry is shown in UTC, to the microsecond. Past the year 9999 that isn't RFC 3339: the year
   has a sign and six digits, as in `+010000-01-01T23:58:59.000Z`. A file may write it that way too.

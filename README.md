@@ -65,8 +65,9 @@ or only those of its `asn`. An *assertion* adds an authorization, which no filte
 
 One bad entry spoils its file. The server won't start on bad authorizations or exceptions. It
 reloads them within seconds of a change, or on SIGHUP, and if that fails it logs why and keeps the
-last good version. Replace a file by renaming a new one over it. The pending file is read for every
-preview. A million authorizations load in about a second and take 250 MB, or 430 MB during a reload.
+last good version. Replace a file by renaming a new one over it, since a change in place that keeps
+its size and time, as `cp -p` may, goes unnoticed until SIGHUP. The pending file is read for every
+preview. A million authorizations load in about a second and take 260 MB, or 480 MB during a reload.
 
 If a file's disk hangs, checks are still answered from the last good version. Nothing is logged, so
 watch the times in `status`.
@@ -102,6 +103,8 @@ field, including an expiry after the year 9999.
 **Where the proofs stop.** They rely on the claims of Stet's library, such as what JSON, a time or
 an address means, and they don't cover a request that's stopped by a panic, a limit or a shutdown.
 These are only tested:
+- Which characters an ID may have, and which members a file's entries need. The proofs take those
+  from the code, as their meaning of "a request" and "well formed".
 - Which evidence there is besides the deciding record, its order, which of several records decides,
   `too_long` against `other_origin`, and which filter or assertion is named. A plain model checks
   these on generated records, from /0 to /32 and /128, both directly and through the running server.
@@ -112,7 +115,7 @@ These are only tested:
 - That a changed file is noticed, that requests then see it, and that the last good one stays in use
   until then.
 - That a preview gets its turn, and reads the pending file in time.
-- That a flood of previews doesn't keep checks waiting.
+- That neither a flood of previews nor a crowd of filters keeps checks waiting.
 - That a hung disk stops neither checks, nor the other file's reloads, nor a shutdown.
 
 test/full_size.py, which needs Python 3, runs the built server on a million authorizations.
