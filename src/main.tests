@@ -134,6 +134,114 @@ test "an exception expires while the server runs, with no reload" {
   })
 }
 
+// The first and third expired in 2023, and the second lasts until 2100.
+const dated_roas = `
+  {"roas":[
+  {"prefix":"192.0.2.0/24","asn":64500,"maxLength":24,"expires":1700000000},
+  {"prefix":"198.51.100.0/22","asn":64501,"maxLength":22,"expires":4102444800},
+  {"prefix":"198.51.100.0/24","asn":64502,"maxLength":24,"expires":1700000000}]}
+  `
+
+const undated_entry = `{"prefix":"2001:db8::/32","asn":64500,"maxLength":48}`
+
+fn dated_roas_with(entries: [Text]) -> Text { dated_roas.replace("]", ",{entries.join(",")}]") }
+
+fn with_dated_server(published: Str = dated_roas_with([undated_entry]), scenario: fn()) {
+  with_files(published, `{}`, () => {
+    set_clock("2027-01-01T00:00:00Z")
+    scenario()
+  })
+}
+
+// Returns the JSON of one of a reply's members.
+fn member(reply: Str, name: Str) -> Text {
+  json.parse(reply).at(name).json() catch _ { "no {name} in {reply}" }
+}
+
+fn answer(route: Str) -> Text { member(ask("check q {route}"), "current") }
+
+const bare_unknown = `{"verdict":"unknown","others":[],"omitted":0}`
+
+const other_origin =
+  `{"prefix":"198.51.100.0/22","asn":"AS64501","maxLength":22,"finding":"other_origin"}`
+
+fn expect_dated_answers() {
+  expect answer("192.0.2.0/24 64500") == bare_unknown
+  expect answer("192.0.2.0/24 64999") == bare_unknown
+  expect answer("198.51.100.0/24 64502")
+    == `{"verdict":"invalid","deciding":` + other_origin + `,"others":[],"omitted":0}`
+  expect answer("2001:db8:7::/48 64500")
+    == `{"verdict":"valid","deciding":`
+      + `{"prefix":"2001:db8::/32","asn":"AS64500","maxLength":48,"finding":"matches"},`
+      + `"others":[],"omitted":0}`
+}
+
+test "an expired authorization neither decides nor is evidence" {
+  with_dated_server(() => expect_dated_answers())
+}
+
+test "an expired authorization is in neither half of a preview, filtered or not" {
+  proposed = `
+    {"filters":[{"id":"f","prefix":"192.0.2.0/24","expires":"2099-01-01T00:00:00Z"}],
+     "assertions":[{"id":"a","prefix":"198.51.100.0/24","asn":64502,"maxLength":24,
+       "expires":"2099-01-01T00:00:00Z"}]}
+    `
+  with_dated_server(() => {
+    scenarios.write_file("next.json", proposed)
+    filtered = ask("preview q 192.0.2.0/24 64500")
+    expect member(filtered, "current") == bare_unknown
+    expect member(filtered, "pending") == bare_unknown
+
+    asserted = ask("preview q 198.51.100.0/24 64502")
+    expect field(asserted, "current.verdict") == "invalid"
+    expect field(asserted, "pending.verdict") == "valid"
+    expect field(asserted, "pending.deciding.assertedBy.id") == "a"
+    expect member(member(asserted, "pending"), "others") == "[{other_origin}]"
+    expect member(member(asserted, "pending"), "omitted") == "0"
+  })
+}
+
+test "each entry expires on its own while the server runs, though another repeats it" {
+  first = 2_000_000_000
+  entries = each([first, first + 3], [first + 3, first]).map(seconds => {
+    `{"prefix":"203.0.113.0/24","asn":64503,"maxLength":24,"expires":` + "{seconds}\}"
+  })
+
+  record = `{"prefix":"203.0.113.0/24","asn":"AS64503","maxLength":24,"finding":"matches"}`
+  valid = `{"verdict":"valid","deciding":` + record
+  with_dated_server(dated_roas_with([undated_entry] + entries), () => {
+    scenarios.wait(3s)
+    loaded = field(ask("status q"), "authorizationsLoaded")
+    for (offset, expected) in [
+      (-100ms, valid + `,"others":[` + record + `],"omitted":0}`),
+      (0s, valid + `,"others":[],"omitted":0}`),
+      (3s, bare_unknown),
+    ] {
+      scenarios.move_clock(Moment.from_seconds(first) + offset - Clock.now())
+      expect answer("203.0.113.0/24 64503") == expected
+      expect field(ask("status q"), "authorizationsLoaded") == loaded
+    }
+  })
+}
+
+test "the server doesn't start on an expiry that isn't a whole number of seconds in range" {
+  scenarios.run(main, autostart: false, files: [("local.json", `{}`)], () => {
+    expiry = each(`"2099-01-01T00:00:00Z"`, "4102444800000", "1.5", "-1", "null")
+    scenarios.write_file(
+      "roas.json",
+      dated_roas_with([undated_entry]).replace("4102444800", expiry),
+    )
+    expect scenarios.start_command(arguments).wait_for_exit(1s) == 2
+  })
+}
+
+test "an export may last until the end of 9999, or have expired altogether" {
+  (expiry, expected) = each(("253402300799", "valid"), ("0", "unknown"))
+  with_dated_server(dated_roas.replace("4102444800", expiry), () => {
+    expect verdict("198.51.100.0/22 64501") == expected
+  })
+}
+
 test "the longest request is answered when its exceptions expire after the year 9999" {
   id = "i".repeat(64)
   prefix = "ffff:ffff:ffff:ffff:ffff:ffff:ffff:ffff/128"
