@@ -1,4 +1,4 @@
-import ./plain { Addition, Grant, Local, Prefix, Removal, Terms }
+import ./plain { Addition, Grant, Listing, Local, Prefix, Removal, Terms }
 import ./samples
 import ./writing { AnyId, AnyPrefix, Style }
 
@@ -98,7 +98,8 @@ test "the authorizations that are loaded are exactly those that were written" (
   style: Style,
 ) {
   written = with_repeats(draws).map(draw => draw.grant())
-  expect parse_authorizations(style.authorizations_file(written)).map(Grant.of) == written
+  file = style.authorizations_file(written.map(grant => Listing { grant, expires: none }))
+  expect parse_authorizations(file).map(Grant.of) == written
 }
 
 test "the exceptions that are loaded are exactly those that were written" (
@@ -155,7 +156,8 @@ test "a maxLength that's just out of range spoils either file, wherever its entr
     spoiled.prefix.address_size() + 1
   }
 
-  expect parse_authorizations(style.authorizations_file(grants)) fails BadFile { .. }
+  listings = grants.map(grant => Listing { grant, expires: none })
+  expect parse_authorizations(style.authorizations_file(listings)) fails BadFile { .. }
 
   terms = Terms { id: "x", expires: samples.at(0) }
   additions = grants.map(grant => Addition { terms, grant })

@@ -4,9 +4,9 @@ import sim
 import tasks
 import time
 import server/scenarios { checkpoint, reload_config, send_sigterm, udp_connect_to, write_bytes }
-import ./plain { Grant, Local, Outcome, Prefix, Record, Terms }
+import ./plain { Grant, Listing, Local, Outcome, Prefix, Record, Terms }
 import ./samples
-import ./worlds { GrantDraw, Hour, LocalDraw, Origin, Place, World }
+import ./worlds { Hour, ListingDraw, LocalDraw, Origin, Place, World }
 import ./writing { Style }
 
 with scenarios
@@ -625,21 +625,21 @@ test "SIGTERM stops the server cleanly" {
 }
 
 type Step =
-  | publish(List<GrantDraw>)
+  | publish(List<ListingDraw>)
   | propose(LocalDraw)
   | install_pending
-  | cut_short_authorizations(List<GrantDraw>)
+  | cut_short_authorizations(List<ListingDraw>)
   | cut_short_pending(LocalDraw)
   | move_to(Hour)
 
 type Steps = List<Step> where it.size <= 8
 
 // What a server ought to be going by. `proposed` is none if the pending file is damaged.
-data Model { published: List<Grant>, local: Local, proposed: Local?, hour: Hour }
+data Model { published: List<Listing>, local: Local, proposed: Local?, hour: Hour }
 
 test "each check and preview agrees with a plain model, as the files and the time change" (
   world: World,
-  grants: List<GrantDraw>,
+  listings: List<ListingDraw>,
   is_crowded: Bool,
   first: LocalDraw,
   steps: Steps,
@@ -647,7 +647,7 @@ test "each check and preview agrees with a plain model, as the files and the tim
   style: Style,
 ) {
   // A crowd has more evidence than fits in a reply.
-  published = world.grants(if is_crowded { grants + worlds.crowd(:middle) } else { grants })
+  published = world.listings(if is_crowded { listings + worlds.crowd(:middle) } else { listings })
   var model = Model { published, local: Local {}, proposed: world.local(first), hour: 0 }
   var pending_text = style.exceptions_file(world.local(first))
   with_files(style.authorizations_file(published), `{}`, () => {
@@ -655,7 +655,7 @@ test "each check and preview agrees with a plain model, as the files and the tim
     for step in [Step.move_to(0)] + steps + [Step.install_pending] {
       match step {
         :publish(draws) => {
-          model.published = world.grants(draws)
+          model.published = world.listings(draws)
           reload_config([("roas.json", style.authorizations_file(model.published))])
         }
         :propose(draw) => {
@@ -669,7 +669,7 @@ test "each check and preview agrees with a plain model, as the files and the tim
         }
         :cut_short_authorizations(draws) => {
           reload_config([
-            ("roas.json", style.authorizations_file(world.grants(draws)).trim_suffix("\}")),
+            ("roas.json", style.authorizations_file(world.listings(draws)).trim_suffix("\}")),
           ])
         }
         :cut_short_pending(draw) => {
@@ -689,7 +689,7 @@ test "each check and preview agrees with a plain model, as the files and the tim
   })
 }
 
-// The clock has run on since the hour began, but exceptions only expire on the hour.
+// The clock has run on since the hour began, but records only expire on the hour.
 fn Model.expect_replies(self, prefix: Prefix, origin: u32) {
   current = plain.judge(prefix, origin, @published, @local, worlds.at(@hour))
   check = json.parse(ask("check c {prefix.written()} {origin}"))

@@ -5,7 +5,7 @@ import ./plain { Grant, Local, Outcome, Prefix, Record, Terms }
 import ./routes { Asn, Authorization }
 import ./samples
 import ./verdicts { Evidence, Judgment }
-import ./worlds { GrantDraw, Hour, LocalDraw, Origin, Place, Rung, World }
+import ./worlds { Hour, ListingDraw, LocalDraw, Origin, Place, Rung, World }
 
 fn authorization(grant: Grant) -> Authorization {
   samples.authorization(grant.prefix.written(), grant.origin, grant.max_length)
@@ -44,10 +44,10 @@ fn outcome_of(judgment: Judgment) -> Outcome {
   }
 }
 
-fn compare_every_route(world: World, grants: [GrantDraw], draw: LocalDraw, hour: Hour) {
-  published = world.grants(grants)
+fn compare_every_route(world: World, listings: [ListingDraw], draw: LocalDraw, hour: Hour) {
+  published = world.listings(listings)
   local = world.local(draw)
-  index = Index.of(published.map(authorization))
+  index = Index.of(published.map(listing => authorization(listing.grant)))
   installed = exceptions_of(local)
   now = worlds.at(hour)
   for place in worlds.all_places() {
@@ -62,11 +62,11 @@ fn compare_every_route(world: World, grants: [GrantDraw], draw: LocalDraw, hour:
 
 test "the verdict, the deciding record and the rest, in order, agree with a plain model" (
   world: World,
-  grants: List<GrantDraw>,
+  listings: List<ListingDraw>,
   local: LocalDraw,
   hour: Hour,
 ) {
-  compare_every_route(world, grants, local, hour)
+  compare_every_route(world, listings, local, hour)
 }
 
 // Generated lists are short, and a sort may treat a long one differently.

@@ -5,6 +5,7 @@ import ./routes { Authorization, Block }
 
 pub data Prefix { is_v6: Bool, bits: Text }
 pub data Grant { prefix: Prefix, origin: u32, max_length: Int }
+pub data Listing { grant: Grant, expires: Moment? }
 pub data Terms { id: Text, expires: Moment }
 pub data Removal { terms: Terms, prefix: Prefix, origin: u32? }
 pub data Addition { terms: Terms, grant: Grant }
@@ -54,13 +55,14 @@ pub fn Prefix.written(self) -> Text {
 pub fn judge(
   prefix: Prefix,
   origin: u32,
-  published: [Grant],
+  published: [Listing],
   local: Local,
   now: Moment,
 ) -> Outcome {
   var covering = List<Record>()
-  for grant in published {
-    if not grant.prefix.holds(prefix) { continue }
+  for listing in published {
+    Listing { grant, expires } = listing
+    if (expires is some(moment) and now >= moment) or not grant.prefix.holds(prefix) { continue }
     finding = finding_of(grant, prefix, origin)
     filtered_by = named_filter(grant, local.removals, now)
     covering.push(Record { grant, finding, asserted_by: none, filtered_by })

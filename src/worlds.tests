@@ -1,6 +1,6 @@
 // Generated records that keep overlapping. Their blocks all lie on the path to one address, or one
 // bit off it, at the lengths where an address or one of its 64-bit halves begins or ends.
-import ./plain { Addition, Grant, Local, Prefix, Removal, Terms }
+import ./plain { Addition, Grant, Listing, Local, Prefix, Removal, Terms }
 
 pub table Rung | v4: Int | v6: Int {
   everything   | 0       | 0
@@ -24,6 +24,7 @@ pub type Hour = u8 where it <= 3
 
 pub data Place { is_v6: Bool, rung: Rung, is_aside: Bool }
 pub data GrantDraw { place: Place, origin: Origin, reach: Rung }
+pub data ListingDraw { grant: GrantDraw, expires: Hour? }
 pub data RemovalDraw { place: Place, origin: Origin?, expires: Hour }
 pub data LocalDraw { removals: List<RemovalDraw>, additions: List<(GrantDraw, Hour)> }
 
@@ -36,9 +37,14 @@ pub fn all_places() -> List<Place> {
   })
 }
 
-// An authorization for every origin in every place.
-pub fn crowd(reach: Rung) -> List<GrantDraw> {
-  all_places().flat_map(place => Origin.all.map(origin => GrantDraw { place, origin, reach }))
+// An authorization for every origin in every place, none of which expires.
+pub fn crowd(reach: Rung) -> List<ListingDraw> {
+  all_places().flat_map(place => {
+    Origin.all.map(origin => ListingDraw {
+      grant: GrantDraw { place, origin, reach },
+      expires: none,
+    })
+  })
 }
 
 pub fn at(hour: Hour) -> Moment { Moment.from_seconds(4_000_000_000) + 1h * hour }
@@ -62,7 +68,9 @@ pub fn World.grant(self, draw: GrantDraw) -> Grant {
   Grant { prefix, origin: draw.origin.number, max_length }
 }
 
-pub fn World.grants(self, draws: [GrantDraw]) -> List<Grant> { draws.map(draw => @grant(draw)) }
+pub fn World.listings(self, draws: [ListingDraw]) -> List<Listing> {
+  draws.map(draw => Listing { grant: @grant(draw.grant), expires: draw.expires.map(at) })
+}
 
 // Each exception gets its own id, so that a test can tell which one was named.
 pub fn World.local(self, draw: LocalDraw) -> Local {

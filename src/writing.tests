@@ -1,7 +1,7 @@
 // Writes the plain model's values as files and requests, in each way that a person or a validator
 // might.
 import time
-import ./plain { Grant, Local, Prefix, Terms }
+import ./plain { Grant, Listing, Local, Prefix, Terms }
 
 pub type AsnStyle = number | quoted | upper | lower
 pub type Minutes = Int where -1439 <= it <= 1439
@@ -43,11 +43,16 @@ pub fn Style.origin(self, origin: u32) -> Text {
   }
 }
 
-pub fn Style.authorizations_file(self, grants: [Grant]) -> Text {
-  // An export's own `expires` means nothing here.
-  remarks = @remarks(`"ta":"ripe","expires":1,"source":{"asn":7,"prefix":"::/0"}`)
-  entries = grants.map(grant => @object(@grant_members(grant) + remarks))
-  @object(@remarks(`"metadata":{"roas":0}`) + [@list("roas", entries)])
+pub fn Style.authorizations_file(self, listings: [Listing]) -> Text {
+  remarks = @remarks(`"ta":"ripe","source":{"asn":7,"prefix":"::/0","expires":1}`)
+  entries = listings.map(listing => {
+    var members = @grant_members(listing.grant) + remarks
+    if listing.expires is some(moment) { members.push("\"expires\":{moment.seconds()}") }
+    @object(members)
+  })
+
+  // Only an entry's own `expires` counts, since an export's age has no limit.
+  @object(@remarks(`"metadata":{"roas":0,"generated":1},"expires":1`) + [@list("roas", entries)])
 }
 
 pub fn Style.exceptions_file(self, local: Local) -> Text {
