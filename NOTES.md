@@ -9,8 +9,6 @@
   one. So a filter can cost a route its valid verdict, but no exception sets a verdict directly.
 - **Does an authorization for AS0 match a route from AS0?** SPEC.md makes no exception for it. Here
   it covers its block and matches nothing, as RFC 6483 and RFC 6811 say.
-- **Do authorizations go stale?** Here they don't. If the validator stops, its last good export is
-  used indefinitely, whatever expiry times it holds. `status` says when it was loaded.
 - **Should an export with no authorizations be refused?** Here `{"roas":[]}` is a good file. So if a
   validator writes one by mistake, every route that no assertion covers becomes unknown, and only a
   warning in the log says that the file shrank.
@@ -18,11 +16,12 @@
   on RFC 3339 can't read it in a reply.
 
 ## Rules that must always hold
-1. One matching authorization makes my route valid, however many others disagree.
-2. My route is invalid only if some authorization covers it and none matches. If none covers it,
-   it's unknown.
+1. One matching authorization in force makes my route valid, however many others disagree or have
+   expired.
+2. My route is invalid only if some authorization in force covers it and none matches. If none
+   covers it, it's unknown.
 3. Trimming the evidence to fit never changes the verdict or removes the deciding record.
-4. An exception counts until the moment that it expires, and never after.
+4. An authorization or an exception counts until the moment that it expires, and never after.
 5. A preview gives the verdict that I'd get if the pending file were installed, and changes nobody's
    real verdict.
 6. A damaged file is never used, in whole or in part. A good one is used exactly as it's written.
@@ -34,13 +33,15 @@
 - IPv4 and IPv6 never cover each other, and an IPv4-mapped block counts as IPv6.
 - An AS number is written 64500, AS64500 or as64500. The dotted form, such as 1.10, is refused.
 - `maxLength` is required, and runs from the prefix's own length to 32 or 128.
+- An export may write a whole number as 1700000000.0, but not as 1.7e9.
+- An export's age has no limit of its own. Only its entries expire.
 - Filtering all of an origin's authorizations takes two filters, for 0.0.0.0/0 and ::/0.
 - Exceptions may share an id, such as a ticket's. It has the same form as a request's.
 - An exception may have a `comment`. An assertion's may be null, but no member of a filter may.
 - An expired exception may stay in its file. It's never shown as evidence, but `status` counts it.
 - An expiry is shown in UTC, to the microsecond. Past the year 9999 that isn't RFC 3339: the year
   has a sign and six digits, as in `+010000-01-01T23:58:59.000Z`. A file may write it that way too.
-- Expiry goes by the system clock, so setting that back can bring an exception back.
+- Expiry goes by the system clock, so setting that back can bring back what has expired.
 - Evidence is ordered by finding, then published before asserted, then most specific first, then as
   in its file. The first record that isn't filtered decides.
 - If several filters remove an authorization, the one that expires last is named. Of those that tie,

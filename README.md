@@ -56,7 +56,9 @@ has one only if filters removed all that covered it. `others` has as many of the
 
 ## Files
 **Authorizations** are a `roas` list as RPKI validators export it, like
-[example/roas.json](example/roas.json). Other members are ignored.
+[example/roas.json](example/roas.json). An entry may have an `expires`, in whole seconds since 1970
+UTC, from 0 to 253402300799. From that moment on, with no reload, checks and previews treat the
+entry as if it weren't in the file, even if another repeats it. Other members are ignored.
 
 **Exceptions,** installed or pending, look like [example/pending.json](example/pending.json). Each
 needs an `id`, a `prefix` and an `expires` time, and unknown members are refused. As in SLURM
@@ -80,7 +82,8 @@ watch the times in `status`.
   written in the request, and `current` comes from the installed authorizations and exceptions.
 - One matching authorization in force makes a route valid, however many others disagree. It's
   invalid exactly when one covers it and none matches, and otherwise unknown. "In force" means
-  published and not removed by an unexpired filter, or added by an unexpired assertion.
+  published, unexpired and not removed by an unexpired filter, or added by an unexpired assertion.
+- An authorization or an assertion that has expired is never evidence.
 - A valid or invalid verdict has a deciding record that's in force and bears it out. An unknown one
   has one exactly when filters removed what covered the route, and it's marked `filteredBy`. A
   deciding record says `matches` exactly when it does match.

@@ -3,6 +3,7 @@
 import io
 import json { Json }
 import ./exceptions { Assertion, Exception, Exceptions, Filter }
+import ./exports { Published }
 import ./ids { Id }
 import ./routes { Asn, Authorization, Block }
 
@@ -10,8 +11,15 @@ pub data BadFile { reason: LogLine }
 
 // The JSON that RPKI validators export. Each adds members of its own, which are skipped.
 data AuthorizationsFile is Json { roas: List<AuthorizationEntry> }
-data AuthorizationEntry { prefix: Text, asn: Asn, max_length: Int }
-AuthorizationEntry is Json { casing = :camel }
+data AuthorizationEntry { prefix: Text, asn: Asn, max_length: Int, expires: UnixSeconds? }
+
+AuthorizationEntry is Json {
+  casing = :camel
+  null_is_none = false
+}
+
+// From the start of 1970 to the end of 9999, in UTC.
+type UnixSeconds = Int where 0 <= it <= 253_402_300_799
 
 spec fn is_authorization(prefix: Str, asn: Asn, max_length: Int, loaded: Authorization) -> Bool {
   routes.names_block(prefix, loaded.block)
@@ -21,26 +29,41 @@ spec fn is_authorization(prefix: Str, asn: Asn, max_length: Int, loaded: Authori
     and max_length <= (if loaded.block.first is :v4(_) { 32 } else { 128 })
 }
 
+spec fn is_published(entry: AuthorizationEntry, loaded: Published) -> Bool {
+  is_authorization(entry.prefix, entry.asn, entry.max_length, loaded.authorization)
+    and match entry.expires {
+      some(seconds) => loaded.expires is some(moment) and moment.micros() == seconds * 1_000_000
+      none => loaded.expires is none
+    }
+}
+
 // Whether the file is well formed and has just these authorizations, in this order.
-pub spec fn lists_authorizations(contents: [u8], loaded: [Authorization]) -> Bool {
+pub spec fn lists_authorizations(contents: [u8], loaded: [Published]) -> Bool {
   any file: AuthorizationsFile {
     is_utf8(json.unmarked(contents))
       and json.means(json.unmarked(contents), file)
       and file.roas.size == loaded.size
-      and every at, entry in file.roas {
-        is_authorization(entry.prefix, entry.asn, entry.max_length, loaded[at])
-      }
+      and every at, entry in file.roas { is_published(entry, loaded[at]) }
   }
 }
 
-pub fn parse_authorizations(contents: [u8]) -> List<Authorization> fails BadFile {
+pub fn parse_authorizations(contents: [u8]) -> List<Published> fails BadFile {
   claim if succeeds { lists_authorizations(contents, result) }
-  claim every loaded: List<Authorization> {
+  claim every loaded: List<Published> {
     if lists_authorizations(contents, loaded) { succeeds }
   }
 
   file = json.decode<AuthorizationsFile>(contents) catch e { fail BadFile { reason: "{e}" } }
-  file.roas.map(entry => checked_authorization(entry.prefix, entry.asn, entry.max_length))
+  file.roas.map(checked_published)
+}
+
+fn checked_published(entry: AuthorizationEntry) -> Published fails BadFile {
+  claim if succeeds { is_published(entry, result) }
+
+  Published {
+    authorization: checked_authorization(entry.prefix, entry.asn, entry.max_length),
+    expires: entry.expires.map(seconds => Moment.from_seconds(seconds)),
+  }
 }
 
 // People write this file, so unknown members are refused: a filter with a misspelled `asn` would

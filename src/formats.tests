@@ -10,8 +10,8 @@ const export = `
 
 test "validators' exports are read, however they write an AS number" {
   expect parse_authorizations(export) == [
-    samples.authorization("192.0.2.0/24", 64500, 32),
-    samples.authorization("2001:db8::/32", 64501, 128),
+    samples.published("192.0.2.0/24", 64500, 32),
+    samples.published("2001:db8::/32", 64501, 128, samples.at(1)),
   ]
 }
 
@@ -33,6 +33,18 @@ test "one bad authorization spoils the file" {
     `{"asn":1,"asn":2,"prefix":"10.0.0.0/8","maxLength":8}`,
   )
   expect parse_authorizations(export.replace("]", ",{entry}]")) fails BadFile { .. }
+}
+
+fn export_expiring(expiry: Str) -> Text { export.replace(`"expires":1`, `"expires":` + expiry) }
+
+test "an expiry that isn't a whole number of seconds from 1970 to 9999 spoils an export" {
+  expiry = each("-1", "253402300800", "1.5", "1.7e9", "null", "true", `"1"`, "[1]", `1,"expires":2`)
+  expect parse_authorizations(export_expiring(expiry)) fails BadFile { .. }
+}
+
+test "a whole number of seconds may be written with a point" {
+  loaded = parse_authorizations(export_expiring("1700000000.0"))
+  expect loaded[1].expires == samples.at(1_700_000_000)
 }
 
 const local = `
@@ -77,6 +89,8 @@ test "an exceptions file that's cut short anywhere is refused" {
 // From a day into the year 0 to a day before the year 10000, in microseconds.
 type Expiry = Int where -62_167_132_800_000_000 <= it <= 253_402_214_400_000_000
 
+type Seconds = Int where 0 <= it <= 253_402_300_799
+
 data AnyGrant { place: AnyPrefix, origin: u32, extra_bits: u8 }
 data AnyTerms { id: AnyId, expires: Expiry }
 
@@ -94,12 +108,18 @@ fn AnyTerms.terms(self) -> Terms {
 fn with_repeats<T: Copy + Owned>(entries: [T]) -> List<T> { entries + entries.first_items(2) }
 
 test "the authorizations that are loaded are exactly those that were written" (
-  draws: List<AnyGrant>,
+  draws: List<(AnyGrant, Seconds?)>,
   style: Style,
 ) {
-  written = with_repeats(draws).map(draw => draw.grant())
-  file = style.authorizations_file(written.map(grant => Listing { grant, expires: none }))
-  expect parse_authorizations(file).map(Grant.of) == written
+  written = with_repeats(draws).map(((draw, expires)) => {
+    Listing { grant: draw.grant(), expires: expires.map(seconds => Moment.from_seconds(seconds)) }
+  })
+
+  expect parse_authorizations(style.authorizations_file(written)).map(listing_of) == written
+}
+
+fn listing_of(entry: Published) -> Listing {
+  Listing { grant: Grant.of(entry.authorization), expires: entry.expires }
 }
 
 test "the exceptions that are loaded are exactly those that were written" (

@@ -4,9 +4,10 @@ import io
 import settings
 import tasks
 import ./exceptions { Exceptions }
+import ./exports { Published }
 import ./formats { BadFile }
 import ./index { Index }
-import ./routes { Authorization, Route }
+import ./routes { Route }
 import ./verdicts { Judgment }
 
 const check_interval = 1s
@@ -16,11 +17,11 @@ pub locked port Installed = Snapshot { snapshot, set_published, set_local }
 pub data Loaded<T: Owned> { contents: Frozen<T>, at: Moment }
 
 // Each request takes one of these, which copies no records, and a reload doesn't disturb it.
-pub data Snapshot { published: Loaded<Index<Authorization>>, local: Loaded<Exceptions> }
+pub data Snapshot { published: Loaded<Index<Published>>, local: Loaded<Exceptions> }
 
 pub fn Snapshot.snapshot(self) -> Snapshot { self }
 
-pub fn Snapshot.set_published(edit self, take loaded: Loaded<Index<Authorization>>) {
+pub fn Snapshot.set_published(edit self, take loaded: Loaded<Index<Published>>) {
   @published = loaded
 }
 
@@ -38,7 +39,7 @@ pub fn Snapshot.preview(self, route: Route, proposed: Exceptions, now: Moment) -
 pub data Files { authorizations: Path, exceptions: Path? }
 
 // Whether a read of `path` gave a file with just these authorizations.
-spec fn holds_authorizations(path: Path, loaded: Index<Authorization>) -> Bool {
+spec fn holds_authorizations(path: Path, loaded: Index<Published>) -> Bool {
   any io.read(from, _) returned contents {
     from == path and formats.lists_authorizations(contents, loaded.records)
   }
@@ -94,7 +95,7 @@ fn watch_file<T: Owned>(
   }) catch cores.Interrupted(_) {}
 }
 
-fn load_published(path: Path) -> Loaded<Index<Authorization>> {
+fn load_published(path: Path) -> Loaded<Index<Published>> {
   claim if succeeds { holds_authorizations(path, result.contents.value) }
 
   load("--authorizations", path, bytes => Index.of(formats.parse_authorizations(bytes)))

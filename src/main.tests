@@ -42,9 +42,11 @@ fn with_files(published: Str, local: Str, scenario: fn()) {
 }
 
 fn set_clock(text: Str) {
-  moment = time.parse(text) else panic("a test's time is well formed")
-  scenarios.move_clock(moment - Clock.now())
+  move_clock_to(time.parse(text) else panic("a test's time is well formed"))
 }
+
+// A scene's clock moves by whole milliseconds, and mustn't stop short.
+fn move_clock_to(moment: Moment) { scenarios.move_clock(moment - Clock.now().round_down(1ms)) }
 
 // Returns the reply, which is empty if there was none.
 fn ask(request: [u8], client: Str = "client") -> Text {
@@ -217,7 +219,7 @@ test "each entry expires on its own while the server runs, though another repeat
       (0s, valid + `,"others":[],"omitted":0}`),
       (3s, bare_unknown),
     ] {
-      scenarios.move_clock(Moment.from_seconds(first) + offset - Clock.now())
+      move_clock_to(Moment.from_seconds(first) + offset)
       expect answer("203.0.113.0/24 64503") == expected
       expect field(ask("status q"), "authorizationsLoaded") == loaded
     }

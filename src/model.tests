@@ -1,7 +1,8 @@
 // Compares whole judgments with the plain model.
 import ./exceptions { Assertion, Exception, Exceptions, Filter }
+import ./exports { Published }
 import ./index { Index }
-import ./plain { Grant, Local, Outcome, Prefix, Record, Terms }
+import ./plain { Grant, Listing, Local, Outcome, Prefix, Record, Terms }
 import ./routes { Asn, Authorization }
 import ./samples
 import ./verdicts { Evidence, Judgment }
@@ -9,6 +10,10 @@ import ./worlds { Hour, ListingDraw, LocalDraw, Origin, Place, Rung, World }
 
 fn authorization(grant: Grant) -> Authorization {
   samples.authorization(grant.prefix.written(), grant.origin, grant.max_length)
+}
+
+fn entry(listing: Listing) -> Published {
+  Published { authorization: authorization(listing.grant), expires: listing.expires }
 }
 
 fn exception(terms: Terms) -> Exception { Exception { id: terms.id, expires: terms.expires } }
@@ -47,7 +52,7 @@ fn outcome_of(judgment: Judgment) -> Outcome {
 fn compare_every_route(world: World, listings: [ListingDraw], draw: LocalDraw, hour: Hour) {
   published = world.listings(listings)
   local = world.local(draw)
-  index = Index.of(published.map(listing => authorization(listing.grant)))
+  index = Index.of(published.map(entry))
   installed = exceptions_of(local)
   now = worlds.at(hour)
   for place in worlds.all_places() {

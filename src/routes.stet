@@ -62,10 +62,6 @@ pub data Route { block: Block, origin: Asn }
 // Lets `origin` announce `block`, and any part of it whose prefix is at most `max_length` bits.
 pub data Authorization { block: Block, origin: Asn, max_length: Int }
 
-pub Authorization is HasBlock {
-  fn indexed_block(self) -> Block { @block }
-}
-
 // What an authorization says of a route that it covers, from the closest fit to the furthest.
 pub type Finding = matches | too_long | other_origin
 

@@ -1,5 +1,6 @@
 // Short ways for tests to write values.
 import ./exceptions { Assertion, Exception, Filter }
+import ./exports { Published }
 import ./routes { Asn, Authorization, Block, Route }
 
 pub fn block(text: Str) -> Block {
@@ -12,6 +13,10 @@ pub fn route(prefix: Str, origin: u32) -> Route {
 
 pub fn authorization(prefix: Str, origin: u32, max_length: Int) -> Authorization {
   Authorization { block: block(prefix), origin: Asn { number: origin }, max_length }
+}
+
+pub fn published(prefix: Str, origin: u32, max_length: Int, expires: Moment? = none) -> Published {
+  Published { authorization: authorization(prefix, origin, max_length), expires }
 }
 
 pub fn at(seconds: u32) -> Moment { Moment.from_seconds(seconds) }

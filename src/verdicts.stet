@@ -1,5 +1,6 @@
 // Decides a route's verdict, and gathers the evidence for it.
 import ./exceptions { Assertion, Exception, Exceptions, Filter }
+import ./exports { Published }
 import ./index { Index }
 import ./routes { Authorization, Finding, Route }
 import ./shortlists { Shortlist }
@@ -30,6 +31,19 @@ spec fn matches(authorization: Authorization, route: Route) -> Bool {
     and route.block.prefix_length <= authorization.max_length
 }
 
+spec fn is_unexpired(entry: Published, now: Moment) -> Bool {
+  match entry.expires {
+    some(moment) => now < moment
+    none => true
+  }
+}
+
+spec fn is_published(authorization: Authorization, entries: [Published], now: Moment) -> Bool {
+  any entry in entries {
+    is_unexpired(entry, now) and entry.authorization == authorization
+  }
+}
+
 spec fn is_filtered(authorization: Authorization, filters: [Filter], now: Moment) -> Bool {
   any filter in filters {
     now < filter.exception.expires
@@ -46,12 +60,12 @@ spec fn is_asserted(authorization: Authorization, assertions: [Assertion], now: 
 
 spec fn is_in_force(
   authorization: Authorization,
-  published: Index<Authorization>,
+  published: Index<Published>,
   local: Exceptions,
   now: Moment,
 ) -> Bool {
   is_asserted(authorization, local.assertions.records, now)
-    or (published.records.has(authorization)
+    or (is_published(authorization, published.records, now)
       and not is_filtered(authorization, local.filters.records, now))
 }
 
@@ -66,7 +80,7 @@ spec fn is_accurate(record: Evidence, route: Route) -> Bool {
 pub spec fn keeps_the_rules(
   judgment: Judgment,
   route: Route,
-  published: Index<Authorization>,
+  published: Index<Published>,
   local: Exceptions,
   now: Moment,
 ) -> Bool {
@@ -93,20 +107,28 @@ pub spec fn keeps_the_rules(
     some(record) => is_accurate(record, route)
       and if judgment.verdict is :unknown {
         not counts(record)
-          and published.records.has(record.authorization)
+          and is_published(record.authorization, published.records, now)
           and is_filtered(record.authorization, local.filters.records, now)
       } else {
         counts(record)
       }
-    none => every authorization in published.records { not covers(authorization, route) }
+    none => every entry in published.records {
+      not (is_unexpired(entry, now) and covers(entry.authorization, route))
+    }
   }
 
-  misses_nothing and is_borne_out and is_shown_truly
+  // Nothing that has expired is evidence, whether it's filtered or not.
+  shows_nothing_stale = every record in judgment.others {
+    is_published(record.authorization, published.records, now)
+      or is_asserted(record.authorization, local.assertions.records, now)
+  }
+
+  misses_nothing and is_borne_out and is_shown_truly and shows_nothing_stale
 }
 
 pub fn judge(
   route: Route,
-  published: Index<Authorization>,
+  published: Index<Published>,
   local: Exceptions,
   now: Moment,
 ) -> Judgment {
@@ -117,19 +139,19 @@ pub fn judge(
 
 fn published_evidence(
   route: Route,
-  published: Index<Authorization>,
+  published: Index<Published>,
   local: Exceptions,
   now: Moment,
 ) -> List<Evidence> {
   claim every record in result {
-    published.records.has(record.authorization)
+    is_published(record.authorization, published.records, now)
       and is_accurate(record, route)
       and counts(record) != is_filtered(record.authorization, local.filters.records, now)
   }
 
-  claim every authorization in published.records {
-    if covers(authorization, route) {
-      any record in result { record.authorization == authorization }
+  claim every entry in published.records {
+    if is_unexpired(entry, now) and covers(entry.authorization, route) {
+      any record in result { record.authorization == entry.authorization }
     }
   }
 
@@ -137,18 +159,19 @@ fn published_evidence(
 
   // A filter that removes a covering authorization covers the route too, so none was missed.
   prove every filter in local.filters.records {
-    every authorization in published.records {
-      if filter.removes(authorization) and covers(authorization, route) {
+    every entry in published.records {
+      if filter.removes(entry.authorization) and covers(entry.authorization, route) {
         filter.block.contains_net(route.block)
       }
     }
   } by {
-    routes.containment_is_transitive(filter.block, authorization.block, route.block)
+    routes.containment_is_transitive(filter.block, entry.authorization.block, route.block)
   }
 
   shortlist = Shortlist.of(filters)
-  covering = published.covering(route.block)
-  evidence = covering.map(authorization => {
+  live = published.covering(route.block).filter(entry => entry.is_live(now))
+  evidence = live.map(entry => {
+    authorization = entry.authorization
     Evidence {
       authorization,
       finding: authorization.finding(route),
@@ -156,7 +179,7 @@ fn published_evidence(
     }
   })
 
-  prove every at, authorization in covering { evidence[at].authorization == authorization }
+  prove every at, entry in live { evidence[at].authorization == entry.authorization }
   evidence
 }
 
@@ -209,6 +232,8 @@ fn weigh(take evidence: List<Evidence>) -> Judgment {
       and (counts(record) and record.finding is :matches) == (result.verdict is :valid)
     none => (old evidence).is_empty() and result.verdict is :unknown
   }
+
+  claim every record in result.others { (old evidence).has(record) }
 
   if evidence.is_empty() {
     return Judgment { verdict: :unknown, deciding: none, others: [] }
