@@ -41,7 +41,7 @@ Each request is one datagram of words, and each reply is one datagram of JSON. N
 |-|-|
 | `check ID PREFIX ASN` | The answer, under `current` |
 | `preview ID PREFIX ASN` | That, and under `pending` the answer if the pending file replaced the exceptions |
-| `status ID` | How many records are loaded, and when each file was last loaded |
+| `status ID` | How many records are loaded, how many authorizations have expired, and when each file was last loaded |
 
 You choose the ID, and the reply repeats it. It's 1 to 64 letters, digits, dots, dashes or
 underscores. A datagram that doesn't begin with a verb and an ID gets no reply. A request that can't

@@ -4,9 +4,8 @@ import io
 import settings
 import tasks
 import ./exceptions { Exceptions }
-import ./exports { Published }
+import ./exports { Export }
 import ./formats { BadFile }
-import ./index { Index }
 import ./routes { Route }
 import ./verdicts { Judgment }
 
@@ -17,31 +16,29 @@ pub locked port Installed = Snapshot { snapshot, set_published, set_local }
 pub data Loaded<T: Owned> { contents: Frozen<T>, at: Moment }
 
 // Each request takes one of these, which copies no records, and a reload doesn't disturb it.
-pub data Snapshot { published: Loaded<Index<Published>>, local: Loaded<Exceptions> }
+pub data Snapshot { published: Loaded<Export>, local: Loaded<Exceptions> }
 
 pub fn Snapshot.snapshot(self) -> Snapshot { self }
 
-pub fn Snapshot.set_published(edit self, take loaded: Loaded<Index<Published>>) {
-  @published = loaded
-}
+pub fn Snapshot.set_published(edit self, take loaded: Loaded<Export>) { @published = loaded }
 
 pub fn Snapshot.set_local(edit self, take loaded: Loaded<Exceptions>) { @local = loaded }
 
 pub fn Snapshot.judge(self, route: Route, now: Moment) -> Judgment {
-  verdicts.judge(route, @published.contents.value, @local.contents.value, now)
+  verdicts.judge(route, @published.contents.index, @local.contents.value, now)
 }
 
 // The judgment if `proposed` took the place of the installed exceptions.
 pub fn Snapshot.preview(self, route: Route, proposed: Exceptions, now: Moment) -> Judgment {
-  verdicts.judge(route, @published.contents.value, proposed, now)
+  verdicts.judge(route, @published.contents.index, proposed, now)
 }
 
 pub data Files { authorizations: Path, exceptions: Path? }
 
 // Whether a read of `path` gave a file with just these authorizations.
-spec fn holds_authorizations(path: Path, loaded: Index<Published>) -> Bool {
+spec fn holds_authorizations(path: Path, loaded: Export) -> Bool {
   any io.read(from, _) returned contents {
-    from == path and formats.lists_authorizations(contents, loaded.records)
+    from == path and formats.lists_authorizations(contents, loaded.index.records)
   }
 }
 
@@ -95,10 +92,10 @@ fn watch_file<T: Owned>(
   }) catch cores.Interrupted(_) {}
 }
 
-fn load_published(path: Path) -> Loaded<Index<Published>> {
+fn load_published(path: Path) -> Loaded<Export> {
   claim if succeeds { holds_authorizations(path, result.contents.value) }
 
-  load("--authorizations", path, bytes => Index.of(formats.parse_authorizations(bytes)))
+  load("--authorizations", path, bytes => Export.of(formats.parse_authorizations(bytes)))
 }
 
 fn load_local(path: Path) -> Loaded<Exceptions> {

@@ -178,8 +178,17 @@ fn expect_dated_answers() {
       + `"others":[],"omitted":0}`
 }
 
-test "an expired authorization neither decides nor is evidence" {
-  with_dated_server(() => expect_dated_answers())
+// Returns how many authorizations there are, and how many of them have expired.
+fn counts() -> (Text, Text) {
+  reply = ask("status q")
+  (member(reply, "authorizations"), member(reply, "authorizationsExpired"))
+}
+
+test "an expired authorization neither decides nor is evidence, but status counts it" {
+  with_dated_server(() => {
+    expect_dated_answers()
+    expect counts() == ("4", "2")
+  })
 }
 
 test "an expired authorization is in neither half of a preview, filtered or not" {
@@ -214,13 +223,14 @@ test "each entry expires on its own while the server runs, though another repeat
   with_dated_server(dated_roas_with([undated_entry] + entries), () => {
     scenarios.wait(3s)
     loaded = field(ask("status q"), "authorizationsLoaded")
-    for (offset, expected) in [
-      (-100ms, valid + `,"others":[` + record + `],"omitted":0}`),
-      (0s, valid + `,"others":[],"omitted":0}`),
-      (3s, bare_unknown),
+    for (offset, expired, expected) in [
+      (-100ms, "2", valid + `,"others":[` + record + `],"omitted":0}`),
+      (0s, "3", valid + `,"others":[],"omitted":0}`),
+      (3s, "4", bare_unknown),
     ] {
       move_clock_to(Moment.from_seconds(first) + offset)
       expect answer("203.0.113.0/24 64503") == expected
+      expect counts() == ("6", expired)
       expect field(ask("status q"), "authorizationsLoaded") == loaded
     }
   })
@@ -238,9 +248,10 @@ test "the server doesn't start on an expiry that isn't a whole number of seconds
 }
 
 test "an export may last until the end of 9999, or have expired altogether" {
-  (expiry, expected) = each(("253402300799", "valid"), ("0", "unknown"))
+  (expiry, expired, expected) = each(("253402300799", "2", "valid"), ("0", "3", "unknown"))
   with_dated_server(dated_roas.replace("4102444800", expiry), () => {
     expect verdict("198.51.100.0/22 64501") == expected
+    expect counts() == ("3", expired)
   })
 }
 
@@ -639,7 +650,7 @@ type Steps = List<Step> where it.size <= 8
 // What a server ought to be going by. `proposed` is none if the pending file is damaged.
 data Model { published: List<Listing>, local: Local, proposed: Local?, hour: Hour }
 
-test "each check and preview agrees with a plain model, as the files and the time change" (
+test "each reply agrees with a plain model, as the files and the time change" (
   world: World,
   listings: List<ListingDraw>,
   is_crowded: Bool,
@@ -693,6 +704,9 @@ test "each check and preview agrees with a plain model, as the files and the tim
 
 // The clock has run on since the hour began, but records only expire on the hour.
 fn Model.expect_replies(self, prefix: Prefix, origin: u32) {
+  expired = @published.count(each => each.expires is some(moment) and moment <= worlds.at(@hour))
+  expect counts() == ("{@published.size}", "{expired}")
+
   current = plain.judge(prefix, origin, @published, @local, worlds.at(@hour))
   check = json.parse(ask("check c {prefix.written()} {origin}"))
   expect_route(check.root(), "c", prefix, origin)

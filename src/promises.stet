@@ -86,7 +86,7 @@ spec fn is_judged(
   local: Exceptions,
   now: Moment,
 ) -> Bool {
-  published = snapshot.published.contents.value
+  published = snapshot.published.contents.index
   verdicts.keeps_the_rules(judgment, route, published, local, now)
     and verdicts.judge(route, published, local, now) returns _
     and verdicts.judge(route, published, local, now) == judgment

@@ -33,6 +33,7 @@ data RefusalReply is Json { id: Id, error: Text, message: Text }
 data StatusReply {
   id: Id,
   authorizations: Int,
+  authorizations_expired: Int,
   authorizations_loaded: Moment,
   filters: Int,
   assertions: Int,
@@ -108,12 +109,13 @@ pub spec fn is_status(text: [u8], id: Id) -> Bool {
   any reply: StatusReply { json.means(text, reply) and reply.id == id }
 }
 
-pub fn status(id: Id, snapshot: Snapshot) -> Text {
+pub fn status(id: Id, snapshot: Snapshot, now: Moment) -> Text {
   claim is_status(result, id)
 
   line(StatusReply {
     id,
-    authorizations: snapshot.published.contents.size,
+    authorizations: snapshot.published.contents.index.size,
+    authorizations_expired: snapshot.published.contents.count_expired(now),
     authorizations_loaded: snapshot.published.at,
     filters: snapshot.local.contents.filters.size,
     assertions: snapshot.local.contents.assertions.size,

@@ -97,6 +97,7 @@ test "the deciding records and a status fit, with the longest value in every fie
   longest_status = StatusReply {
     id: longest_id,
     authorizations: Int.min_value(),
+    authorizations_expired: Int.min_value(),
     authorizations_loaded: longest_moment,
     filters: Int.min_value(),
     assertions: Int.min_value(),

@@ -119,7 +119,7 @@ fn answer(request: Request, pending_file: Path?) -> Text fails Refusal {
     }
     :status => {
       if not request.arguments.is_empty() { fail :bad_arguments }
-      replies.status(request.id, Installed.snapshot())
+      replies.status(request.id, Installed.snapshot(), Clock.now())
     }
   }
 }

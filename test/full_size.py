@@ -5,6 +5,7 @@ import json
 import os
 import random
 import socket
+import statistics
 import subprocess
 import time
 
@@ -12,6 +13,8 @@ IPV4_COUNT = 750_000
 IPV6_COUNT = 200_000
 CROWD_SIZE = 50_000  # authorizations for one block, as a hostile holder could publish
 EXCEPTION_COUNT = 1_000  # of each kind
+EXPIRED_COUNT = 50_000  # of the IPv4 blocks, the last
+FLOOD_SIZE = 100  # status requests that are ahead of a check
 CROWDED = "203.0.113.0/24"
 
 
@@ -25,6 +28,12 @@ def ipv6(n, length=48):
 
 def roa(prefix, asn, max_length):
     return {"prefix": prefix, "asn": asn, "maxLength": max_length}
+
+
+def dated(n):
+    """Each IPv4 authorization has an expiry of its own, and they're in no order."""
+    earliest = 1_000_000_000 if n >= IPV4_COUNT - EXPIRED_COUNT else 100_000_000_000
+    return {**roa(ipv4(n), n + 1, 24), "expires": earliest + n * 7919 % IPV4_COUNT}
 
 
 def install(name, contents):
@@ -49,7 +58,9 @@ def expect_verdict(prefix, asn, verdict):
 def check_ordinary_routes():
     rng = random.Random(1)
     for _ in range(3_000):
-        n = rng.randrange(IPV4_COUNT)
+        n = rng.randrange(IPV4_COUNT - EXPIRED_COUNT, IPV4_COUNT)
+        expect_verdict(ipv4(n), n + 1, "unknown")
+        n = rng.randrange(IPV4_COUNT - EXPIRED_COUNT)
         expect_verdict(ipv4(n), n + 1, "valid")
         expect_verdict(ipv4(n, 25), n + 1, "invalid")
         expect_verdict(ipv4(n + IPV4_COUNT), n + 1, "unknown")
@@ -84,6 +95,29 @@ def check_largest_request():
     assert reply["pending"]["verdict"] == "invalid", reply
 
 
+def time_checks_behind(request):
+    """Returns the median time for a check that's sent right after a flood of this request."""
+    times = []
+    for _ in range(50):
+        began = time.monotonic()
+        for _ in range(FLOOD_SIZE):
+            client.send(request.encode())
+        client.send(f"check last {ipv4(0)} 1".encode())
+        for _ in range(FLOOD_SIZE + 1):
+            if json.loads(client.recv(65536))["id"] == "last":
+                times.append(time.monotonic() - began)
+    return statistics.median(times)
+
+
+def check_status_flood():
+    """A status costs about what a check does, and far less than going through the entries."""
+    reply = ask("status q")
+    assert (reply["authorizations"], reply["authorizationsExpired"]) == (len(roas), EXPIRED_COUNT)
+    behind_checks = time_checks_behind(f"check q {ipv4(1)} 2")
+    behind_statuses = time_checks_behind("status q")
+    assert behind_statuses < 10 * behind_checks, (behind_statuses, behind_checks)
+
+
 def check_reload():
     """Queries go on throughout, and see the old authorizations until they see the new."""
     install("roas.json", {"roas": roas + [roa("198.51.100.0/24", 7, 24)]})
@@ -95,7 +129,7 @@ def check_reload():
 
 
 roas = (
-    [roa(ipv4(n), n + 1, 24) for n in range(IPV4_COUNT)]
+    [dated(n) for n in range(IPV4_COUNT)]
     + [roa(ipv6(n), f"AS{n + 1}", 64) for n in range(IPV6_COUNT)]
     + [roa(CROWDED, n + 1, 24) for n in range(CROWD_SIZE)]
 )
@@ -114,7 +148,8 @@ try:
     client.send(b"status q".ljust(8000))
 
     for check in [
-        check_ordinary_routes, check_crowded_block, check_previews, check_largest_request, check_reload
+        check_ordinary_routes, check_crowded_block, check_previews, check_largest_request,
+        check_status_flood, check_reload,
     ]:
         began = time.monotonic()
         check()
