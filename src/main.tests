@@ -255,6 +255,25 @@ test "an export may last until the end of 9999, or have expired altogether" {
   })
 }
 
+test "an export with no entries doesn't replace a good one" {
+  with_dated_server(() => {
+    scenarios.wait(3s)
+    since = checkpoint()
+    reload_config([("roas.json", `{"roas":[]}`)])
+    scenarios.wait(3s)
+    expect counts() == ("4", "2")
+    expect_dated_answers()
+    expect since.was_logged("roas.json: it has no authorizations")
+  })
+}
+
+test "the server doesn't start on an export with no entries" {
+  files: [(Str, [u8])] = [("roas.json", `{"roas":[]}`), ("local.json", `{}`)]
+  scenarios.run(main, autostart: false, files: files, () => {
+    expect scenarios.start_command(arguments).wait_for_exit(1s) == 2
+  })
+}
+
 test "the longest request is answered when its exceptions expire after the year 9999" {
   id = "i".repeat(64)
   prefix = "ffff:ffff:ffff:ffff:ffff:ffff:ffff:ffff/128"
