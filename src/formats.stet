@@ -37,12 +37,13 @@ spec fn is_published(entry: AuthorizationEntry, loaded: Published) -> Bool {
     }
 }
 
-// Whether the file is well formed and has just these authorizations, in this order.
+// Whether the file is well formed, isn't empty, and has just these authorizations, in this order.
 pub spec fn lists_authorizations(contents: [u8], loaded: [Published]) -> Bool {
   any file: AuthorizationsFile {
     is_utf8(json.unmarked(contents))
       and json.means(json.unmarked(contents), file)
       and file.roas.size == loaded.size
+      and loaded.size > 0
       and every at, entry in file.roas { is_published(entry, loaded[at]) }
   }
 }

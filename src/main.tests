@@ -687,8 +687,8 @@ test "each reply agrees with a plain model, as the files and the time change" (
     for step in [Step.move_to(0)] + steps + [Step.install_pending] {
       match step {
         :publish(draws) => {
-          model.published = world.listings(draws)
-          reload_config([("roas.json", style.authorizations_file(model.published))])
+          if not draws.is_empty() { model.published = world.listings(draws) }
+          reload_config([("roas.json", style.authorizations_file(world.listings(draws)))])
         }
         :propose(draw) => {
           model.proposed = world.local(draw)
