@@ -9,9 +9,6 @@
   one. So a filter can cost a route its valid verdict, but no exception sets a verdict directly.
 - **Does an authorization for AS0 match a route from AS0?** SPEC.md makes no exception for it. Here
   it covers its block and matches nothing, as RFC 6483 and RFC 6811 say.
-- **Should an export with no authorizations be refused?** Here `{"roas":[]}` is a good file. So if a
-  validator writes one by mistake, every route that no assertion covers becomes unknown, and only a
-  warning in the log says that the file shrank.
 - **Should an expiry past the year 9999 be refused?** Here it's accepted, and a client that insists
   on RFC 3339 can't read it in a reply.
 

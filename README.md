@@ -58,7 +58,8 @@ has one only if filters removed all that covered it. `others` has as many of the
 **Authorizations** are a `roas` list as RPKI validators export it, like
 [example/roas.json](example/roas.json). An entry may have an `expires`, in whole seconds since 1970
 UTC, from 0 to 253402300799. From that moment on, with no reload, checks and previews treat the
-entry as if it weren't in the file, even if another repeats it. Other members are ignored.
+entry as if it weren't in the file, even if another repeats it. Other members are ignored. An
+export with no entries is a bad file, but one whose entries have all expired is good.
 
 **Exceptions,** installed or pending, look like [example/pending.json](example/pending.json). Each
 needs an `id`, a `prefix` and an `expires` time, and unknown members are refused. As in SLURM
@@ -96,7 +97,8 @@ watch the times in `status`.
 
 **Proved of the files:**
 - What's loaded, at the start, in a reload or for a preview, has exactly the entries of one
-  well-formed file, with none lost, added or changed. A well-formed file always parses.
+  well-formed file, with none lost, added or changed. A well-formed file always parses, and an
+  export with no entries never does.
 - Only a reload changes the installed authorizations or exceptions, and no request does.
 
 **Checked at run time:** that a verdict's deciding records fit in a datagram. If they didn't, the

@@ -55,6 +55,9 @@ pub fn parse_authorizations(contents: [u8]) -> List<Published> fails BadFile {
   }
 
   file = json.decode<AuthorizationsFile>(contents) catch e { fail BadFile { reason: "{e}" } }
+
+  // The RPKI is never empty, so the validator has slipped, and every hijack would become unknown.
+  if file.roas.is_empty() { fail BadFile { reason: "it has no authorizations" } }
   file.roas.map(checked_published)
 }
 

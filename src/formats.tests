@@ -115,7 +115,12 @@ test "the authorizations that are loaded are exactly those that were written" (
     Listing { grant: draw.grant(), expires: expires.map(seconds => Moment.from_seconds(seconds)) }
   })
 
-  expect parse_authorizations(style.authorizations_file(written)).map(listing_of) == written
+  file = style.authorizations_file(written)
+  if written.is_empty() {
+    expect parse_authorizations(file) fails BadFile { .. }
+  } else {
+    expect parse_authorizations(file).map(listing_of) == written
+  }
 }
 
 fn listing_of(entry: Published) -> Listing {

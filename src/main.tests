@@ -263,7 +263,7 @@ test "an export with no entries doesn't replace a good one" {
     scenarios.wait(3s)
     expect counts() == ("4", "2")
     expect_dated_answers()
-    expect since.was_logged("roas.json: it has no authorizations")
+    expect since.was_logged(`"roas.json": it has no authorizations`)
   })
 }
 
@@ -664,6 +664,9 @@ type Step =
   | cut_short_pending(LocalDraw)
   | move_to(Hour)
 
+// The server doesn't start on an empty export.
+type FirstListings = List<ListingDraw> where it.size > 0
+
 type Steps = List<Step> where it.size <= 8
 
 // What a server ought to be going by. `proposed` is none if the pending file is damaged.
@@ -671,7 +674,7 @@ data Model { published: List<Listing>, local: Local, proposed: Local?, hour: Hou
 
 test "each reply agrees with a plain model, as the files and the time change" (
   world: World,
-  listings: List<ListingDraw>,
+  listings: FirstListings,
   is_crowded: Bool,
   first: LocalDraw,
   steps: Steps,

@@ -39,7 +39,7 @@ def expect_refusal_of(make):
     os.remove("next.json")
 
 
-install("roas.json", {"roas": []})
+install("roas.json", {"roas": [{"prefix": "2001:db8::/32", "asn": 1, "maxLength": 32}]})
 options = ["--listen", "127.0.0.1:0", "--authorizations", "roas.json", "--pending", "next.json"]
 server = subprocess.Popen([os.environ["PROGRAM"], *options], stdout=subprocess.PIPE, text=True)
 try:
