@@ -1,4 +1,5 @@
 // These tests run the real main on a simulated network, disk and clock.
+import io
 import json
 import sim
 import tasks
@@ -367,6 +368,55 @@ test "status says how much is loaded, and when it was" {
   })
 }
 
+// Returns the state of the export, and that of the exceptions.
+fn states() -> (Text, Text) {
+  reply = ask("status q")
+  (field(reply, "authorizationsState"), field(reply, "exceptionsState"))
+}
+
+// The file keeps its size and time.
+fn rename(from: Path, to: Path) {
+  scenarios.main_host().run_function(() => {
+    io.rename(from, to) catch _ { panic("the file is there") }
+  })
+}
+
+test "an export is failed from a bad reload until the same good one is renamed back" {
+  with_dated_server(() => {
+    scenarios.wait(3s)
+    expect states() == ("ok", "ok")
+
+    scenarios.write_file("staged.json", `{"roas":[]}`)
+    rename("roas.json", "first.json")
+    rename("staged.json", "roas.json")
+    scenarios.wait(each(3s, 5m))
+    expect states() == ("failed", "ok")
+    expect counts() == ("4", "2")
+    expect_dated_answers()
+
+    rename("first.json", "roas.json")
+    scenarios.wait(3s)
+    expect states() == ("ok", "ok")
+  })
+}
+
+test "the exceptions stay failed when a new export loads, until they're good themselves" {
+  with_dated_server(() => {
+    scenarios.write_file("local.json", "\{")
+    scenarios.wait(3s)
+    expect states() == ("ok", "failed")
+
+    scenarios.write_file("roas.json", dated_roas)
+    scenarios.wait(3s)
+    expect counts() == ("3", "2")
+    expect states() == ("ok", "failed")
+
+    scenarios.write_file("local.json", `{}`)
+    scenarios.wait(3s)
+    expect states() == ("ok", "ok")
+  })
+}
+
 test "a preview changes no real verdict, and foretells the answer once the file is installed" {
   with_server(assertion_file, () => {
     before = ask("check q 192.0.2.0/24 64510")
@@ -605,6 +655,10 @@ test "files that no option names aren't used" {
   scenarios.run(main, settings: settings, files: files, () => {
     expect verdict("192.0.2.0/24 64510") == "invalid"
     expect field(ask("preview q 192.0.2.0/24 64510"), "error") == "no_pending_file"
+
+    reload_config([("local.json", "oops")])
+    scenarios.wait(12s)
+    expect states() == ("ok", "ok")
   })
 }
 
