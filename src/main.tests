@@ -417,6 +417,63 @@ test "the exceptions stay failed when a new export loads, until they're good the
   })
 }
 
+table Target | file: Str    | good: Str {
+  export     | "roas.json"  | roas
+  local      | "local.json" | assertion_file
+  proposal   | "next.json"  | filter_file
+}
+
+type Version = good | cut_short | empty | removed | folder
+
+data Change { target: Target, version: Version, sends_sighup: Bool }
+
+fn Change.make(self) {
+  name = @target.file
+  scenarios.main_host().run_function(() => {
+    io.remove_tree("./{name}") catch _ { panic("the disk works") }
+  })
+
+  match @version {
+    :good => scenarios.write_file(name, @target.good)
+    :cut_short => scenarios.write_file(name, @target.good.trim_suffix("\}"))
+    :empty => scenarios.write_file(name, "")
+    :removed => {}
+    :folder => scenarios.write_file("{name}/inside", "")
+  }
+
+  if @sends_sighup { reload_config([]) }
+}
+
+type Changes = List<Change> where it.size <= 6
+
+// Makes each change in turn. A file is failed just when its latest version isn't good.
+fn expect_states_after(changes: [Change]) {
+  var expected = Map.of(Target.all, target => (target, "ok"[..]))
+  for change in changes {
+    change.make()
+    expected[change.target] = if change.version is :good { "ok" } else { "failed" }
+    scenarios.wait(3s)
+    expect states() == (expected[:export], expected[:local])
+  }
+}
+
+test "each file's state follows its latest version, whatever came before" (changes: Changes) {
+  with_server(() => expect_states_after(changes))
+}
+
+test "each way to fail is seen and can be mended, even just after the start" {
+  change = Change {
+    target: each(Target.all),
+    version: each(Version.all),
+    sends_sighup: each(false, true),
+  }
+
+  with_server(() => {
+    scenarios.wait(each(0s, 3s))
+    expect_states_after([change, Change { ..change, version: :good }])
+  })
+}
+
 test "a preview changes no real verdict, and foretells the answer once the file is installed" {
   with_server(assertion_file, () => {
     before = ask("check q 192.0.2.0/24 64510")
