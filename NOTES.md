@@ -50,5 +50,7 @@
 - Previews take turns to read the pending file. One that waits over a second is refused as `busy`,
   and so is one that finds 4,096 others in line.
 - Removing or emptying the exceptions file keeps its exceptions in force. To drop them, write `{}`.
+- A file that's removed or emptied is `failed`, and so is one that changes for five seconds on end.
+- A file that's a pipe, as with `<(…)`, loads only at the start. SIGHUP makes it `failed` for good.
 - The exit code is 0 after SIGTERM, even while the first files are loading. It's 2 for a bad option
   or file, and 1 if the socket fails.

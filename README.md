@@ -41,7 +41,7 @@ Each request is one datagram of words, and each reply is one datagram of JSON. N
 |-|-|
 | `check ID PREFIX ASN` | The answer, under `current` |
 | `preview ID PREFIX ASN` | That, and under `pending` the answer if the pending file replaced the exceptions |
-| `status ID` | How many records are loaded, how many authorizations have expired, and when each file was last loaded |
+| `status ID` | How many records are loaded, and whether each file is loading |
 
 You choose the ID, and the reply repeats it. It's 1 to 64 letters, digits, dots, dashes or
 underscores. A datagram that doesn't begin with a verb and an ID gets no reply. A request that can't
@@ -53,6 +53,16 @@ The evidence is the authorizations that cover the route. Each one's `finding` is
 `deciding` is a match for a valid route, and the nearest miss for an invalid one. An unknown route
 has one only if filters removed all that covered it. `others` has as many of the rest as fit, and
 `omitted` counts those that didn't.
+
+A status counts every entry, expired or not, in `authorizations`, `filters` and `assertions`.
+`authorizationsExpired` counts the authorizations that have expired by now. `authorizationsLoaded`
+and `exceptionsLoaded` say when each file was last loaded, and `authorizationsState` and
+`exceptionsState` are each one of these. The pending file affects neither.
+
+| State | Meaning |
+|-|-|
+| `failed` | A reload has failed, and no good version has been put to use since. |
+| `ok` | Anything else, as when there's no `--exceptions`. |
 
 ## Files
 **Authorizations** are a `roas` list as RPKI validators export it, like

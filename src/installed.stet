@@ -6,6 +6,7 @@ import tasks
 import ./exceptions { Exceptions }
 import ./exports { Export }
 import ./formats { BadFile }
+import ./health { Health, Observer, Source }
 import ./routes { Route }
 import ./verdicts { Judgment }
 
@@ -73,48 +74,78 @@ pub fn Files.watch(self) {
   }
 
   _ = tasks.all(
-    () => watch_file(@authorizations, load_published, loaded => Installed.set_published(loaded)),
+    () => watch_file(
+      :authorizations,
+      @authorizations,
+      load_published,
+      loaded => Installed.set_published(loaded),
+    ),
     () => {
       path = @exceptions else return
-      watch_file(path, load_local, loaded => Installed.set_local(loaded))
+      watch_file(:exceptions, path, load_local, loaded => Installed.set_local(loaded))
     },
   )
 }
 
 // If the file's disk hangs, only this task waits for it, and the last good version stays in use.
 fn watch_file<T: Owned>(
+  source: Source,
   path: Path,
   reload: concurrent fn(Path) -> T fails settings.Invalid | io.Error,
   install: concurrent fn(take T),
 ) {
   cores.without_blocking(() => {
-    settings.on_reload([path], check_interval, _ => reload(path), install)
+    // `on_reload` leaves alone a file that's empty when it begins, but this one loaded before that.
+    if was_emptied(path) {
+      Log.line("{source.option}: {path.display()}: it's empty, so the last good version stays")
+      Health.set_failed(source, true)
+    }
+
+    with Log = Observer { source } {
+      settings.on_reload(
+        [path],
+        check_interval,
+        _ => reload(path) catch e {
+          Health.set_failed(source, true)
+          fail e
+        },
+        loaded => {
+          install(loaded)
+          Health.set_failed(source, false)
+        },
+      )
+    }
   }) catch cores.Interrupted(_) {}
+}
+
+fn was_emptied(path: Path) -> Bool {
+  stat = io.stat(path) catch _ { return false }
+  stat is some(found) and found.kind is :file and found.size == 0
 }
 
 fn load_published(path: Path) -> Loaded<Export> {
   claim if succeeds { holds_authorizations(path, result.contents.value) }
 
-  load("--authorizations", path, bytes => Export.of(formats.parse_authorizations(bytes)))
+  load(:authorizations, path, bytes => Export.of(formats.parse_authorizations(bytes)))
 }
 
 fn load_local(path: Path) -> Loaded<Exceptions> {
   claim if succeeds { formats.was_read_from(path, result.contents.value) }
 
-  load("--exceptions", path, formats.parse_exceptions)
+  load(:exceptions, path, formats.parse_exceptions)
 }
 
 // Parses on another core, so that queries are still answered while a large file loads.
 fn load<T: Copy + Owned>(
-  option: Literal,
+  source: Source,
   path: Path,
   parse: pure fn([u8]) -> T fails BadFile,
 ) -> Loaded<T> {
   bytes = io.read(path)
   parsed = cores.compute(() => Frozen.of(parse(bytes))) catch e {
-    fail settings.invalid(option, "{path.display()}: {e.reason}")
+    fail settings.invalid(source.option, "{path.display()}: {e.reason}")
   }
 
-  contents = parsed else fail settings.invalid(option, "loading was interrupted")
+  contents = parsed else fail settings.invalid(source.option, "loading was interrupted")
   Loaded { contents, at: Clock.now() }
 }

@@ -7,6 +7,7 @@ import net
 import semaphore
 import serving
 import tasks
+import ./health { Health }
 import ./installed { Installed }
 import ./pending { LastParse, ParseCache, PlaceInLine, ReadingTurn }
 import ./server
@@ -53,6 +54,7 @@ fn main() -> u8 {
 
   config = server.Config { allowed: options.allow, pending_file: options.pending?.path() }
   with Installed = take snapshot,
+      Health = health.Board(),
       LastParse = ParseCache {},
       ReadingTurn = semaphore.Semaphore(1),
       PlaceInLine = semaphore.Semaphore(pending.max_in_line) {

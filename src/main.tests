@@ -313,7 +313,7 @@ test "the last good files stay in use if they're damaged or removed" {
     scenarios.wait(3s)
     before = ask("status q")
     since = checkpoint()
-    name = each("roas.json", "local.json")
+    (name, state) = each(("roas.json", "authorizationsState"), ("local.json", "exceptionsState"))
     match each(0..3) {
       0 => scenarios.remove_file(name)
       1 => scenarios.write_file(name, "")
@@ -322,7 +322,7 @@ test "the last good files stay in use if they're damaged or removed" {
 
     scenarios.wait(5s)
     expect since.was_logged(name)
-    expect ask("status q") == before
+    expect ask("status q") == before.replace("{state}\":\"ok", "{state}\":\"failed")
     expect verdict("192.0.2.0/24 64500") == "valid"
     expect verdict("192.0.2.0/24 64510") == "valid"
     expect verdict("192.0.2.0/24 7") == "invalid"
@@ -459,6 +459,34 @@ fn expect_states_after(changes: [Change]) {
 
 test "each file's state follows its latest version, whatever came before" (changes: Changes) {
   with_server(() => expect_states_after(changes))
+}
+
+test "a file that keeps changing has failed, though each version is good" {
+  with_server(() => {
+    scenarios.wait(3s)
+    for padding in 1..20 {
+      scenarios.write_file("roas.json", roas + " ".repeat(padding))
+      scenarios.wait(400ms)
+    }
+
+    expect states() == ("failed", "ok")
+    scenarios.wait(3s)
+    expect states() == ("ok", "ok")
+  })
+}
+
+test "an export that's spoiled while the server is still starting has failed" {
+  scenarios.run(main, autostart: false, files: [("roas.json", roas), ("local.json", `{}`)], () => {
+    scenarios.set_disk_fault(:stalled("local.json"))
+    _ = scenarios.start_command(arguments)
+    scenarios.wait(1s)
+    Change { target: :export, version: each(Version.all[1..]), sends_sighup: false }.make()
+    scenarios.set_disk_fault(:ok)
+    scenarios.wait(3s)
+    expect states() == ("failed", "ok")
+    expect verdict("192.0.2.0/24 64500") == "valid"
+    expect_states_after([Change { target: :export, version: :good, sends_sighup: false }])
+  })
 }
 
 test "each way to fail is seen and can be mended, even just after the start" {

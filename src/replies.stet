@@ -1,6 +1,7 @@
 // Writes replies, each of which is one line of JSON that fits in a datagram.
 import json { Json }
 import ./exceptions { Exception }
+import ./health { State, States }
 import ./ids { Id }
 import ./installed { Snapshot }
 import ./requests { Refusal }
@@ -35,9 +36,11 @@ data StatusReply {
   authorizations: Int,
   authorizations_expired: Int,
   authorizations_loaded: Moment,
+  authorizations_state: State,
   filters: Int,
   assertions: Int,
   exceptions_loaded: Moment,
+  exceptions_state: State,
 }
 
 StatusReply is Json { casing = :camel }
@@ -109,7 +112,7 @@ pub spec fn is_status(text: [u8], id: Id) -> Bool {
   any reply: StatusReply { json.means(text, reply) and reply.id == id }
 }
 
-pub fn status(id: Id, snapshot: Snapshot, now: Moment) -> Text {
+pub fn status(id: Id, snapshot: Snapshot, states: States, now: Moment) -> Text {
   claim is_status(result, id)
 
   line(StatusReply {
@@ -117,9 +120,11 @@ pub fn status(id: Id, snapshot: Snapshot, now: Moment) -> Text {
     authorizations: snapshot.published.contents.index.size,
     authorizations_expired: snapshot.published.contents.count_expired(now),
     authorizations_loaded: snapshot.published.at,
+    authorizations_state: states.authorizations,
     filters: snapshot.local.contents.filters.size,
     assertions: snapshot.local.contents.assertions.size,
     exceptions_loaded: snapshot.local.at,
+    exceptions_state: states.exceptions,
   })
 }
 

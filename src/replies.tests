@@ -94,14 +94,17 @@ fn longest_bare_reply() -> VerdictReply {
 test "the deciding records and a status fit, with the longest value in every field" {
   expect line(longest_bare_reply()).size <= 1232
 
+  longest_state = State.all.max_by(state => state.name.size) else panic("there are states")
   longest_status = StatusReply {
     id: longest_id,
     authorizations: Int.min_value(),
     authorizations_expired: Int.min_value(),
     authorizations_loaded: longest_moment,
+    authorizations_state: longest_state,
     filters: Int.min_value(),
     assertions: Int.min_value(),
     exceptions_loaded: longest_moment,
+    exceptions_state: longest_state,
   }
 
   expect line(longest_status).size <= 1232

@@ -2,6 +2,7 @@
 import addr
 import net
 import tasks
+import ./health { Health }
 import ./installed { Installed }
 import ./pending
 import ./promises { is_answer_to, is_reply_to, is_welcome, may_be_refused }
@@ -119,7 +120,10 @@ fn answer(request: Request, pending_file: Path?) -> Text fails Refusal {
     }
     :status => {
       if not request.arguments.is_empty() { fail :bad_arguments }
-      replies.status(request.id, Installed.snapshot(), Clock.now())
+
+      // A file is installed before it's called ok, so in this order an ok never has older counts.
+      states = Health.states()
+      replies.status(request.id, Installed.snapshot(), states, Clock.now())
     }
   }
 }
