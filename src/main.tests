@@ -639,6 +639,29 @@ test "whichever file hangs, checks are answered, and the other files are still r
   })
 }
 
+fn count_stalls(since: scenarios.Checkpoint, name: Str) -> Int {
+  since.log_lines().count(line => line.contains("stalled") and line.contains(name))
+}
+
+test "an export whose disk hangs is stalled, is logged once, and loads when the disk answers" {
+  with_dated_server(() => {
+    scenarios.wait(3s)
+    since = checkpoint()
+    scenarios.write_file("roas.json", dated_roas)
+    scenarios.set_disk_fault(:stalled("roas.json"))
+    scenarios.wait(12s)
+    expect states() == ("stalled", "ok")
+    expect verdict("2001:db8:7::/48 64500") == "valid"
+
+    scenarios.wait(8s)
+    scenarios.set_disk_fault(:ok)
+    scenarios.wait(3s)
+    expect states() == ("ok", "ok")
+    expect verdict("2001:db8:7::/48 64500") == "unknown"
+    expect count_stalls(since, "roas.json") == 1
+  })
+}
+
 test "a file that hung is used again once its disk comes back" {
   with_server(() => {
     hang(file_names[each(0..3)])
