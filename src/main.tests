@@ -425,7 +425,14 @@ table Target | file: Str    | good: Str {
 
 type Version = good | cut_short | empty | removed | folder
 
-data Change { target: Target, version: Version, sends_sighup: Bool }
+// How long the file's disk hangs right after a change. The longest outlasts a read's time limit.
+table Hang | length: Duration | is_stall: Bool {
+  brief    | 4900ms           | false
+  long     | 11s              | true
+  endless  | 5m               | true
+}
+
+data Change { target: Target, version: Version, sends_sighup: Bool = false, hang: Hang? = none }
 
 fn Change.make(self) {
   name = @target.file
@@ -441,24 +448,48 @@ fn Change.make(self) {
     :folder => scenarios.write_file("{name}/inside", "")
   }
 
+  if @hang is not none { scenarios.set_disk_fault(:stalled(name), optional: true) }
   if @sends_sighup { reload_config([]) }
 }
 
-type Changes = List<Change> where it.size <= 6
+// A simulated disk can only hang at a file that's there.
+type PossibleChange = Change where it.hang is none or it.version is not :removed
 
-// Makes each change in turn. A file is failed just when its latest version isn't good.
+type Changes = List<PossibleChange> where it.size <= 6
+
+// Makes each change in turn. A file is stalled just while a long hang lasts, and otherwise failed
+// just when its latest version isn't good.
 fn expect_states_after(changes: [Change]) {
   var expected = Map.of(Target.all, target => (target, "ok"[..]))
   for change in changes {
+    since = checkpoint()
     change.make()
+    if change.hang is some(hang) {
+      if hang.is_stall { expected[change.target] = "stalled" }
+      scenarios.wait(hang.length)
+      expect states() == (expected[:export], expected[:local])
+      scenarios.set_disk_fault(:ok)
+    }
+
     expected[change.target] = if change.version is :good { "ok" } else { "failed" }
     scenarios.wait(3s)
     expect states() == (expected[:export], expected[:local])
+    for target in [Target.export, Target.local] {
+      was_stalled = target == change.target and change.hang is some(hang) and hang.is_stall
+      expect count_stalls(since, target.file) == Int(was_stalled)
+    }
   }
 }
 
 test "each file's state follows its latest version, whatever came before" (changes: Changes) {
   with_server(() => expect_states_after(changes))
+}
+
+test "each hang of each file is seen for what it is, whether or not the file had failed" {
+  target = each(Target.all)
+  first = Change { target, version: each(Version.good, Version.cut_short) }
+  hung = Change { target, version: :good, sends_sighup: each(false, true), hang: each(Hang.all) }
+  with_server(() => expect_states_after([first, hung, hung]))
 }
 
 test "a file that keeps changing has failed, though each version is good" {
@@ -480,12 +511,12 @@ test "an export that's spoiled while the server is still starting has failed" {
     scenarios.set_disk_fault(:stalled("local.json"))
     _ = scenarios.start_command(arguments)
     scenarios.wait(1s)
-    Change { target: :export, version: each(Version.all[1..]), sends_sighup: false }.make()
+    Change { target: :export, version: each(Version.all[1..]) }.make()
     scenarios.set_disk_fault(:ok)
     scenarios.wait(3s)
     expect states() == ("failed", "ok")
     expect verdict("192.0.2.0/24 64500") == "valid"
-    expect_states_after([Change { target: :export, version: :good, sends_sighup: false }])
+    expect_states_after([Change { target: :export, version: :good }])
   })
 }
 
@@ -659,6 +690,34 @@ test "an export whose disk hangs is stalled, is logged once, and loads when the 
     expect states() == ("ok", "ok")
     expect verdict("2001:db8:7::/48 64500") == "unknown"
     expect count_stalls(since, "roas.json") == 1
+  })
+}
+
+test "a hang before the server is listening is logged once too, and only of the file that hangs" {
+  scenarios.run(main, autostart: false, files: [("roas.json", roas), ("local.json", `{}`)], () => {
+    name = each("roas.json", "local.json")
+    scenarios.set_disk_fault(:stalled(name))
+    process = scenarios.start_command(arguments)
+    scenarios.wait(each(11s, 5m))
+    scenarios.set_disk_fault(:ok)
+    scenarios.wait(3s)
+    expect states() == ("ok", "ok")
+    stalls = process.stderr().lines().filter(line => line.contains("stalled"))
+    expect stalls.size == 1 and stalls[0].contains(name)
+  })
+}
+
+test "files on one hung disk are each stalled, as every client that asks is told" {
+  files: [(Str, [u8])] = [("disk/roas.json", roas), ("disk/local.json", `{}`)]
+  settings = arguments.replace("roas.json", "disk/roas.json").replace("local", "disk/local")
+  scenarios.run(main, settings: settings.words().list(), files: files, () => {
+    scenarios.wait(3s)
+    since = checkpoint()
+    scenarios.set_disk_fault(:stalled("disk"))
+    scenarios.wait(11s)
+    replies = simulate(only: [], () => tasks.map_index(3, i => ask("status q", "client-{i}")))
+    for reply in replies { expect reply.count(`State":"stalled"`) == 2 }
+    expect count_stalls(since, "roas.json") == 1 and count_stalls(since, "local.json") == 1
   })
 }
 
