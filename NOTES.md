@@ -52,5 +52,6 @@
 - Removing or emptying the exceptions file keeps its exceptions in force. To drop them, write `{}`.
 - A file that's removed or emptied is `failed`, and so is one that changes for five seconds on end.
 - A file that's a pipe, as with `<(…)`, loads only at the start. SIGHUP makes it `failed` for good.
+- A stall is logged even before the server is listening. Time spent parsing is never a stall.
 - The exit code is 0 after SIGTERM, even while the first files are loading. It's 2 for a bad option
   or file, and 1 if the socket fails.

@@ -61,7 +61,8 @@ and `exceptionsLoaded` say when each file was last loaded, and `authorizationsSt
 
 | State | Meaning |
 |-|-|
-| `failed` | A reload has failed, and no good version has been put to use since. |
+| `stalled` | Looking at or reading the file has been waiting on its disk for over 5 seconds. |
+| `failed` | Otherwise, a reload has failed, and no good version has been put to use since. |
 | `ok` | Anything else, as when there's no `--exceptions`. |
 
 ## Files
@@ -82,8 +83,8 @@ last good version. Replace a file by renaming a new one over it, since a change 
 its size and time, as `cp -p` may, goes unnoticed until SIGHUP. The pending file is read for every
 preview. A million authorizations load in about a second and take 260 MB, or 480 MB during a reload.
 
-If a file's disk hangs, checks are still answered from the last good version. Nothing is logged, so
-watch the times in `status`.
+If a file's disk hangs, checks are still answered from the last good version. Each stall is logged
+once, and nothing is abandoned: the file loads when the disk answers.
 
 ## How far it's checked
 **Proved of each reply that's sent** (src/promises.stet), for any datagram, files and time:
@@ -131,8 +132,11 @@ These are only tested:
   until then.
 - That a preview gets its turn, and reads the pending file in time.
 - That neither a flood of previews nor a crowd of filters keeps checks waiting.
+- Each file's state, and that a stall is logged once. Generated runs of good files, bad files and
+  hangs check these, and that the server still follows what the library's reloader is doing.
 - That a hung disk stops neither checks, nor the other file's reloads, nor a shutdown.
 
 test/full_size.py, which needs Python 3, runs the built server on a million authorizations.
-test/crowds.py times it on 100,000 authorizations and filters that all cover one route, and
-test/special_files.py gives it pipes and devices as the pending file.
+test/crowds.py times it on 100,000 authorizations and filters that all cover one route.
+test/special_files.py gives it pipes and devices as the pending file. test/hung_disk.py, which needs
+Linux, hangs its export.

@@ -1,20 +1,28 @@
 // Whether each installed file is loading, as `status` reports it.
+import net { Reload }
 import system { LogRecord }
+
+// A longer wait for a file's disk is a stall.
+const max_wait = 5s
 
 pub table Source | option: Literal {
   authorizations | "--authorizations"
   exceptions     | "--exceptions"
 }
 
-pub type State = ok | failed
+pub type State = ok | failed | stalled
 
 pub data States { authorizations: State, exceptions: State }
 
-pub locked port Health = Board { states, set_failed }
+pub locked port Health = Board { states, set_failed, set_disk, notice_stall }
 
-data Progress { has_failed: Bool = false }
+// What the task that loads a file is doing about its disk.
+pub type DiskUse = idle | waiting(since: MonotonicTime) | stalled
+
+data Progress { has_failed: Bool = false, disk: DiskUse = :idle }
 
 fn Progress.state(self) -> State {
+  if @disk is :stalled { return :stalled }
   if @has_failed { :failed } else { :ok }
 }
 
@@ -33,15 +41,40 @@ pub fn Board.set_failed(edit self, source: Source, has_failed: Bool) {
   @files[Int(source)].has_failed = has_failed
 }
 
-// Follows `settings.on_reload` by the ports that it calls. It fails some reloads without asking for
-// the file to be read, as when the file is newly empty or keeps changing, and only its log says so.
+pub fn Board.set_disk(edit self, source: Source, disk: DiskUse) { @files[Int(source)].disk = disk }
+
+// Returns true once for each wait that has become a stall.
+pub fn Board.notice_stall(edit self, source: Source, now: MonotonicTime) -> Bool {
+  edit file = @files[Int(source)]
+  is_new = file.disk is :waiting(since) and now - since > max_wait
+  if is_new { file.disk = :stalled }
+  is_new
+}
+
+pub fn begin_wait(source: Source) { Health.set_disk(source, :waiting(Clock.monotonic())) }
+
+pub fn end_wait(source: Source) { Health.set_disk(source, :idle) }
+
+// Follows `settings.on_reload` by the ports that it calls, since it has no hooks of its own.
 pub data Observer { source: Source }
 
+// It fails some reloads without asking for the file to be read, as when the file is newly empty or
+// keeps changing, and only its log says so.
 pub Observer is Log {
   forward line, is_enabled
 
   fn record(self, record: LogRecord) {
     if record.level is some(:error) { Health.set_failed(@source, true) }
     Log.record(record)
+  }
+}
+
+// It rests by waiting for SIGHUP, and looks at the file whenever that wait ends.
+pub Observer is Reload {
+  fn wait(self, seen: Int) -> Reload.wait {
+    end_wait(@source)
+    outcome = Reload.wait(seen)
+    begin_wait(@source)
+    outcome
   }
 }

@@ -1,6 +1,7 @@
 // The authorizations and exceptions that real verdicts come from.
 import cores
 import io
+import net { Reload }
 import settings
 import tasks
 import ./exceptions { Exceptions }
@@ -87,6 +88,20 @@ pub fn Files.watch(self) {
   )
 }
 
+// Notices and logs each stall, until it's canceled. The task that's waiting for the disk can't.
+pub fn Files.report_stalls(self) {
+  while tasks.sleep(check_interval) is :woke {
+    report_stall(:authorizations, @authorizations)
+    if @exceptions is some(path) { report_stall(:exceptions, path) }
+  }
+}
+
+fn report_stall(source: Source, path: Path) {
+  if Health.notice_stall(source, Clock.monotonic()) {
+    Log.line("{source.option}: {path.display()}: stalled, waiting for its disk")
+  }
+}
+
 // If the file's disk hangs, only this task waits for it, and the last good version stays in use.
 fn watch_file<T: Owned>(
   source: Source,
@@ -95,19 +110,28 @@ fn watch_file<T: Owned>(
   install: concurrent fn(take T),
 ) {
   cores.without_blocking(() => {
+    health.begin_wait(source)
+
     // `on_reload` leaves alone a file that's empty when it begins, but this one loaded before that.
     if was_emptied(path) {
       Log.line("{source.option}: {path.display()}: it's empty, so the last good version stays")
       Health.set_failed(source, true)
     }
 
-    with Log = Observer { source } {
+    with Log, Reload = Observer { source } {
       settings.on_reload(
         [path],
         check_interval,
-        _ => reload(path) catch e {
-          Health.set_failed(source, true)
-          fail e
+        _ => {
+          // `on_reload` looks at the file again after each read, to see that it didn't change.
+          loaded = reload(path) catch e {
+            Health.set_failed(source, true)
+            health.begin_wait(source)
+            fail e
+          }
+
+          health.begin_wait(source)
+          loaded
         },
         loaded => {
           install(loaded)
@@ -141,7 +165,10 @@ fn load<T: Copy + Owned>(
   path: Path,
   parse: pure fn([u8]) -> T fails BadFile,
 ) -> Loaded<T> {
+  health.begin_wait(source)
   bytes = io.read(path)
+  health.end_wait(source)
+
   parsed = cores.compute(() => Frozen.of(parse(bytes))) catch e {
     fail settings.invalid(source.option, "{path.display()}: {e.reason}")
   }

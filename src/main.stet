@@ -41,6 +41,12 @@ fn main() -> u8 {
     exceptions: options.exceptions?.path(),
   }
 
+  with Health = health.Board() {
+    tasks.cancel_when(() => run(options, files), () => files.report_stalls())
+  }
+}
+
+fn run(options: Options, files: installed.Files) -> u8 {
   snapshot = until_stopped(() => cores.without_blocking(() => files.load())) catch e {
     return if e is cores.Interrupted(_) { 0 } else { io.report(2, "verdicts: {e}") }
   }
@@ -54,7 +60,6 @@ fn main() -> u8 {
 
   config = server.Config { allowed: options.allow, pending_file: options.pending?.path() }
   with Installed = take snapshot,
-      Health = health.Board(),
       LastParse = ParseCache {},
       ReadingTurn = semaphore.Semaphore(1),
       PlaceInLine = semaphore.Semaphore(pending.max_in_line) {

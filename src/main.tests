@@ -425,7 +425,7 @@ table Target | file: Str    | good: Str {
 
 type Version = good | cut_short | empty | removed | folder
 
-// How long the file's disk hangs right after a change. The longest outlasts a read's time limit.
+// How long the file's disk hangs right after a change.
 table Hang | length: Duration | is_stall: Bool {
   brief    | 4900ms           | false
   long     | 11s              | true
@@ -698,7 +698,7 @@ test "a hang before the server is listening is logged once too, and only of the 
     name = each("roas.json", "local.json")
     scenarios.set_disk_fault(:stalled(name))
     process = scenarios.start_command(arguments)
-    scenarios.wait(each(11s, 5m))
+    scenarios.wait(each(11s, 29s))  // Only a simulated read gives up after 30 seconds.
     scenarios.set_disk_fault(:ok)
     scenarios.wait(3s)
     expect states() == ("ok", "ok")
