@@ -275,6 +275,37 @@ test "the server doesn't start on an export with no entries" {
   })
 }
 
+fn assertion_until(expiry: Str) -> Text {
+  assertion_file
+    .replace("192.0.2.0/24", "203.0.113.0/24")
+    .replace("64510", "64503")
+    .replace("2100-01-01T00:00:00Z", expiry)
+}
+
+test "an expiry after the year 9999 in UTC spoils a pending file, and one just before is shown" {
+  with_dated_server(() => {
+    scenarios.write_file("next.json", assertion_until("9999-12-31T23:59:59-05:00"))
+    expect field(ask("preview q 203.0.113.0/24 64503"), "error") == "bad_pending_file"
+    scenarios.wait(3s)
+    expect states() == ("ok", "ok")
+
+    scenarios.write_file("next.json", assertion_until("9999-12-31T23:59:59Z"))
+    reply = ask("preview q 203.0.113.0/24 64503")
+    expect field(reply, "pending.verdict") == "valid"
+    expect field(reply, "pending.deciding.assertedBy.expires") == "9999-12-31T23:59:59.000Z"
+  })
+}
+
+test "an expiry after the year 9999 in UTC spoils the installed exceptions" {
+  with_dated_server(() => {
+    reload_config([("local.json", assertion_until("9999-12-31T23:59:59-05:00"))])
+    scenarios.wait(3s)
+    expect states() == ("ok", "failed")
+    expect verdict("203.0.113.0/24 64503") == "unknown"
+    expect scenarios.run_command(arguments).exit_code == 2
+  })
+}
+
 test "the longest request is answered when its exceptions expire after the year 9999" {
   id = "i".repeat(64)
   prefix = "ffff:ffff:ffff:ffff:ffff:ffff:ffff:ffff/128"
