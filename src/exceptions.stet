@@ -3,7 +3,10 @@ import ./ids { Id }
 import ./index { Index }
 import ./routes { Asn, Authorization, Block, HasBlock }
 
-pub data Exception { id: Id, expires: Moment }
+// Replies show these in UTC, and RFC 3339 has no year after 9999.
+pub type Expiry = Moment where it < Moment.from_seconds(253_402_300_800)
+
+pub data Exception { id: Id, expires: Expiry }
 
 pub fn Exception.is_live(self, now: Moment) -> Bool { now < @expires }
 

@@ -1,4 +1,6 @@
 import addr
+import time
+import ./exceptions { Expiry }
 import ./samples
 
 fn evidence(origin: u32, finding: Finding) -> Evidence {
@@ -33,8 +35,11 @@ test "the longest possible preview still has both verdicts and both deciding rec
   prefix = "ffff:ffff:ffff:ffff:ffff:ffff:ffff:ffff/128"
   origin = u32.max_value()
 
-  // These are the ends of a Moment's range, whose years have a sign and six digits.
-  expires = Moment.checked_from_micros(each(1 << 59, -(1 << 59))) else panic("it's in range")
+  // These are the ends of an Expiry's range.
+  (expires, shown) = each(
+    (Moment.from_seconds(253_402_300_800) - 1us, "9999-12-31T23:59:59.999999Z"),
+    (longest_moment, "-016298-09-08T13:14:56.576512Z"),
+  )
   exception = Exception { id, expires }
   asserted = Evidence {
     authorization: samples.authorization(prefix, origin - 1, 128),
@@ -56,15 +61,14 @@ test "the longest possible preview still has both verdicts and both deciding rec
   reply = json.parse(text)
   expect reply.at("current").at("verdict").text() == "invalid"
   expect reply.at("current").at("deciding").at("assertedBy").at("id").text() == id
-  expect reply.at("current").at("deciding").at("assertedBy").at("expires").text().size
-    == "+010000-01-01T23:58:59.999999Z".size
+  expect reply.at("current").at("deciding").at("assertedBy").at("expires").text() == shown
   expect reply.at("pending").at("verdict").text() == "unknown"
   expect reply.at("pending").at("deciding").at("filteredBy").at("id").text() == id
   expect reply.at("pending").at("omitted").int() == 1000
 }
 
 const longest_id: Id = "i".repeat(ids.max_size)
-const longest_moment = Moment.checked_from_micros(1 << 59) else panic("it's in range")
+const longest_moment = Moment.checked_from_micros(-(1 << 59)) else panic("it's in range")
 
 // No reply that has only its deciding records is longer than this. Each field has the longest value
 // of its type, even where the server never sends one, such as a negative count.
@@ -119,6 +123,13 @@ test "no block or moment is written at more length than those that are taken as 
   if addr.Net.new(address, length) is some(block) {
     expect json.encode(block).size <= json.encode(longest_bare_reply().prefix).size
   }
+}
+
+// An exception is only shown until it expires, so never one from before 1970.
+test "any expiry that can be shown is RFC 3339" (expires: Expiry) {
+  if expires < Moment.from_seconds(0) { return }
+  shown = json.parse(json.encode(expires)).root().text()
+  expect shown[4] == '-' and time.parse(shown) == expires
 }
 
 test "no character of an id takes more than a byte in a reply" {
