@@ -9,8 +9,6 @@
   one. So a filter can cost a route its valid verdict, but no exception sets a verdict directly.
 - **Does an authorization for AS0 match a route from AS0?** SPEC.md makes no exception for it. Here
   it covers its block and matches nothing, as RFC 6483 and RFC 6811 say.
-- **Should an expiry past the year 9999 be refused?** Here it's accepted, and a client that insists
-  on RFC 3339 can't read it in a reply.
 
 ## Rules that must always hold
 1. One matching authorization in force makes my route valid, however many others disagree or have
@@ -36,8 +34,7 @@
 - Exceptions may share an id, such as a ticket's. It has the same form as a request's.
 - An exception may have a `comment`. An assertion's may be null, but no member of a filter may.
 - An expired exception may stay in its file. It's never shown as evidence, but `status` counts it.
-- An expiry is shown in UTC, to the microsecond. Past the year 9999 that isn't RFC 3339: the year
-  has a sign and six digits, as in `+010000-01-01T23:58:59.000Z`. A file may write it that way too.
+- An expiry is shown in UTC, to the microsecond. One before the year 0 is accepted, and has expired.
 - Expiry goes by the system clock, so setting that back can bring back what has expired.
 - Evidence is ordered by finding, then published before asserted, then most specific first, then as
   in its file. The first record that isn't filtered decides.

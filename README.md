@@ -73,9 +73,10 @@ entry as if it weren't in the file, even if another repeats it. Other members ar
 export with no entries is a bad file, but one whose entries have all expired is good.
 
 **Exceptions,** installed or pending, look like [example/pending.json](example/pending.json). Each
-needs an `id`, a `prefix` and an `expires` time, and unknown members are refused. As in SLURM
-(RFC 8416), a *filter* removes the published authorizations for its prefix and anything inside it,
-or only those of its `asn`. An *assertion* adds an authorization, which no filter removes.
+needs an `id`, a `prefix` and an `expires` time, which can't be after the year 9999 in UTC. Unknown
+members are refused. As in SLURM (RFC 8416), a *filter* removes the published authorizations for its
+prefix and anything inside it, or only those of its `asn`. An *assertion* adds an authorization,
+which no filter removes.
 
 One bad entry spoils its file. The server won't start on bad authorizations or exceptions. It
 reloads them within seconds of a change, or on SIGHUP, and if that fails it logs why and keeps the
@@ -114,7 +115,7 @@ once, and nothing is abandoned: the file loads when the disk answers.
 
 **Checked at run time:** that a verdict's deciding records fit in a datagram. If they didn't, the
 request would panic and get no reply. A test shows that they fit with the longest value in every
-field, including an expiry after the year 9999.
+field, including the longest expiry that's accepted.
 
 **Where the proofs stop.** They rely on the claims of Stet's library, such as what JSON, a time or
 an address means, and they don't cover a request that's stopped by a panic, a limit or a shutdown.

@@ -4,7 +4,7 @@ import ./index { Index }
 import ./routes { Asn, Authorization, Block, HasBlock }
 
 // Replies show these in UTC, and RFC 3339 has no year after 9999.
-pub type Expiry = Moment where it < Moment.from_seconds(253_402_300_800)
+pub type Expiry = Moment where it.micros() < 253_402_300_800_000_000
 
 pub data Exception { id: Id, expires: Expiry }
 

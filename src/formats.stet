@@ -2,7 +2,7 @@
 // out could turn a valid route invalid.
 import io
 import json { Json }
-import ./exceptions { Assertion, Exception, Exceptions, Filter }
+import ./exceptions { Assertion, Exception, Exceptions, Expiry, Filter }
 import ./exports { Published }
 import ./ids { Id }
 import ./routes { Asn, Authorization, Block }
@@ -77,14 +77,14 @@ data ExceptionsFile is Json {
   assertions: List<AssertionEntry> = [],
 }
 
-data FilterEntry { id: Id, prefix: Text, asn: Asn?, expires: Moment, comment: Text? }
+data FilterEntry { id: Id, prefix: Text, asn: Asn?, expires: Expiry, comment: Text? }
 
 data AssertionEntry {
   id: Id,
   prefix: Text,
   asn: Asn,
   max_length: Int,
-  expires: Moment,
+  expires: Expiry,
   comment: Text?,
 }
 

@@ -80,6 +80,25 @@ test "one slip spoils an exceptions file" {
   }
 }
 
+test "an expiry spoils a filter or an assertion just when it's after the year 9999 in UTC" {
+  (expiry, is_good) = each(
+    ("9999-12-31T23:59:59.999999Z", true),
+    ("9999-12-31T23:59:59.999999999Z", true),
+    ("9999-12-31T18:59:59-05:00", true),
+    ("+010000-01-01T00:59:59+01:00", true),
+    ("9999-12-31T19:00:00-05:00", false),
+    ("9999-12-31T23:59:59-00:01", false),
+    ("9999-12-31T23:59:60Z", false),
+    ("+010000-01-01T00:00:00Z", false),
+  )
+  file = local.replace(each("1970-01-01T00:01:00Z", "1970-01-01T01:02:00+01:00"), expiry)
+  if is_good {
+    expect parse_exceptions(file).assertions.size == 1
+  } else {
+    expect parse_exceptions(file) fails BadFile { .. }
+  }
+}
+
 test "an exceptions file that's cut short anywhere is refused" {
   for size in 0..local.size {
     expect parse_exceptions(local.bytes[..size]) fails BadFile { .. }
@@ -87,12 +106,12 @@ test "an exceptions file that's cut short anywhere is refused" {
 }
 
 // From a day into the year 0 to a day before the year 10000, in microseconds.
-type Expiry = Int where -62_167_132_800_000_000 <= it <= 253_402_214_400_000_000
+type Micros = Int where -62_167_132_800_000_000 <= it <= 253_402_214_400_000_000
 
 type Seconds = Int where 0 <= it <= 253_402_300_799
 
 data AnyGrant { place: AnyPrefix, origin: u32, extra_bits: u8 }
-data AnyTerms { id: AnyId, expires: Expiry }
+data AnyTerms { id: AnyId, expires: Micros }
 
 fn AnyGrant.grant(self) -> Grant {
   prefix = @place.prefix()

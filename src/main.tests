@@ -306,22 +306,21 @@ test "an expiry after the year 9999 in UTC spoils the installed exceptions" {
   })
 }
 
-test "the longest request is answered when its exceptions expire after the year 9999" {
+test "the longest request is answered when its exceptions expire at the very end of 9999" {
   id = "i".repeat(64)
   prefix = "ffff:ffff:ffff:ffff:ffff:ffff:ffff:ffff/128"
   file = assertion_file
     .replace("NOC-1", id)
     .replace("192.0.2.0/24", prefix)
     .replace(`64510,"maxLength":24`, `4294967294,"maxLength":128`)
-    .replace("2100-01-01T00:00:00Z", "9999-12-31T23:59:59.999999-23:59")
+    .replace("2100-01-01T00:00:00Z", "9999-12-31T00:00:59.999999-23:59")
   with_server(file, () => {
     scenarios.write_file("next.json", file)
     reply = ask("preview {id} {prefix} 4294967295")
     expect reply.size <= 1232
     for answer in ["current", "pending"] {
       expect field(reply, "{answer}.verdict") == "invalid"
-      expect field(reply, "{answer}.deciding.assertedBy.expires")
-        == "+010000-01-01T23:58:59.999999Z"
+      expect field(reply, "{answer}.deciding.assertedBy.expires") == "9999-12-31T23:59:59.999999Z"
     }
   })
 }
