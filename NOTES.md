@@ -1,15 +1,5 @@
 # Notes
 
-## Open questions
-- **What does a pending file propose?** It's taken to be the next exceptions file, which would
-  replace the current one whole. A change to the authorizations can be tried with a filter and an
-  assertion.
-- **May an exception overrule a matching authorization?** Exceptions are taken to work as in SLURM
-  (RFC 8416): a filter takes published authorizations out of force, and an assertion adds a local
-  one. So a filter can cost a route its valid verdict, but no exception sets a verdict directly.
-- **Does an authorization for AS0 match a route from AS0?** SPEC.md makes no exception for it. Here
-  it covers its block and matches nothing, as RFC 6483 and RFC 6811 say.
-
 ## Rules that must always hold
 1. One matching authorization in force makes my route valid, however many others disagree or have
    expired.
@@ -22,8 +12,14 @@
 6. A damaged file is never used, in whole or in part. A good one is used exactly as it's written.
 7. A verdict is about the route that I asked about, and comes with my ID.
 8. Only this machine and the allowed networks get replies, and never more than one for a request.
+9. No flood of `status` requests keeps my checks waiting, even with a million authorizations.
 
 ## Other rules
+- A pending file is the next exceptions file, and would replace the current one whole. A change to
+  the authorizations can be tried with a filter and an assertion.
+- Exceptions work as in SLURM (RFC 8416). So a filter can cost a route its valid verdict, but no
+  exception sets a verdict directly.
+- An authorization for AS0 covers its block and matches nothing, not even a route from AS0.
 - A prefix needs its length, and no bits set past it. It's refused, and never rounded.
 - IPv4 and IPv6 never cover each other, and an IPv4-mapped block counts as IPv6.
 - An AS number is written 64500, AS64500 or as64500. The dotted form, such as 1.10, is refused.
@@ -34,7 +30,7 @@
 - Exceptions may share an id, such as a ticket's. It has the same form as a request's.
 - An exception may have a `comment`. An assertion's may be null, but no member of a filter may.
 - An expired exception may stay in its file. It's never shown as evidence, but `status` counts it.
-- An expiry is shown in UTC, to the microsecond. One before the year 0 is accepted, and has expired.
+- An expiry is shown in UTC, to the microsecond. An exception may have expired before the year 0.
 - Expiry goes by the system clock, so setting that back can bring back what has expired.
 - Evidence is ordered by finding, then published before asserted, then most specific first, then as
   in its file. The first record that isn't filtered decides.
@@ -47,7 +43,8 @@
 - Previews take turns to read the pending file. One that waits over a second is refused as `busy`,
   and so is one that finds 4,096 others in line.
 - Removing or emptying the exceptions file keeps its exceptions in force. To drop them, write `{}`.
-- A file that's removed or emptied is `failed`, and so is one that changes for five seconds on end.
+- A file that's removed or emptied is `failed`, and so is one that keeps changing in place for five
+  seconds.
 - A file that's a pipe, as with `<(…)`, loads only at the start. SIGHUP makes it `failed` for good.
 - A stall is logged even before the server is listening. Time spent parsing is never a stall.
 - The exit code is 0 after SIGTERM, even while the first files are loading. It's 2 for a bad option

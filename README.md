@@ -82,7 +82,7 @@ One bad entry spoils its file. The server won't start on bad authorizations or e
 reloads them within seconds of a change, or on SIGHUP, and if that fails it logs why and keeps the
 last good version. Replace a file by renaming a new one over it, since a change in place that keeps
 its size and time, as `cp -p` may, goes unnoticed until SIGHUP. The pending file is read for every
-preview. A million authorizations load in about a second and take 260 MB, or 480 MB during a reload.
+preview. A million authorizations load in about a second and take 250 MB, or 540 MB during a reload.
 
 If a file's disk hangs, checks are still answered from the last good version. Each stall is logged
 once, and nothing is abandoned: the file loads when the disk answers.
@@ -96,7 +96,7 @@ once, and nothing is abandoned: the file loads when the disk answers.
 - One matching authorization in force makes a route valid, however many others disagree. It's
   invalid exactly when one covers it and none matches, and otherwise unknown. "In force" means
   published, unexpired and not removed by an unexpired filter, or added by an unexpired assertion.
-- An authorization or an assertion that has expired is never evidence.
+- Each record in the evidence is published or asserted by some entry that hasn't expired.
 - A valid or invalid verdict has a deciding record that's in force and bears it out. An unknown one
   has one exactly when filters removed what covered the route, and it's marked `filteredBy`. A
   deciding record says `matches` exactly when it does match.
@@ -111,6 +111,8 @@ once, and nothing is abandoned: the file loads when the disk answers.
 - What's loaded, at the start, in a reload or for a preview, has exactly the entries of one
   well-formed file, with none lost, added or changed. A well-formed file always parses, and an
   export with no entries never does.
+- The count of an export's expired entries is right at any moment. That `status` gives that count is
+  only tested.
 - Only a reload changes the installed authorizations or exceptions, and no request does.
 
 **Checked at run time:** that a verdict's deciding records fit in a datagram. If they didn't, the
@@ -120,11 +122,12 @@ field, including the longest expiry that's accepted.
 **Where the proofs stop.** They rely on the claims of Stet's library, such as what JSON, a time or
 an address means, and they don't cover a request that's stopped by a panic, a limit or a shutdown.
 These are only tested:
-- Which characters an ID may have, and which members a file's entries need. The proofs take those
-  from the code, as their meaning of "a request" and "well formed".
+- Which characters an ID may have, which members a file's entries need, and how late an expiry may
+  be. The proofs take those from the code, as their meaning of "a request" and "well formed".
 - Which evidence there is besides the deciding record, its order, which of several records decides,
-  `too_long` against `other_origin`, and which filter or assertion is named. A plain model checks
-  these on generated records, from /0 to /32 and /128, both directly and through the running server.
+  `too_long` against `other_origin`, which filter or assertion is named, and that an expired entry
+  is left out when another repeats it. A plain model checks these on generated records, from /0 to
+  /32 and /128, both directly and through the running server.
 - That a reply has as many other records as fit, the names of the JSON members, which error a
   refusal gives, and what `status` says and that it fits.
 - That `main` puts each option to its use, that a datagram is taken whole from the socket, and the
@@ -132,9 +135,9 @@ These are only tested:
 - That a changed file is noticed, that requests then see it, and that the last good one stays in use
   until then.
 - That a preview gets its turn, and reads the pending file in time.
-- That neither a flood of previews nor a crowd of filters keeps checks waiting.
-- Each file's state, and that a stall is logged once. Generated runs of good files, bad files and
-  hangs check these, and that the server still follows what the library's reloader is doing.
+- That no flood of previews or statuses, and no crowd of filters, keeps checks waiting.
+- Each file's state, and that a stall is logged once. These depend on how the library's reloader
+  logs and waits, and generated runs of good files, bad files and hangs check them.
 - That a hung disk stops neither checks, nor the other file's reloads, nor a shutdown.
 
 test/full_size.py, which needs Python 3, runs the built server on a million authorizations.
