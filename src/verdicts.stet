@@ -165,6 +165,7 @@ fn published_evidence(
       }
     }
   } by {
+    // The filter's block holds the authorization's, which holds the route's.
     routes.containment_is_transitive(filter.block, entry.authorization.block, route.block)
   }
 
