@@ -13,6 +13,11 @@
 7. A verdict is about the route that I asked about, and comes with my ID.
 8. Only this machine and the allowed networks get replies, and never more than one for a request.
 9. No flood of `status` requests keeps my checks waiting, even with a million authorizations.
+10. The pages of an impact that I follow to the end show every route whose verdict would change
+    exactly once, and no other route. They never mix two different lists.
+11. Each change has the verdicts that a preview of that route would give at the same moment.
+12. No `impact`, nor any flood of them, keeps my checks waiting or changes a real verdict.
+13. The routes file never affects a check or a preview.
 
 ## Other rules
 - A pending file is the next exceptions file, and would replace the current one whole. A change to
@@ -37,11 +42,16 @@
 - If several filters remove an authorization, the one that expires last is named. Of those that tie,
   it's the most specific, and then the first in its file.
 - A preview's two answers get room for equally many other records.
-- A missing or damaged pending file fails the preview. An earlier version is never used instead.
+- A missing or damaged pending file fails the preview or the impact. An earlier version is never used
+  instead.
 - A pending file is refused as `bad_pending_file` if it takes over 5 seconds to read, or if it isn't a
   regular file or a link to one. So `--pending <(…)` doesn't work.
 - Previews take turns to read the pending file. One that waits over a second is refused as `busy`,
   and so is one that finds 4,096 others in line.
+- Impacts take turns in a line of their own, with the same limits, and each reads the pending file
+  when its turn comes. So `busy` can come before the pending file has been looked at.
+- A token depends only on the list of changes and a place in it. So it outlasts a restart or a change
+  to the count of `routes`, and is good again if its list comes back. One that's altered is refused.
 - Removing or emptying the exceptions file keeps its exceptions in force. To drop them, write `{}`.
 - A file that's removed or emptied is `failed`, and so is one that keeps changing in place for five
   seconds.
