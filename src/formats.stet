@@ -5,7 +5,7 @@ import json { Json }
 import ./exceptions { Assertion, Exception, Exceptions, Expiry, Filter }
 import ./exports { Published }
 import ./ids { Id }
-import ./routes { Asn, Authorization, Block }
+import ./routes { Asn, Authorization, Block, Route }
 
 pub data BadFile { reason: LogLine }
 
@@ -68,6 +68,22 @@ fn checked_published(entry: AuthorizationEntry) -> Published fails BadFile {
     authorization: checked_authorization(entry.prefix, entry.asn, entry.max_length),
     expires: entry.expires.map(seconds => Moment.from_seconds(seconds)),
   }
+}
+
+// Other members are skipped, as in the export.
+data RoutesFile is Json { routes: List<RouteEntry> }
+data RouteEntry { prefix: Text, asn: Asn }
+
+pub fn parse_routes(contents: [u8]) -> List<Route> fails BadFile {
+  file = json.decode<RoutesFile>(contents) catch e { fail BadFile { reason: "{e}" } }
+
+  // With no routes, every pending file would look harmless.
+  if file.routes.is_empty() { fail BadFile { reason: "it has no routes" } }
+  file.routes.map(checked_route)
+}
+
+fn checked_route(entry: RouteEntry) -> Route fails BadFile {
+  Route { block: checked_block(entry.prefix), origin: entry.asn }
 }
 
 // People write this file, so unknown members are refused: a filter with a misspelled `asn` would

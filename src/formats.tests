@@ -1,4 +1,4 @@
-import ./plain { Addition, Grant, Listing, Local, Prefix, Removal, Terms }
+import ./plain { Addition, Announcement, Grant, Listing, Local, Prefix, Removal, Terms }
 import ./samples
 import ./writing { AnyId, AnyPrefix, Style }
 
@@ -206,4 +206,40 @@ test "a maxLength that's just out of range spoils either file, wherever its entr
   terms = Terms { id: "x", expires: samples.at(0) }
   additions = grants.map(grant => Addition { terms, grant })
   expect parse_exceptions(style.exceptions_file(Local { additions })) fails BadFile { .. }
+}
+
+const announced = `{"routes":[{"prefix":"192.0.2.0/24","asn":64500}]}`
+
+test "a routes file that's cut short anywhere is refused" {
+  expect parse_routes(announced) == [samples.route("192.0.2.0/24", 64500)]
+  for size in 0..announced.size {
+    expect parse_routes(announced.bytes[..size]) fails BadFile { .. }
+  }
+}
+
+test "one bad route spoils the file" {
+  entry = each(
+    `{"prefix":"192.0.2.1/24","asn":1}`,
+    `{"prefix":"192.0.2.0","asn":1}`,
+    `{"prefix":"192.0.2.0/24"}`,
+    `{"asn":1}`,
+    `{"prefix":"192.0.2.0/24","asn":null}`,
+    `{"prefix":"192.0.2.0/24","asn":4294967296}`,
+    `{"prefix":"192.0.2.0/24","asn":[1,2]}`,
+  )
+  expect parse_routes(announced.replace("]", ",{entry}]")) fails BadFile { .. }
+}
+
+test "a routes file needs routes" {
+  expect parse_routes(each(`{"routes":[]}`, `{"routes":null}`, `{}`, export)) fails BadFile { .. }
+}
+
+test "the routes that are loaded are exactly those that were written" (
+  first: (AnyPrefix, u32),
+  rest: List<(AnyPrefix, u32)>,
+  style: Style,
+) {
+  written =
+    ([first] + rest).map(((place, origin)) => Announcement { prefix: place.prefix(), origin })
+  expect parse_routes(style.routes_file(written)).map(Announcement.of) == written
 }

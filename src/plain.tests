@@ -1,7 +1,7 @@
 // A plain model of the rules in SPEC.md and NOTES.md, which shares no code with the program.
 // It writes a block as its leading bits, so covering is just starting with them.
 import ./exceptions { Exception }
-import ./routes { Authorization, Block }
+import ./routes { Authorization, Block, Route }
 
 pub data Prefix { is_v6: Bool, bits: Text }
 pub data Grant { prefix: Prefix, origin: u32, max_length: Int }
@@ -10,6 +10,7 @@ pub data Terms { id: Text, expires: Moment }
 pub data Removal { terms: Terms, prefix: Prefix, origin: u32? }
 pub data Addition { terms: Terms, grant: Grant }
 pub data Local { removals: List<Removal> = [], additions: List<Addition> = [] }
+pub data Announcement { prefix: Prefix, origin: u32 }
 
 pub data Record { grant: Grant, finding: Text, asserted_by: Terms?, filtered_by: Terms? }
 pub data Outcome { verdict: Text, deciding: Record?, others: List<Record> }
@@ -24,6 +25,10 @@ pub fn Prefix.of(block: Block) -> Prefix {
 pub fn Grant.of(authorization: Authorization) -> Grant {
   Authorization { block, origin, max_length } = authorization
   Grant { prefix: Prefix.of(block), origin: origin.number, max_length }
+}
+
+pub fn Announcement.of(route: Route) -> Announcement {
+  Announcement { prefix: Prefix.of(route.block), origin: route.origin.number }
 }
 
 pub fn Terms.of(exception: Exception) -> Terms {
@@ -50,6 +55,15 @@ pub fn Prefix.written(self) -> Text {
   }
 
   "{address}/{@bits.size}"
+}
+
+// Each route once, with IPv4 first, then the lower address, the shorter prefix and the lower
+// origin.
+pub fn table_of(announced: [Announcement]) -> List<Announcement> {
+  Set.of(announced).keys().sorted_by(route => {
+    Prefix { is_v6, bits } = route.prefix
+    (is_v6, bits.pad_end(128, '0'), bits.size, route.origin)
+  })
 }
 
 pub fn judge(

@@ -27,6 +27,15 @@ pub proof fn containment_is_transitive(outer: Block, middle: Block, inner: Block
   claim if outer.contains_net(middle) and middle.contains_net(inner) { outer.contains_net(inner) }
 }
 
+// Puts IPv4 before IPv6, then the lower address first, and then the shorter prefix. So a block
+// comes just before those inside it.
+pub fn block_rank(block: Block) -> (Bool, u64, u64, Int) {
+  match block.first {
+    :v4(bits) => (false, 0, u64(bits), block.prefix_length)
+    :v6(high, low) => (true, high, low, block.prefix_length)
+  }
+}
+
 // A record that applies to the routes inside one block.
 pub trait HasBlock { indexed_block(self) -> Block uses nothing }
 
@@ -58,6 +67,8 @@ pub Asn is FromText {
 }
 
 pub data Route { block: Block, origin: Asn }
+
+pub fn Route.rank(self) -> ((Bool, u64, u64, Int), u32) { (block_rank(@block), @origin.number) }
 
 // Lets `origin` announce `block`, and any part of it whose prefix is at most `max_length` bits.
 pub data Authorization { block: Block, origin: Asn, max_length: Int }

@@ -1,6 +1,6 @@
 // Generated records that keep overlapping. Their blocks all lie on the path to one address, or one
 // bit off it, at the lengths where an address or one of its 64-bit halves begins or ends.
-import ./plain { Addition, Grant, Listing, Local, Prefix, Removal, Terms }
+import ./plain { Addition, Announcement, Grant, Listing, Local, Prefix, Removal, Terms }
 
 pub table Rung | v4: Int | v6: Int {
   everything   | 0       | 0
@@ -37,6 +37,10 @@ pub fn all_places() -> List<Place> {
   })
 }
 
+pub fn all_routes() -> List<(Place, Origin)> {
+  all_places().flat_map(place => Origin.all.map(origin => (place, origin)))
+}
+
 // An authorization for every origin in every place, none of which expires.
 pub fn crowd(reach: Rung) -> List<ListingDraw> {
   all_places().flat_map(place => {
@@ -60,6 +64,10 @@ pub fn World.prefix(self, place: Place) -> Prefix {
   }
 
   Prefix { is_v6: place.is_v6, bits }
+}
+
+pub fn World.announcements(self, draws: [(Place, Origin)]) -> List<Announcement> {
+  draws.map(((place, origin)) => Announcement { prefix: @prefix(place), origin: origin.number })
 }
 
 pub fn World.grant(self, draw: GrantDraw) -> Grant {

@@ -1,7 +1,7 @@
 // Writes the plain model's values as files and requests, in each way that a person or a validator
 // might.
 import time
-import ./plain { Grant, Listing, Local, Prefix, Terms }
+import ./plain { Announcement, Grant, Listing, Local, Prefix, Terms }
 
 pub type AsnStyle = number | quoted | upper | lower
 pub type Minutes = Int where -1439 <= it <= 1439
@@ -53,6 +53,15 @@ pub fn Style.authorizations_file(self, listings: [Listing]) -> Text {
 
   // Only an entry's own `expires` counts, since an export's age has no limit.
   @object(@remarks(`"metadata":{"roas":0,"generated":1},"expires":1`) + [@list("roas", entries)])
+}
+
+pub fn Style.routes_file(self, announced: [Announcement]) -> Text {
+  remarks = @remarks(`"maxLength":"none","expires":1,"peer":{"asn":7,"prefix":"::/0"}`)
+  entries = announced.map(route => {
+    @object([@prefix_member(route.prefix), @origin_member(route.origin)] + remarks)
+  })
+
+  @object(@remarks(`"metadata":{"routes":0}`) + [@list("routes", entries)])
 }
 
 pub fn Style.exceptions_file(self, local: Local) -> Text {
