@@ -8,11 +8,12 @@ const max_wait = 5s
 pub table Source | option: Literal {
   authorizations | "--authorizations"
   exceptions     | "--exceptions"
+  routes         | "--routes"
 }
 
 pub type State = ok | failed | stalled
 
-pub data States { authorizations: State, exceptions: State }
+pub data States { authorizations: State, exceptions: State, routes: State }
 
 pub locked port Health = Board { states, set_failed, set_disk, notice_stall }
 
@@ -26,7 +27,7 @@ fn Progress.state(self) -> State {
   if @has_failed { :failed } else { :ok }
 }
 
-pub type Board { files: [Progress; 2] = [Progress {}; 2] }
+pub type Board { files: [Progress; 3] = [Progress {}; 3] }
 
 pub fn Board.new() -> Board { Board {} }
 
@@ -34,6 +35,7 @@ pub fn Board.states(self) -> States {
   States {
     authorizations: @files[Int(Source.authorizations)].state(),
     exceptions: @files[Int(Source.exceptions)].state(),
+    routes: @files[Int(Source.routes)].state(),
   }
 }
 

@@ -1,4 +1,4 @@
-// The authorizations and exceptions that real verdicts come from.
+// The authorizations and exceptions that real verdicts come from, and the routing table.
 import cores
 import io
 import net { Reload }
@@ -9,22 +9,25 @@ import ./exports { Export }
 import ./formats { BadFile }
 import ./health { Health, Observer, Source }
 import ./routes { Route }
+import ./tables { Table }
 import ./verdicts { Judgment }
 
 const check_interval = 1s
 
-pub locked port Installed = Snapshot { snapshot, set_published, set_local }
+pub locked port Installed = Snapshot { snapshot, set_published, set_local, set_table }
 
 pub data Loaded<T: Owned> { contents: Frozen<T>, at: Moment }
 
 // Each request takes one of these, which copies no records, and a reload doesn't disturb it.
-pub data Snapshot { published: Loaded<Export>, local: Loaded<Exceptions> }
+pub data Snapshot { published: Loaded<Export>, local: Loaded<Exceptions>, table: Loaded<Table>? }
 
 pub fn Snapshot.snapshot(self) -> Snapshot { self }
 
 pub fn Snapshot.set_published(edit self, take loaded: Loaded<Export>) { @published = loaded }
 
 pub fn Snapshot.set_local(edit self, take loaded: Loaded<Exceptions>) { @local = loaded }
+
+pub fn Snapshot.set_table(edit self, take loaded: Loaded<Table>) { @table = loaded }
 
 pub fn Snapshot.judge(self, route: Route, now: Moment) -> Judgment {
   verdicts.judge(route, @published.contents.index, @local.contents.value, now)
@@ -35,7 +38,7 @@ pub fn Snapshot.preview(self, route: Route, proposed: Exceptions, now: Moment) -
   verdicts.judge(route, @published.contents.index, proposed, now)
 }
 
-pub data Files { authorizations: Path, exceptions: Path? }
+pub data Files { authorizations: Path, exceptions: Path?, routes: Path? }
 
 // Whether a read of `path` gave a file with just these authorizations.
 spec fn holds_authorizations(path: Path, loaded: Export) -> Bool {
@@ -59,6 +62,7 @@ pub fn Files.load(self) -> Snapshot {
       some(path) => load_local(path)
       none => Loaded { contents: Frozen.of(Exceptions()), at: Clock.now() }
     },
+    table: @routes.map(path => load_table(path)),
   }
 }
 
@@ -85,6 +89,10 @@ pub fn Files.watch(self) {
       path = @exceptions else return
       watch_file(:exceptions, path, load_local, loaded => Installed.set_local(loaded))
     },
+    () => {
+      path = @routes else return
+      watch_file(:routes, path, load_table, loaded => Installed.set_table(loaded))
+    },
   )
 }
 
@@ -93,6 +101,7 @@ pub fn Files.report_stalls(self) {
   while tasks.sleep(check_interval) is :woke {
     report_stall(:authorizations, @authorizations)
     if @exceptions is some(path) { report_stall(:exceptions, path) }
+    if @routes is some(path) { report_stall(:routes, path) }
   }
 }
 
@@ -157,6 +166,10 @@ fn load_local(path: Path) -> Loaded<Exceptions> {
   claim if succeeds { formats.was_read_from(path, result.contents.value) }
 
   load(:exceptions, path, formats.parse_exceptions)
+}
+
+fn load_table(path: Path) -> Loaded<Table> {
+  load(:routes, path, bytes => Table.of(formats.parse_routes(bytes)))
 }
 
 // Parses on another core, so that queries are still answered while a large file loads.

@@ -17,6 +17,7 @@ data Options {
   authorizations: cli.File,  // the verified authorizations, as an RPKI validator exports them
   exceptions: cli.File?,     // the local exceptions
   pending: cli.File?,        // a proposed exceptions file to preview, which needn't exist yet
+  routes: cli.File?,         // the announced routes, for `impact`
   allow: List<addr.Net>,     // a network whose queries are answered, as this machine's always are
 }
 
@@ -39,6 +40,7 @@ fn main() -> u8 {
   files = installed.Files {
     authorizations: options.authorizations.path(),
     exceptions: options.exceptions?.path(),
+    routes: options.routes?.path(),
   }
 
   with Health = health.Board() {

@@ -42,6 +42,30 @@ fn with_files(published: Str, local: Str, scenario: fn()) {
   )
 }
 
+// The last is the second again.
+const announced = `
+  {"routes":[
+  {"prefix":"192.0.2.0/24","asn":64500},
+  {"prefix":"192.0.2.0/24","asn":64501},
+  {"prefix":"198.51.100.0/24","asn":64502},
+  {"prefix":"198.51.101.0/24","asn":64503},
+  {"prefix":"2001:db8:7::/48","asn":64510},
+  {"prefix":"2001:db8::/32","asn":64500},
+  {"prefix":"203.0.113.0/24","asn":64504},
+  {"prefix":"192.0.2.0/24","asn":"AS64501"}]}
+  `
+
+const routed_arguments = arguments + " --routes routes.json"
+
+fn with_routes(published: Str = roas, table: Str = announced, scenario: fn()) {
+  scenarios.run(
+    main,
+    settings: routed_arguments.words().list(),
+    files: [("roas.json", published), ("local.json", `{}`), ("routes.json", table)],
+    scenario,
+  )
+}
+
 fn set_clock(text: Str) {
   move_clock_to(time.parse(text) else panic("a test's time is well formed"))
 }
@@ -398,6 +422,51 @@ test "status says how much is loaded, and when it was" {
   })
 }
 
+test "status counts the distinct routes, and says when they were loaded" {
+  with_routes(() => {
+    scenarios.wait(3s)
+    before = ask("status q")
+    expect member(before, "routes") == "7" and field(before, "routesState") == "ok"
+
+    set_clock("2090-01-01T00:00:00Z")
+    scenarios.write_file("routes.json", announced.replace("AS64501", "as0"))
+    scenarios.wait(3s)
+    reply = ask("status q")
+    expect member(reply, "routes") == "8"
+    expect field(reply, "routesLoaded").starts_with("2090-01-01T00:00:0")
+    expect field(reply, "authorizationsLoaded") == field(before, "authorizationsLoaded")
+  })
+}
+
+test "without a routes file, status says nothing of routes" {
+  with_server(() => { expect not ask("status q").contains("routes") })
+}
+
+test "the server doesn't start on a routes file that's missing, damaged or has no routes" {
+  scenarios.run(main, autostart: false, files: [("roas.json", roas), ("local.json", `{}`)], () => {
+    expect scenarios.run_command(routed_arguments).exit_code == 2
+    scenarios.write_file("routes.json", each(`{"routes":[]}`, announced.replace(".0/", ".1/")))
+    result = scenarios.run_command(routed_arguments)
+    expect result.exit_code == 2 and result.stderr.contains("routes.json")
+  })
+}
+
+test "whatever happens to the routes file, checks, previews and the other reloads go on" {
+  with_routes(() => {
+    scenarios.write_file("next.json", filter_file)
+    before = ask("preview q 192.0.2.0/24 64510")
+    (version, hang): (Version, Hang?) =
+      each((:good, none), (:good, :endless), (:cut_short, none), (:removed, none))
+    Change { target: :routing, version, hang }.make()
+    scenarios.wait(11s)
+    expect ask("preview q 192.0.2.0/24 64510") == before
+
+    reload_config([("roas.json", roas.replace("AS64500", "AS7")), ("local.json", assertion_file)])
+    scenarios.wait(100ms)
+    expect verdict("192.0.2.0/24 7") == "valid" and verdict("192.0.2.0/24 64510") == "valid"
+  })
+}
+
 // Returns the state of the export, and that of the exceptions.
 fn states() -> (Text, Text) {
   reply = ask("status q")
@@ -447,10 +516,18 @@ test "the exceptions stay failed when a new export loads, until they're good the
   })
 }
 
-table Target | file: Str    | good: Str {
-  export     | "roas.json"  | roas
-  local      | "local.json" | assertion_file
-  proposal   | "next.json"  | filter_file
+table Target | file: Str     | good: Str      | state_member: Str? {
+  export     | "roas.json"   | roas           | "authorizationsState"
+  local      | "local.json"  | assertion_file | "exceptionsState"
+  routing    | "routes.json" | announced      | "routesState"
+  proposal   | "next.json"   | filter_file    | none
+}
+
+fn expect_states(expected: Map<Target, Str>) {
+  reply = ask("status q")
+  for target, state in expected {
+    if target.state_member is some(name) { expect field(reply, name) == state }
+  }
 }
 
 type Version = good | cut_short | empty | removed | folder
@@ -497,14 +574,14 @@ fn expect_states_after(changes: [Change]) {
     if change.hang is some(hang) {
       if hang.is_stall { expected[change.target] = "stalled" }
       scenarios.wait(hang.length)
-      expect states() == (expected[:export], expected[:local])
+      expect_states(expected)
       scenarios.set_disk_fault(:ok)
     }
 
     expected[change.target] = if change.version is :good { "ok" } else { "failed" }
     scenarios.wait(3s)
-    expect states() == (expected[:export], expected[:local])
-    for target in [Target.export, Target.local] {
+    expect_states(expected)
+    for target in [Target.export, Target.local, Target.routing] {
       was_stalled = target == change.target and change.hang is some(hang) and hang.is_stall
       expect count_stalls(since, target.file) == Int(was_stalled)
     }
@@ -512,14 +589,14 @@ fn expect_states_after(changes: [Change]) {
 }
 
 test "each file's state follows its latest version, whatever came before" (changes: Changes) {
-  with_server(() => expect_states_after(changes))
+  with_routes(() => expect_states_after(changes))
 }
 
 test "each hang of each file is seen for what it is, whether or not the file had failed" {
   target = each(Target.all)
   first = Change { target, version: each(Version.good, Version.cut_short) }
   hung = Change { target, version: :good, sends_sighup: each(false, true), hang: each(Hang.all) }
-  with_server(() => expect_states_after([first, hung, hung]))
+  with_routes(() => expect_states_after([first, hung, hung]))
 }
 
 test "a file that keeps changing has failed, though each version is good" {
@@ -536,10 +613,16 @@ test "a file that keeps changing has failed, though each version is good" {
   })
 }
 
+const first_files: List<(Str, [u8])> = [
+  ("roas.json", roas),
+  ("local.json", `{}`),
+  ("routes.json", announced),
+]
+
 test "an export that's spoiled while the server is still starting has failed" {
-  scenarios.run(main, autostart: false, files: [("roas.json", roas), ("local.json", `{}`)], () => {
+  scenarios.run(main, autostart: false, files: first_files, () => {
     scenarios.set_disk_fault(:stalled("local.json"))
-    _ = scenarios.start_command(arguments)
+    _ = scenarios.start_command(routed_arguments)
     scenarios.wait(1s)
     Change { target: :export, version: each(Version.all[1..]) }.make()
     scenarios.set_disk_fault(:ok)
@@ -557,7 +640,7 @@ test "each way to fail is seen and can be mended, even just after the start" {
     sends_sighup: each(false, true),
   }
 
-  with_server(() => {
+  with_routes(() => {
     scenarios.wait(each(0s, 3s))
     expect_states_after([change, Change { ..change, version: :good }])
   })
@@ -724,14 +807,14 @@ test "an export whose disk hangs is stalled, is logged once, and loads when the 
 }
 
 test "a hang before the server is listening is logged once too, and only of the file that hangs" {
-  scenarios.run(main, autostart: false, files: [("roas.json", roas), ("local.json", `{}`)], () => {
-    name = each("roas.json", "local.json")
+  scenarios.run(main, autostart: false, files: first_files, () => {
+    name = each("roas.json", "local.json", "routes.json")
     scenarios.set_disk_fault(:stalled(name))
-    process = scenarios.start_command(arguments)
+    process = scenarios.start_command(routed_arguments)
     scenarios.wait(each(11s, 29s))  // Only a simulated read gives up after 30 seconds.
     scenarios.set_disk_fault(:ok)
     scenarios.wait(3s)
-    expect states() == ("ok", "ok")
+    expect_states(Map.of(Target.all, target => (target, "ok"[..])))
     stalls = process.stderr().lines().filter(line => line.contains("stalled"))
     expect stalls.size == 1 and stalls[0].contains(name)
   })
@@ -774,9 +857,9 @@ test "whichever file hangs, SIGTERM stops the server" {
 }
 
 test "SIGTERM stops a server that's still waiting for its first files" {
-  scenarios.run(main, autostart: false, files: [("roas.json", roas), ("local.json", `{}`)], () => {
-    scenarios.set_disk_fault(:stalled(each("roas.json", "local.json")))
-    process = scenarios.start_command(arguments)
+  scenarios.run(main, autostart: false, files: first_files, () => {
+    scenarios.set_disk_fault(:stalled(each("roas.json", "local.json", "routes.json")))
+    process = scenarios.start_command(routed_arguments)
     scenarios.wait(1s)
     process.signal(:term)
     expect process.wait_for_exit(1s) == 0

@@ -41,6 +41,9 @@ data StatusReply {
   assertions: Int,
   exceptions_loaded: Moment,
   exceptions_state: State,
+  routes: Int?,
+  routes_loaded: Moment?,
+  routes_state: State?,
 }
 
 StatusReply is Json { casing = :camel }
@@ -125,6 +128,9 @@ pub fn status(id: Id, snapshot: Snapshot, states: States, now: Moment) -> Text {
     assertions: snapshot.local.contents.assertions.size,
     exceptions_loaded: snapshot.local.at,
     exceptions_state: states.exceptions,
+    routes: snapshot.table.map(loaded => loaded.contents.routes.size),
+    routes_loaded: snapshot.table?.at,
+    routes_state: snapshot.table.map(_ => states.routes),
   })
 }
 

@@ -109,6 +109,9 @@ test "the deciding records and a status fit, with the longest value in every fie
     assertions: Int.min_value(),
     exceptions_loaded: longest_moment,
     exceptions_state: longest_state,
+    routes: Int.min_value(),
+    routes_loaded: longest_moment,
+    routes_state: longest_state,
   }
 
   expect line(longest_status).size <= 1232
