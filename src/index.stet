@@ -34,6 +34,16 @@ pub fn Index.of<T: HasBlock + Equal + Copy + Owned>(records: [T]) -> Index<T> {
   Index { by_block, size: records.size, records: proof_only(records) }
 }
 
+// Returns each block that has a record.
+pub fn Index.blocks<T: HasBlock + Equal + Copy + Owned>(self) -> List<Block> {
+  @by_block.filter_map((_, group) => group.first()?.indexed_block())
+}
+
+// Returns the records of exactly this block.
+pub fn Index.at<T: HasBlock + Equal + Copy + Owned>(self, block: Block) -> [T] {
+  @by_block.get(block) else []
+}
+
 // Returns the records whose blocks contain `block`, with the most specific first.
 pub fn Index.covering<T: HasBlock + Equal + Copy + Owned>(self, block: Block) -> List<T> {
   claim every record in result {

@@ -1,9 +1,10 @@
-// Compares whole judgments with the plain model.
+// Compares whole judgments, and the verdicts of whole tables, with the plain model.
 import ./exceptions { Assertion, Exception, Exceptions, Filter }
 import ./exports { Published }
 import ./index { Index }
-import ./plain { Grant, Listing, Local, Outcome, Prefix, Record, Terms }
-import ./routes { Asn, Authorization }
+import ./outlooks { Sweep }
+import ./plain { Announcement, Grant, Listing, Local, Outcome, Prefix, Record, Terms }
+import ./routes { Asn, Authorization, Route }
 import ./samples
 import ./verdicts { Evidence, Judgment }
 import ./worlds { Hour, ListingDraw, LocalDraw, Origin, Place, Rung, World }
@@ -15,6 +16,8 @@ fn authorization(grant: Grant) -> Authorization {
 fn entry(listing: Listing) -> Published {
   Published { authorization: authorization(listing.grant), expires: listing.expires }
 }
+
+fn route_of(route: Announcement) -> Route { samples.route(route.prefix.written(), route.origin) }
 
 fn exception(terms: Terms) -> Exception { Exception { id: terms.id, expires: terms.expires } }
 
@@ -81,4 +84,35 @@ test "they also agree when every block has an authorization for every origin" (
   reach: Rung,
 ) {
   compare_every_route(world, worlds.crowd(reach), local, 0)
+}
+
+// Records only expire on the hour.
+fn telling_moments() -> List<Moment> {
+  hours: List<Hour> = [0, 1, 2, 3]
+  hours.flat_map(hour => [worlds.at(hour) - 1us, worlds.at(hour)])
+}
+
+// A table with gaps makes a sweep pass over blocks, and a full one makes it stop at each.
+data TableDraw { routes: List<(Place, Origin)>, is_full: Bool }
+
+fn TableDraw.announcements(self, world: World) -> List<Announcement> {
+  world.announcements(if @is_full { @routes + worlds.all_routes() } else { @routes })
+}
+
+test "a sweep gives each route the plain model's verdict at every moment" (
+  world: World,
+  listings: List<ListingDraw>,
+  draw: LocalDraw,
+  table: TableDraw,
+) {
+  (published, local) = (world.listings(listings), world.local(draw))
+  (index, installed) = (Index.of(published.map(entry)), exceptions_of(local))
+  var sweep = Sweep(index, installed)
+  for route in plain.table_of(table.announcements(world)) {
+    outlook = sweep.outlook(route_of(route))
+    for now in telling_moments() {
+      expect outlook.verdict_at(now.micros()).name
+        == plain.judge(route.prefix, route.origin, published, local, now).verdict
+    }
+  }
 }
