@@ -1,11 +1,13 @@
 // Compares whole judgments, and the verdicts of whole tables, with the plain model.
 import ./exceptions { Assertion, Exception, Exceptions, Filter }
 import ./exports { Published }
+import ./impacts { Change, Impact }
 import ./index { Index }
 import ./outlooks { Sweep }
-import ./plain { Announcement, Grant, Listing, Local, Outcome, Prefix, Record, Terms }
+import ./plain { Announcement, Grant, Listing, Local, Outcome, Prefix, Record, Shift, Terms }
 import ./routes { Asn, Authorization, Route }
 import ./samples
+import ./tables { Table }
 import ./verdicts { Evidence, Judgment }
 import ./worlds { Hour, ListingDraw, LocalDraw, Origin, Place, Rung, World }
 
@@ -113,6 +115,39 @@ test "a sweep gives each route the plain model's verdict at every moment" (
     for now in telling_moments() {
       expect outlook.verdict_at(now.micros()).name
         == plain.judge(route.prefix, route.origin, published, local, now).verdict
+    }
+  }
+}
+
+fn shift_of(change: Change) -> Shift {
+  Change { route, current, pending } = change
+  Shift { route: Announcement.of(route), current: current.name, pending: pending.name }
+}
+
+test "an impact lists what the plain model does, and holds for just as long as that's the same" (
+  world: World,
+  listings: List<ListingDraw>,
+  draws: (LocalDraw, LocalDraw, LocalDraw),
+  table: TableDraw,
+) {
+  // A pending file usually keeps some of the installed exceptions.
+  (kept, dropped, added) = draws
+  (local, proposed) = (world.local(kept.plus(dropped)), world.local(kept.plus(added)))
+  (announced, published) = (table.announcements(world), world.listings(listings))
+  moments = telling_moments()
+  expected = moments.map(now => plain.impact(announced, published, local, proposed, now))
+
+  routing_table = Table.of(announced.map(route_of))
+  index = Index.of(published.map(entry))
+  for first, now in moments {
+    impact = Impact.of(routing_table, index, exceptions_of(local), exceptions_of(proposed), now)
+    expect impact.changes.map(shift_of) == expected[first]
+    expect [impact.to_invalid, impact.to_unknown, impact.to_valid]
+      == ["invalid", "unknown", "valid"].map(to => expected[first].count(it => it.pending == to))
+
+    for last, then in moments {
+      expect impact.holds_at(then)
+        == (first <= last and expected[first..last + 1].all(list => list == expected[first]))
     }
   }
 }

@@ -16,6 +16,11 @@ pub fn Outlook.verdict_at(self, time: Int) -> Verdict {
   if @matched.has(time) { :valid } else if @covered.has(time) { :invalid } else { :unknown }
 }
 
+// The only times at which the verdict can change.
+pub fn Outlook.edges(self) -> List<Int> {
+  (@covered.all + @matched.all).flat_map(period => [period.start, period.end])
+}
+
 // The records of exactly one block, summed up.
 type Level {
   block: Block,

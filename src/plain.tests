@@ -14,6 +14,7 @@ pub data Announcement { prefix: Prefix, origin: u32 }
 
 pub data Record { grant: Grant, finding: Text, asserted_by: Terms?, filtered_by: Terms? }
 pub data Outcome { verdict: Text, deciding: Record?, others: List<Record> }
+pub data Shift { route: Announcement, current: Text, pending: Text }
 
 pub fn bits_of(bytes: [u8]) -> Text { bytes.map(byte => Int(byte).to_radix(2, 8)).join("") }
 
@@ -109,6 +110,25 @@ pub fn judge(
 
   deciding = others.remove(others.find_where(record => record.filtered_by is none) else 0)
   Outcome { verdict, deciding, others }
+}
+
+// Previews each route, and lists those whose verdicts differ, worst first.
+pub fn impact(
+  announced: [Announcement],
+  published: [Listing],
+  local: Local,
+  proposed: Local,
+  now: Moment,
+) -> List<Shift> {
+  previews = table_of(announced).map(route => Shift {
+    route,
+    current: judge(route.prefix, route.origin, published, local, now).verdict,
+    pending: judge(route.prefix, route.origin, published, proposed, now).verdict,
+  })
+
+  ["invalid", "unknown", "valid"].flat_map(verdict => {
+    previews.filter(shift => shift.pending == verdict and shift.current != verdict)
+  })
 }
 
 fn finding_of(grant: Grant, prefix: Prefix, origin: u32) -> Text {

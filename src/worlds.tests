@@ -28,6 +28,10 @@ pub data ListingDraw { grant: GrantDraw, expires: Hour? }
 pub data RemovalDraw { place: Place, origin: Origin?, expires: Hour }
 pub data LocalDraw { removals: List<RemovalDraw>, additions: List<(GrantDraw, Hour)> }
 
+pub fn LocalDraw.plus(self, more: LocalDraw) -> LocalDraw {
+  LocalDraw { removals: @removals + more.removals, additions: @additions + more.additions }
+}
+
 // IPv4 blocks take their bits from the start of `address`.
 pub data World { address: [u8; 16] }
 
