@@ -11,6 +11,7 @@ import ./verdicts { Verdict }
 pub data Change { route: Route, current: Verdict, pending: Verdict }
 
 pub type Impact {
+  pub readonly route_count: Size,
   pub readonly changes: List<Change>,  // worst first, and then in the table's order
   pub readonly to_invalid: Size,
   pub readonly to_unknown: Size,
@@ -41,6 +42,7 @@ pub fn Impact.of(
 
   changes.sort_by_int(change => worst_first(change.pending))
   Impact {
+    route_count: table.routes.size,
     to_invalid: changes.count(change => change.pending is :invalid),
     to_unknown: changes.count(change => change.pending is :unknown),
     to_valid: changes.count(change => change.pending is :valid),

@@ -3,7 +3,9 @@ import json { Json }
 import ./exceptions { Exception }
 import ./health { State, States }
 import ./ids { Id }
+import ./impacts { Change }
 import ./installed { Snapshot }
+import ./pages { Paged }
 import ./requests { Refusal }
 import ./routes { Asn, Block, Finding, Route }
 import ./verdicts { Evidence, Judgment, Verdict }
@@ -47,6 +49,20 @@ data StatusReply {
 }
 
 StatusReply is Json { casing = :camel }
+
+data ChangeRecord { prefix: Block, asn: Asn, current: Verdict, pending: Verdict }
+
+data ImpactReply {
+  id: Id,
+  routes: Int,
+  to_invalid: Int,
+  to_unknown: Int,
+  to_valid: Int,
+  changes: List<ChangeRecord>,
+  next: Text?,
+}
+
+ImpactReply is Json { casing = :camel }
 
 // Whether an answer has the judgment's verdict and deciding record, and the first of the others,
 // and counts the rest.
@@ -134,6 +150,33 @@ pub fn status(id: Id, snapshot: Snapshot, states: States, now: Moment) -> Text {
   })
 }
 
+// Writes the page whose first change is at `start`.
+pub fn page(id: Id, paged: Paged, start: Size) -> Text {
+  require start <= paged.impact.changes.size
+
+  impact = paged.impact
+  rest = impact.changes[start..]
+
+  // A change is longer than `next`, so if a page doesn't fit, nor does a last one that's fuller.
+  fullest_that_fits(max(rest.size - 1, 0), room => {
+    shown = rest.first_items(1 + room)
+    line(ImpactReply {
+      id,
+      routes: impact.route_count,
+      to_invalid: impact.to_invalid,
+      to_unknown: impact.to_unknown,
+      to_valid: impact.to_valid,
+      changes: shown.map(change_record),
+      next: if shown.size < rest.size { paged.token(start + shown.size) } else { none },
+    })
+  })
+}
+
+fn change_record(change: Change) -> ChangeRecord {
+  Change { route, current, pending } = change
+  ChangeRecord { prefix: route.block, asn: route.origin, current, pending }
+}
+
 pub spec fn refuses(text: [u8], id: Id) -> Bool {
   any reply: RefusalReply { json.means(text, reply) and reply.id == id }
 }
@@ -174,13 +217,14 @@ proof fn limit_quoted_size(text: [u8]) {
   }
 }
 
-// `write` makes the reply that has room for so many other records, of which there are `count`.
+// `write` makes the reply that has room for so many records after its first, of which there are
+// `count`.
 fn fullest_that_fits(count: Size, write: fn(Size) -> Text) -> Text {
   var reply = write(0)
 
   // The prover can't follow the encoder through a whole reply, so replies.tests bounds its size.
   if reply.size > max_reply_size {
-    panic("ids are short enough to leave room for a deciding record")
+    panic("ids are short enough to leave room for a deciding record or a change")
   }
 
   // Counting up stops after a dozen records, even if there are a million.

@@ -160,3 +160,55 @@ test "each refusal has the error that README.md gives it" {
     "bad_pending_file", "busy",
   ]
 }
+
+const longest_prefix = "ffff:ffff:ffff:ffff:ffff:ffff:ffff:ffff/128"
+
+test "the pages have each change once, in order, and each has as many as fit" {
+  count = each(0..30)
+  (prefix, first_origin) = each(("::/0", u32(0)), (longest_prefix, u32.max_value() - 30))
+  paged = samples.paged(count, prefix, first_origin)
+  for id_size in 1..=ids.max_size {
+    var origins = List<Text>(), start: Size = 0
+    loop {
+      text = page("q".repeat(id_size), paged, start)
+      reply = json.decode_strict<ImpactReply>(text)
+      expect text.size <= 1232 and (reply.changes.size > 0 or count == 0)
+      expect (reply.routes, reply.to_invalid, reply.to_unknown, reply.to_valid)
+        == (count, count, 0, 0)
+      origins.append(reply.changes.map(change => "{change.asn}"))
+
+      // No fuller page would fit, not even the last, which needs no token.
+      for end in origins.size + 1..count + 1 {
+        changes = paged.impact.changes[start..end].map(change_record)
+        next = if end < count { paged.token(end) } else { none }
+        expect line(ImpactReply { ..reply, changes, next }).size > 1232
+      }
+
+      start = paged.position(reply.next else break) else panic("it's this list's token")
+    }
+
+    expect origins == List.filled_by(count, i => "AS{first_origin + i}")
+  }
+}
+
+test "a page has room for a change, with the longest value in every field" {
+  longest_verdict = Verdict.all.max_by(each => each.name.size) else panic("there are verdicts")
+  change = ChangeRecord {
+    prefix: samples.block(longest_prefix),
+    asn: Asn { number: u32.max_value() },
+    current: longest_verdict,
+    pending: longest_verdict,
+  }
+
+  longest_page = ImpactReply {
+    id: longest_id,
+    routes: Int.min_value(),
+    to_invalid: Int.min_value(),
+    to_unknown: Int.min_value(),
+    to_valid: Int.min_value(),
+    changes: [change],
+    next: longest_id,
+  }
+
+  expect line(longest_page).size <= 1232
+}
