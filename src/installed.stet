@@ -8,6 +8,7 @@ import ./exceptions { Exceptions }
 import ./exports { Export }
 import ./formats { BadFile }
 import ./health { Health, Observer, Source }
+import ./impacts { Impact }
 import ./routes { Route }
 import ./tables { Table }
 import ./verdicts { Judgment }
@@ -36,6 +37,12 @@ pub fn Snapshot.judge(self, route: Route, now: Moment) -> Judgment {
 // The judgment if `proposed` took the place of the installed exceptions.
 pub fn Snapshot.preview(self, route: Route, proposed: Exceptions, now: Moment) -> Judgment {
   verdicts.judge(route, @published.contents.index, proposed, now)
+}
+
+// What would change in the table if `proposed` took the place of the installed exceptions.
+pub fn Snapshot.impact(self, proposed: Exceptions, now: Moment) -> Impact {
+  table = @table else panic("a server that starts with a table always has one")
+  Impact.of(table.contents.value, @published.contents.index, @local.contents.value, proposed, now)
 }
 
 pub data Files { authorizations: Path, exceptions: Path?, routes: Path? }

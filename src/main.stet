@@ -11,6 +11,7 @@ import ./health { Health }
 import ./installed { Installed }
 import ./pending { LastParse, ParseCache, PlaceInLine, ReadingTurn }
 import ./server
+import ./surveys { SurveyLine, SurveyTurn }
 
 data Options {
   listen: net.Address,       // where to receive queries
@@ -64,7 +65,9 @@ fn run(options: Options, files: installed.Files) -> u8 {
   with Installed = take snapshot,
       LastParse = ParseCache {},
       ReadingTurn = semaphore.Semaphore(1),
-      PlaceInLine = semaphore.Semaphore(pending.max_in_line) {
+      PlaceInLine = semaphore.Semaphore(pending.max_in_line),
+      SurveyTurn = semaphore.Semaphore(1),
+      SurveyLine = semaphore.Semaphore(surveys.max_in_line) {
     was_stopped = tasks.cancel_when(
       () => server.serve(socket, config),
       () => until_stopped(() => files.watch()),

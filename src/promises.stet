@@ -30,6 +30,7 @@ pub spec fn may_be_refused(request: Request) -> Bool {
   match request.verb {
     :check => is_malformed
     :preview => is_malformed or pending.load failed _
+    :impact => true
     :status => not request.arguments.is_empty()
   }
 }
@@ -37,6 +38,8 @@ pub spec fn may_be_refused(request: Request) -> Bool {
 pub spec fn is_answer_to(reply: [u8], request: Request, pending_file: Path?) -> Bool {
   if request.verb is :status {
     replies.is_status(reply, request.id)
+  } else if request.verb is :impact {
+    reply.size <= 1232
   } else {
     reply.size <= 1232 and any route: Route {
       requests.names_route(request.arguments, route)

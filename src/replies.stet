@@ -192,6 +192,10 @@ pub fn refusal(id: Id, reason: Refusal) -> Text {
     :bad_pending_file(why) => ("bad_pending_file", why.first_bytes(max_message_size))
     :slow_pending_file => ("bad_pending_file", "it took too long to read")
     :busy => ("busy", "too many previews are waiting, so try again")
+    :several_tokens => ("bad_arguments", "impact takes ID, or ID TOKEN")
+    :no_routes_file => ("no_routes_file", "the server was started without --routes")
+    :busy_with_impacts => ("busy", "other impacts are being answered, so try again")
+    :bad_token => ("bad_token", "the token isn't for the changes as they are now, so start again")
   }
 
   error_line(id, error, message)

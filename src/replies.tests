@@ -154,10 +154,14 @@ test "each refusal has the error that README.md gives it" {
     :bad_pending_file("why"),
     :slow_pending_file,
     :busy,
+    :several_tokens,
+    :no_routes_file,
+    :busy_with_impacts,
+    :bad_token,
   ]
   expect reasons.map(reason => json.parse(refusal("q", reason)).at("error").text()) == [
     "bad_arguments", "bad_prefix", "bad_asn", "no_pending_file", "bad_pending_file",
-    "bad_pending_file", "busy",
+    "bad_pending_file", "busy", "bad_arguments", "no_routes_file", "busy", "bad_token",
   ]
 }
 

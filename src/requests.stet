@@ -2,7 +2,7 @@
 import ./ids { Id }
 import ./routes { Asn, Route }
 
-pub type Verb = check | preview | status
+pub type Verb = check | preview | impact | status
 
 pub data Request { verb: Verb, id: Id, arguments: List<List<u8>> }
 
@@ -14,6 +14,10 @@ pub type Refusal =
   | bad_pending_file(reason: Text)
   | slow_pending_file
   | busy
+  | several_tokens
+  | no_routes_file
+  | busy_with_impacts
+  | bad_token
 
 // Whether the request has the datagram's words, and no others.
 pub spec fn is_written_in(request: Request, datagram: [u8]) -> Bool {

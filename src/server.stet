@@ -8,11 +8,12 @@ import ./pending
 import ./promises { is_answer_to, is_reply_to, is_welcome, may_be_refused }
 import ./replies
 import ./requests { Refusal, Request }
+import ./surveys
 
 const max_request_size = 1232
 
-// However many previews wait, half of the workers are left for other requests.
-const max_workers = 2 * pending.max_in_line
+// However many previews and impacts wait, thousands of workers are left for other requests.
+const max_workers = pending.max_in_line + surveys.max_in_line + 4096
 
 pub data Config { allowed: List<addr.Net>, pending_file: Path? }
 
@@ -34,7 +35,7 @@ data Datagram { sender: net.Peer, bytes: List<u8> }
 
 // Returns true if it was canceled, and false if the socket failed.
 pub fn serve(socket: net.Socket, config: Config) -> Bool {
-  // No request, not even a preview, changes what real verdicts come from.
+  // No request, not even a preview or an impact, changes what real verdicts come from.
   claim never uses Installed except [Installed.snapshot]
   claim never uses Udp except [Udp.receive, respond]
 
@@ -97,7 +98,9 @@ fn answer(request: Request, pending_file: Path?) -> Text fails Refusal {
   claim if succeeds { is_answer_to(result, request, pending_file) } else { may_be_refused(request) }
 
   // A preview may wait for the file, and must see whatever expires or is reloaded meanwhile.
-  claim before pending.load(_) { Clock.now never called and Installed.snapshot never called }
+  claim before pending.load(_) {
+    if request.verb is :preview { Clock.now never called and Installed.snapshot never called }
+  }
 
   match request.verb {
     :check => {
@@ -117,6 +120,16 @@ fn answer(request: Request, pending_file: Path?) -> Text fails Refusal {
         snapshot.judge(route, now),
         snapshot.preview(route, proposed.value, now),
       )
+    }
+    :impact => {
+      if request.arguments.size > 1 { fail :several_tokens }
+      paged = surveys.survey(pending_file)
+      start = match request.arguments.first() {
+        some(token) => paged.position(token) else fail :bad_token
+        none => 0
+      }
+
+      replies.page(request.id, paged.value, start)
     }
     :status => {
       if not request.arguments.is_empty() { fail :bad_arguments }
