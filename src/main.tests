@@ -5,7 +5,7 @@ import sim
 import tasks
 import time
 import server/scenarios { checkpoint, reload_config, send_sigterm, udp_connect_to, write_bytes }
-import ./plain { Grant, Listing, Local, Outcome, Prefix, Record, Terms }
+import ./plain { Announcement, Grant, Listing, Local, Outcome, Prefix, Record, Terms }
 import ./samples
 import ./worlds { Hour, ListingDraw, LocalDraw, Origin, Place, World }
 import ./writing { Style }
@@ -997,6 +997,7 @@ type Step =
   | cut_short_authorizations(List<ListingDraw>)
   | cut_short_pending(LocalDraw)
   | move_to(Hour)
+  | announce(List<(Place, Origin)>)
 
 // The server doesn't start on an empty export.
 type FirstListings = List<ListingDraw> where it.size > 0
@@ -1004,7 +1005,13 @@ type FirstListings = List<ListingDraw> where it.size > 0
 type Steps = List<Step> where it.size <= 8
 
 // What a server ought to be going by. `proposed` is none if the pending file is damaged.
-data Model { published: List<Listing>, local: Local, proposed: Local?, hour: Hour }
+data Model {
+  published: List<Listing>,
+  local: Local,
+  proposed: Local?,
+  table: List<Announcement>,
+  hour: Hour,
+}
 
 test "each reply agrees with a plain model, as the files and the time change" (
   world: World,
@@ -1017,9 +1024,11 @@ test "each reply agrees with a plain model, as the files and the time change" (
 ) {
   // A crowd has more evidence than fits in a reply.
   published = world.listings(if is_crowded { listings + worlds.crowd(:middle) } else { listings })
-  var model = Model { published, local: Local {}, proposed: world.local(first), hour: 0 }
+  table = world.announcements(worlds.all_routes())
+  var model = Model { published, local: Local {}, proposed: world.local(first), table, hour: 0 }
+  var bookmark: Bookmark? = none
   var pending_text = style.exceptions_file(world.local(first))
-  with_files(style.authorizations_file(published), `{}`, () => {
+  with_routes(style.authorizations_file(published), style.routes_file(table), () => {
     scenarios.write_file("next.json", pending_text)
     for step in [Step.move_to(0)] + steps + [Step.install_pending] {
       match step {
@@ -1050,10 +1059,15 @@ test "each reply agrees with a plain model, as the files and the time change" (
           model.hour = hour
           scenarios.move_clock(worlds.at(hour) - Clock.now())
         }
+        :announce(draws) => {
+          if not draws.is_empty() { model.table = world.announcements(draws) }
+          reload_config([("routes.json", style.routes_file(world.announcements(draws)))])
+        }
       }
 
       scenarios.wait(100ms)
       model.expect_replies(world.prefix(route.0), route.1.number)
+      model.expect_impact(edit bookmark)
     }
   })
 }
@@ -1082,6 +1096,37 @@ fn Model.expect_replies(self, prefix: Prefix, origin: u32) {
   kept = (expect_answer(reply.at("current"), current), expect_answer(reply.at("pending"), foretold))
   room = max(kept.0, kept.1)
   expect kept == (min(room, current.others.size), min(room, foretold.others.size))
+}
+
+// The first page of an impact, and all of the changes that there were when it was given.
+data Bookmark { page: Page, changes: List<Text> }
+
+// The token from the last impact has to be good just if the changes are the same.
+fn Model.expect_impact(self, edit bookmark: Bookmark?) {
+  proposed = @proposed else {
+    expect refusal_of("impact q") == "bad_pending_file"
+    return
+  }
+
+  shifts = plain.impact(@table, @published, @local, proposed, worlds.at(@hour))
+  changes = shifts.map(shift => {
+    Announcement { prefix, origin } = shift.route
+    "{samples.block(prefix.written())} AS{origin} {shift.current} {shift.pending}"
+  })
+
+  counts = [plain.table_of(@table).size]
+    + ["invalid", "unknown", "valid"].map(verdict => shifts.count(it => it.pending == verdict))
+  if bookmark is some(earlier) and earlier.page.next is some(token) {
+    if earlier.changes == changes {
+      expect follow(Page { ..earlier.page, counts }) == changes
+    } else {
+      expect refusal_of("impact q {token}") == "bad_token"
+    }
+  }
+
+  page = impact()
+  expect page.counts == counts and follow(page) == changes
+  bookmark = Bookmark { page, changes }
 }
 
 fn expect_route(reply: json.Node, id: Str, prefix: Prefix, origin: u32) {
@@ -1162,6 +1207,19 @@ fn page_in(reply: Str) -> Page {
 }
 
 fn impact(token: Str = "") -> Page { page_in(ask("impact q {token}")) }
+
+// Returns the changes on this page and on all that follow it, which have to have the same counts.
+fn follow(first: Page, id: Str = "q") -> List<Text> {
+  var changes = first.changes, next = first.next
+  while next is some(token) {
+    page = page_in(ask("impact {id} {token}"))
+    expect page.counts == first.counts and not page.changes.is_empty()
+    changes.append(page.changes)
+    next = page.next
+  }
+
+  changes
+}
 
 fn refusal_of(request: Str) -> Text { field(ask(request), "error") }
 
@@ -1279,5 +1337,133 @@ test "an impact goes by the last good routes file" {
     scenarios.wait(3s)
     expect field(ask("status q"), "routesState") == "ok"
     expect impact() == Page { counts: [1, 1, 0, 0], changes: ["{r4} unknown invalid"] }
+  })
+}
+
+// Turns every route inside 10.0.0.0/16 that has no authorization from unknown to invalid.
+const wide_assertion = `
+  {"assertions":[{"id":"a","prefix":"10.0.0.0/16","asn":64506,"maxLength":16,
+    "expires":"2099-01-01T00:00:00Z"}]}
+  `
+
+fn with_many_changes(scenario: fn()) {
+  neighbors = List.filled_by(256, n => `{"prefix":"10.0.` + "{255 - n}" + `.0/24","asn":64505}`)
+  with_routes(impact_roas, announced.replace("]", ",{neighbors.join(",")}]"), () => {
+    scenarios.write_file("next.json", wide_assertion)
+    scenario()
+  })
+}
+
+fn many_changes() -> List<Text> {
+  List.filled_by(256, n => "10.0.{n}.0/24 AS64505 unknown invalid")
+}
+
+fn token_of(page: Page) -> Text { page.next else panic("more changes follow") }
+
+// Loads an export that has these entries too.
+fn also_authorize(entries: Str) {
+  scenarios.write_file("roas.json", impact_roas.replace("]", ",{entries}]"))
+  scenarios.wait(3s)
+}
+
+test "the pages have every change once, in order, under any id and however often they're asked for" {
+  with_many_changes(() => {
+    first = impact()
+    expect first.counts == [263, 256, 0, 0] and follow(first) == many_changes()
+    expect ask("impact q {token_of(first)}") == ask("impact q {token_of(first)}")
+    expect follow(first, "i".repeat(64)) == many_changes()
+  })
+}
+
+test "a token outlasts a reload that leaves the list the same, and no other" {
+  with_many_changes(() => {
+    token = token_of(impact())
+    second = impact(token)
+    harmless = `{"prefix":"203.0.113.0/24","asn":64504,"maxLength":24}`
+    also_authorize(harmless)
+    expect verdict("203.0.113.0/24 64504") == "valid" and impact(token) == second
+
+    also_authorize(harmless + `,{"prefix":"10.0.0.0/24","asn":64505,"maxLength":24}`)
+    expect refusal_of("impact q {token}") == "bad_token"
+    first = impact()
+    expect first.counts == [263, 255, 0, 0] and follow(first) == many_changes()[1..]
+  })
+}
+
+test "a token outlasts an expiry that leaves the list the same, and no other" {
+  with_many_changes(() => {
+    entry = `{"prefix":"10.0.255.0/24","asn":64505,"maxLength":24,"expires":`
+    also_authorize(entry + "4000000000\}," + entry + "4000000060\}")
+    first = impact()
+
+    move_clock_to(Moment.from_seconds(4_000_000_000))
+    expect follow(first) == many_changes()[..255]
+
+    move_clock_to(Moment.from_seconds(4_000_000_060))
+    expect refusal_of("impact q {token_of(first)}") == "bad_token"
+    expect follow(impact()) == many_changes()
+  })
+}
+
+test "a token is refused if only a verdict on the last page differs, and is good if that's undone" {
+  with_many_changes(() => {
+    first = impact()
+    assertion = `{"id":"b","prefix":"10.0.255.0/24","asn":64505,"maxLength":24,"expires":"2099-01-01T00:00:00Z"}`
+    scenarios.write_file("next.json", wide_assertion.replace("]", ",{assertion}]"))
+    expect refusal_of("impact q {token_of(first)}") == "bad_token"
+
+    scenarios.write_file("next.json", wide_assertion.replace(`"a"`, `"renamed"`))
+    expect follow(first) == many_changes()
+  })
+}
+
+test "impacts that race with each other and with a reload each see one whole version" {
+  with_proposal(() => {
+    before = impact()
+    (replies, _) = simulate(
+      only: [],
+      () => tasks.all(
+        () => tasks.map_index(3, i => ask("impact q{i}", "client-{i}")),
+        () => reload_config([("local.json", proposal)]),
+      ),
+    )
+
+    after = Page { counts: [7, 0, 0, 0], changes: [] }
+    for i, reply in replies {
+      expect field(reply, "id") == "q{i}" and [before, after].has(page_in(reply))
+    }
+
+    scenarios.wait(100ms)
+    expect impact() == after
+  })
+}
+
+test "an impact waits a second for its turn, and one whose file hangs is refused as a preview is" {
+  with_proposal(() => {
+    scenarios.set_disk_fault(:stalled("next.json"))
+    expect ask("impact q", "first") == ""
+    expect ask_briefly("impact q nonsense") == ""
+    expect field(write_bytes("client", "", 1s).bytes().utf8_lossy(), "error") == "busy"
+    expect field(write_bytes("first", "", 5s).bytes().utf8_lossy(), "error") == "bad_pending_file"
+
+    scenarios.set_disk_fault(:ok)
+    expect_proposal_impact()
+  })
+}
+
+test "no flood of impacts keeps a check waiting, even with previews, or crowds a preview out" {
+  set_time_limit(120s)
+  with_proposal(() => {
+    scenarios.set_disk_fault(:stalled("next.json"))
+    flood("impact q", each(500, 15_000))
+    expect ask_briefly("preview last 192.0.2.0/24 64501") == ""
+
+    flood("preview q ::/0 1", 5_000)
+    expect ask("check q 192.0.2.0/24 64501", "checker").contains(`"verdict":"valid"`)
+
+    scenarios.set_disk_fault(:ok)
+    expect field(write_bytes("client", "", 1s).bytes().utf8_lossy(), "pending.verdict") == "invalid"
+    scenarios.wait(2s)
+    expect_proposal_impact()
   })
 }
