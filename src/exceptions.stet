@@ -36,3 +36,7 @@ pub fn Exceptions.new(filters: [Filter] = [], assertions: [Assertion] = []) -> E
 
   Exceptions { filters: Index.of(filters), assertions: Index.of(assertions) }
 }
+
+pub fn Exceptions.is_same_as(self, other: Exceptions) -> Bool {
+  @filters.is_same_as(other.filters) and @assertions.is_same_as(other.assertions)
+}

@@ -34,6 +34,10 @@ pub fn Index.of<T: HasBlock + Equal + Copy + Owned>(records: [T]) -> Index<T> {
   Index { by_block, size: records.size, records: proof_only(records) }
 }
 
+pub fn Index.is_same_as<T: HasBlock + Equal + Copy + Owned>(self, other: Index<T>) -> Bool {
+  @by_block == other.by_block
+}
+
 // Returns each block that has a record.
 pub fn Index.blocks<T: HasBlock + Equal + Copy + Owned>(self) -> List<Block> {
   @by_block.filter_map((_, group) => group.first()?.indexed_block())

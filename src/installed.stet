@@ -20,15 +20,29 @@ pub locked port Installed = Snapshot { snapshot, set_published, set_local, set_t
 pub data Loaded<T: Owned> { contents: Frozen<T>, at: Moment }
 
 // Each request takes one of these, which copies no records, and a reload doesn't disturb it.
-pub data Snapshot { published: Loaded<Export>, local: Loaded<Exceptions>, table: Loaded<Table>? }
+pub data Snapshot {
+  published: Loaded<Export>,
+  local: Loaded<Exceptions>,
+  table: Loaded<Table>?,
+  version: Int = 0,  // how many reloads there have been, of any file
+}
 
 pub fn Snapshot.snapshot(self) -> Snapshot { self }
 
-pub fn Snapshot.set_published(edit self, take loaded: Loaded<Export>) { @published = loaded }
+pub fn Snapshot.set_published(edit self, take loaded: Loaded<Export>) {
+  @published = loaded
+  @version += 1
+}
 
-pub fn Snapshot.set_local(edit self, take loaded: Loaded<Exceptions>) { @local = loaded }
+pub fn Snapshot.set_local(edit self, take loaded: Loaded<Exceptions>) {
+  @local = loaded
+  @version += 1
+}
 
-pub fn Snapshot.set_table(edit self, take loaded: Loaded<Table>) { @table = loaded }
+pub fn Snapshot.set_table(edit self, take loaded: Loaded<Table>) {
+  @table = loaded
+  @version += 1
+}
 
 pub fn Snapshot.judge(self, route: Route, now: Moment) -> Judgment {
   verdicts.judge(route, @published.contents.index, @local.contents.value, now)

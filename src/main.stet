@@ -11,7 +11,7 @@ import ./health { Health }
 import ./installed { Installed }
 import ./pending { LastParse, ParseCache, PlaceInLine, ReadingTurn }
 import ./server
-import ./surveys { SurveyLine, SurveyTurn }
+import ./surveys { LastSurvey, SurveyCache, SurveyLine, SurveyTurn }
 
 data Options {
   listen: net.Address,       // where to receive queries
@@ -66,6 +66,7 @@ fn run(options: Options, files: installed.Files) -> u8 {
       LastParse = ParseCache {},
       ReadingTurn = semaphore.Semaphore(1),
       PlaceInLine = semaphore.Semaphore(pending.max_in_line),
+      LastSurvey = SurveyCache {},
       SurveyTurn = semaphore.Semaphore(1),
       SurveyLine = semaphore.Semaphore(surveys.max_in_line) {
     was_stopped = tasks.cancel_when(

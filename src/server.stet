@@ -123,13 +123,13 @@ fn answer(request: Request, pending_file: Path?) -> Text fails Refusal {
     }
     :impact => {
       if request.arguments.size > 1 { fail :several_tokens }
-      paged = surveys.survey(pending_file)
+      survey = surveys.obtain(pending_file)
       start = match request.arguments.first() {
-        some(token) => paged.position(token) else fail :bad_token
+        some(token) => survey.paged.position(token) else fail :bad_token
         none => 0
       }
 
-      replies.page(request.id, paged.value, start)
+      replies.page(request.id, survey.paged, start)
     }
     :status => {
       if not request.arguments.is_empty() { fail :bad_arguments }
