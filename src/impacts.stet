@@ -32,7 +32,7 @@ pub fn Impact.of(
   proposed: Exceptions,
   now: Moment,
 ) -> Impact {
-  var current = Sweep(published, local), pending = Sweep(published, proposed)
+  var current = Sweep(published, local, now), pending = Sweep(published, proposed, now)
   var changes = List<Change>(), steady = Period { start: now.micros(), end: no_end }
   for route in table.routes {
     prospect = Prospect { route, current: current.outlook(route), pending: pending.outlook(route) }
@@ -51,8 +51,9 @@ pub fn Impact.of(
   }
 }
 
-// True from the moment that it was worked out for, until an expiry makes the list differ.
-pub fn Impact.holds_at(self, now: Moment) -> Bool { @steady.start <= now.micros() < @steady.end }
+// True from the moment that it was worked out for, until an expiry makes the list differ, or
+// sooner if the outlooks don't reach that far.
+pub fn Impact.holds_at(self, now: Moment) -> Bool { @steady.has(now.micros()) }
 
 // One route's outlook under each set of exceptions.
 data Prospect { route: Route, current: Outlook, pending: Outlook }
@@ -62,10 +63,11 @@ fn Prospect.change_at(self, time: Int) -> Change? {
   if current == pending { none } else { Change { route: @route, current, pending } }
 }
 
-// Returns the first time after `start` at which this route's part of the list differs.
+// Returns the first time after `start` at which this route's part of the list differs or isn't
+// known.
 fn Prospect.steady_until(self, start: Int) -> Int {
   change = @change_at(start)
-  var end = no_end
+  var end = min(@current.known_until(), @pending.known_until())
   for edge in @current.edges() + @pending.edges() {
     if start < edge < end and @change_at(edge) != change { end = edge }
   }

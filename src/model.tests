@@ -109,7 +109,7 @@ test "a sweep gives each route the plain model's verdict at every moment" (
 ) {
   (published, local) = (world.listings(listings), world.local(draw))
   (index, installed) = (Index.of(published.map(entry)), exceptions_of(local))
-  var sweep = Sweep(index, installed)
+  var sweep = Sweep(index, installed, worlds.at(0) - 1us)
   for route in plain.table_of(table.announcements(world)) {
     outlook = sweep.outlook(route_of(route))
     for now in telling_moments() {
@@ -148,6 +148,25 @@ test "an impact lists what the plain model does, and holds for just as long as t
     for last, then in moments {
       expect impact.holds_at(then)
         == (first <= last and expected[first..last + 1].all(list => list == expected[first]))
+    }
+  }
+}
+
+test "an impact is right for as long as it holds, when filters and entries expire by turns" {
+  (block, far) = ("10.0.0.0/8", samples.at(10_000))
+  turns = List.filled_by(50, n => u32(n + 1))
+  index = Index.of(turns.map(n => samples.published(block, n, 8, samples.at(10 * n + 5))))
+  filters = turns.map(n => samples.filter(block, n, samples.at(10 * n)))
+
+  // The route is covered in the first half of each turn, and the proposal removes the last turn.
+  table = Table.of([samples.route(block, 99)])
+  (local, proposed) = (Exceptions(filters), Exceptions(filters + [samples.filter(block, 50, far)]))
+  now = samples.at(u32(5 * each(0..104)))
+  impact = Impact.of(table, index, local, proposed, now)
+  expect impact.holds_at(now)
+  for second in 0..520 {
+    if impact.holds_at(samples.at(u32(second))) {
+      expect impact.to_unknown == Int(500 <= second < 505)
     }
   }
 }

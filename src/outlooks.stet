@@ -1,4 +1,4 @@
-// Works out each route's verdict at every moment, in one pass over a whole routing table.
+// Works out each route's verdict from now on, in one pass over a whole routing table.
 //
 // `verdicts.judge` goes through every record that covers its route, which for a million routes
 // under a thousand wide filters would take minutes. Here each record is looked at once.
@@ -16,6 +16,9 @@ pub fn Outlook.verdict_at(self, time: Int) -> Verdict {
   if @matched.has(time) { :valid } else if @covered.has(time) { :invalid } else { :unknown }
 }
 
+// `verdict_at` is right from the present until then, which is nearly always for good.
+pub fn Outlook.known_until(self) -> Int { min(@covered.known.end, @matched.known.end) }
+
 // The only times at which the verdict can change.
 pub fn Outlook.edges(self) -> List<Int> {
   (@covered.all + @matched.all).flat_map(period => [period.start, period.end])
@@ -29,21 +32,24 @@ type Level {
 }
 
 // When each of a block's authorizations is in force, and when any of them is.
-type Grants {
-  by_origin: Map<Asn, Map<Authorization, Periods>> = Map(),
-  covered: Periods = Periods(),
-}
+type Grants { by_origin: Map<Asn, Map<Authorization, Periods>>, covered: Periods }
 
-fn Grants.add(edit self, authorization: Authorization, period: Period) {
+fn Grants.add(edit self, authorization: Authorization, period: Period, now: Moment) {
   edit own = @by_origin.get_or_insert(authorization.origin, Map())
-  own.get_or_insert(authorization, Periods()).add(period)
+  own.get_or_insert(authorization, Periods(now)).add(period)
   @covered.add(period)
 }
 
 // `outer` has the levels of the wider blocks that contain this one.
-fn Level.of(block: Block, outer: [Level], published: Index<Published>, local: Exceptions) -> Level {
+fn Level.of(
+  block: Block,
+  outer: [Level],
+  published: Index<Published>,
+  local: Exceptions,
+  now: Moment,
+) -> Level {
   filter_ends = last_ends(local.filters.at(block))
-  var grants = Grants {}
+  var grants = Grants { by_origin: Map(), covered: Periods(now) }
   for entry in published.at(block) {
     origin = entry.authorization.origin
     var start = filtered_until(filter_ends, origin)
@@ -51,12 +57,12 @@ fn Level.of(block: Block, outer: [Level], published: Index<Published>, local: Ex
       start = max(start, filtered_until(level.filter_ends, origin))
     }
 
-    grants.add(entry.authorization, Period { start, end: entry.expires?.micros() else no_end })
+    grants.add(entry.authorization, Period { start, end: entry.expires?.micros() else no_end }, now)
   }
 
   for assertion in local.assertions.at(block) {
     end = assertion.exception.expires.micros()
-    grants.add(assertion.authorization, Period { start: no_start, end })
+    grants.add(assertion.authorization, Period { start: no_start, end }, now)
   }
 
   Level { block, filter_ends, grants }
@@ -80,34 +86,35 @@ fn filtered_until(filter_ends: Map<Asn?, Int>, origin: Asn) -> Int {
 pub type Sweep {
   published: read Index<Published>,
   local: read Exceptions,
+  now: Moment,
   blocks: List<Block>,
   passed: Size = 0,
   path: List<Level> = [],  // the levels that contain the latest route, widest first
 }
 
-pub fn Sweep.new(published: Index<Published>, local: Exceptions) -> Sweep {
+pub fn Sweep.new(published: Index<Published>, local: Exceptions, now: Moment) -> Sweep {
   var blocks = published.blocks() + local.filters.blocks() + local.assertions.blocks()
   blocks.sort_by(block_rank)
   blocks.dedup()
-  Sweep { published, local, blocks }
+  Sweep { published, local, now, blocks }
 }
 
 pub fn Sweep.outlook(edit self, route: Route) -> Outlook {
   @move_to(route.block)
-  outlook_under(@path, route)
+  outlook_under(@path, route, @now)
 }
 
 fn Sweep.move_to(edit self, target: Block) {
   @path.retain(level => level.block.contains_net(target))
   while @blocks.get(@passed) is some(block) and block_rank(block) <= block_rank(target) {
     // If it doesn't contain this route, it ends before it, and contains no later one either.
-    if block.contains_net(target) { @path.push(Level.of(block, @path, @published, @local)) }
+    if block.contains_net(target) { @path.push(Level.of(block, @path, @published, @local, @now)) }
     @passed += 1
   }
 }
 
-fn outlook_under(path: [Level], route: Route) -> Outlook {
-  var covered = Periods(), matched = Periods()
+fn outlook_under(path: [Level], route: Route, now: Moment) -> Outlook {
+  var covered = Periods(now), matched = Periods(now)
   for level in path {
     covered.add_all(level.grants.covered)
     own = level.grants.by_origin.get(route.origin) else continue

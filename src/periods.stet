@@ -3,29 +3,38 @@
 pub const no_start = Int.min_value()
 pub const no_end = Int.max_value()
 
-// It includes its start, and not its end.
+// Filters and authorizations that expire by turns could otherwise give each route thousands.
+const max_periods = 8
+
 pub data Period { start: Int, end: Int }
 
-pub type Periods { pub readonly all: List<Period> = [] }
+pub fn Period.has(self, time: Int) -> Bool { @start <= time < @end }
 
-pub fn Periods.new() -> Periods { Periods {} }
+// The times at which something is so. It only speaks for those that are `known`, which run from the
+// present until the first period that there was no room for.
+pub type Periods { pub readonly all: List<Period>, pub readonly known: Period }
 
-pub fn Periods.has(self, time: Int) -> Bool {
-  @all.any(period => period.start <= time < period.end)
+pub fn Periods.new(now: Moment) -> Periods {
+  Periods { all: [], known: Period { start: now.micros(), end: no_end } }
 }
 
-// One that meets another joins it, so the periods of a crowd of authorizations are seldom over one.
+pub fn Periods.has(self, time: Int) -> Bool { @all.any(period => period.has(time)) }
+
+// One that meets another joins it, so even a crowd of authorizations seldom needs more than one.
 pub fn Periods.add(edit self, period: Period) {
-  if period.start >= period.end { return }
-  match @all.find_where(other => other.start <= period.end and period.start <= other.end) {
-    some(at) => {
-      Period { start, end } = @all[at]
-      @all[at] = Period { start: min(start, period.start), end: max(end, period.end) }
-    }
-    none => @all.push(period)
+  (start, end) = (max(period.start, @known.start), period.end)
+  if start >= end { return }
+
+  if @all.find_where(other => other.start <= end and start <= other.end) is some(at) {
+    @all[at] = Period { start: min(@all[at].start, start), end: max(@all[at].end, end) }
+  } else if @all.size < max_periods or start == @known.start {
+    @all.push(Period { start, end })
+  } else {
+    @known.end = min(@known.end, start)
   }
 }
 
 pub fn Periods.add_all(edit self, others: Periods) {
+  @known.end = min(@known.end, others.known.end)
   for period in others.all { @add(period) }
 }
