@@ -74,7 +74,27 @@ fn checked_published(entry: AuthorizationEntry) -> Published fails BadFile {
 data RoutesFile is Json { routes: List<RouteEntry> }
 data RouteEntry { prefix: Text, asn: Asn }
 
+spec fn is_route(entry: RouteEntry, loaded: Route) -> Bool {
+  routes.names_block(entry.prefix, loaded.block) and loaded.origin == entry.asn
+}
+
+// Whether the file is well formed, isn't empty, and has just these routes, in this order.
+pub spec fn lists_routes(contents: [u8], loaded: [Route]) -> Bool {
+  any file: RoutesFile {
+    is_utf8(json.unmarked(contents))
+      and json.means(json.unmarked(contents), file)
+      and file.routes.size == loaded.size
+      and loaded.size > 0
+      and every at, entry in file.routes { is_route(entry, loaded[at]) }
+  }
+}
+
 pub fn parse_routes(contents: [u8]) -> List<Route> fails BadFile {
+  claim if succeeds { lists_routes(contents, result) }
+  claim every loaded: List<Route> {
+    if lists_routes(contents, loaded) { succeeds }
+  }
+
   file = json.decode<RoutesFile>(contents) catch e { fail BadFile { reason: "{e}" } }
 
   // With no routes, every pending file would look harmless.
@@ -83,6 +103,8 @@ pub fn parse_routes(contents: [u8]) -> List<Route> fails BadFile {
 }
 
 fn checked_route(entry: RouteEntry) -> Route fails BadFile {
+  claim if succeeds { is_route(entry, result) }
+
   Route { block: checked_block(entry.prefix), origin: entry.asn }
 }
 

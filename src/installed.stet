@@ -68,7 +68,23 @@ spec fn holds_authorizations(path: Path, loaded: Export) -> Bool {
   }
 }
 
+// Whether a read of `path` gave a file with just these routes.
+spec fn holds_routes(path: Path, loaded: Table) -> Bool {
+  any io.read(from, _) returned contents {
+    from == path and any announced: List<Route> {
+      formats.lists_routes(contents, announced) and tables.has_just(loaded, announced)
+    }
+  }
+}
+
 pub fn Files.load(self) -> Snapshot {
+  claim if succeeds {
+    match @routes {
+      some(path) => result.table is some(loaded) and holds_routes(path, loaded.contents.value)
+      none => result.table is none
+    }
+  }
+
   claim if succeeds {
     local = result.local.contents.value
     holds_authorizations(@authorizations, result.published.contents.value) and match @exceptions {
@@ -97,6 +113,10 @@ pub fn Files.watch(self) {
 
   claim before Installed.set_local(loaded) {
     @exceptions is some(path) and formats.was_read_from(path, loaded.contents.value)
+  }
+
+  claim before Installed.set_table(loaded) {
+    @routes is some(path) and holds_routes(path, loaded.contents.value)
   }
 
   _ = tasks.all(
@@ -190,6 +210,8 @@ fn load_local(path: Path) -> Loaded<Exceptions> {
 }
 
 fn load_table(path: Path) -> Loaded<Table> {
+  claim if succeeds { holds_routes(path, result.contents.value) }
+
   load(:routes, path, bytes => Table.of(formats.parse_routes(bytes)))
 }
 
