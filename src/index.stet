@@ -35,16 +35,28 @@ pub fn Index.of<T: HasBlock + Equal + Copy + Owned>(records: [T]) -> Index<T> {
 }
 
 pub fn Index.is_same_as<T: HasBlock + Equal + Copy + Owned>(self, other: Index<T>) -> Bool {
+  claim if result {
+    (every record in @records { other.records.has(record) })
+      and every record in other.records { @records.has(record) }
+  }
+
   @by_block == other.by_block
 }
 
 // Returns each block that has a record.
 pub fn Index.blocks<T: HasBlock + Equal + Copy + Owned>(self) -> List<Block> {
+  claim every record in @records { result.has(record.indexed_block()) }
+
   @by_block.filter_map((_, group) => group.first()?.indexed_block())
 }
 
 // Returns the records of exactly this block.
 pub fn Index.at<T: HasBlock + Equal + Copy + Owned>(self, block: Block) -> [T] {
+  claim every record in result { @records.has(record) and record.indexed_block() == block }
+  claim every record in @records {
+    if record.indexed_block() == block { result.has(record) }
+  }
+
   @by_block.get(block) else []
 }
 

@@ -13,6 +13,7 @@ pub fn Period.has(self, time: Int) -> Bool { @start <= time < @end }
 // The times at which something is so. It only speaks for those that are `known`, which run from the
 // present until the first period that there was no room for.
 pub type Periods { pub readonly all: List<Period>, pub readonly known: Period }
+  claim @known.has(@known.start)
 
 pub fn Periods.new(now: Moment) -> Periods {
   Periods { all: [], known: Period { start: now.micros(), end: no_end } }
@@ -22,6 +23,11 @@ pub fn Periods.has(self, time: Int) -> Bool { @all.any(period => period.has(time
 
 // One that meets another joins it, so even a crowd of authorizations seldom needs more than one.
 pub fn Periods.add(edit self, period: Period) {
+  claim @known.start == old @known.start and @known.end <= old @known.end
+  claim every time: Int {
+    if @known.has(time) { @has(time) == ((old self).has(time) or period.has(time)) }
+  }
+
   (start, end) = (max(period.start, @known.start), period.end)
   if start >= end { return }
 
@@ -35,6 +41,12 @@ pub fn Periods.add(edit self, period: Period) {
 }
 
 pub fn Periods.add_all(edit self, others: Periods) {
+  proved require others.known.start == @known.start
+  claim @known.start == old @known.start and @known.end <= min(old @known.end, others.known.end)
+  claim every time: Int {
+    if @known.has(time) { @has(time) == ((old self).has(time) or others.has(time)) }
+  }
+
   @known.end = min(@known.end, others.known.end)
   for period in others.all { @add(period) }
 }

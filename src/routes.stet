@@ -36,6 +36,42 @@ pub fn block_rank(block: Block) -> (Bool, u64, u64, Int) {
   }
 }
 
+pub proof fn outer_comes_first(outer: Block, inner: Block) {
+  claim if outer.contains_net(inner) { block_rank(outer) <= block_rank(inner) }
+}
+
+// The blocks inside one block come together, with no other among them.
+pub proof fn insides_are_together(outer: Block, between: Block, inner: Block) {
+  claim if outer.contains_net(inner)
+      and block_rank(outer) <= block_rank(between) <= block_rank(inner) {
+    outer.contains_net(between)
+  }
+
+  (is_v6, high, low, length) = block_rank(outer)
+  (_, middle_high, middle_low, middle_length) = block_rank(between)
+  (_, inner_high, inner_low, _) = block_rank(inner)
+  bits = if is_v6 { length } else { 96 + length }
+  middle_bits = if is_v6 { middle_length } else { 96 + middle_length }
+  prefix_is_shared(high, low, middle_high, middle_low, inner_high, inner_low, bits)
+  wider_starts_no_later(high, low, middle_high, middle_low, bits, middle_bits)
+}
+
+// Each pair is an address's two halves.
+proof fn prefix_is_shared(a: u64, b: u64, c: u64, d: u64, e: u64, f: u64, bits: Int) {
+  claim if 0 <= bits <= 128
+      and ip_within(a, b, e, f, bits)
+      and (a, b) <= (c, d)
+      and (c, d) <= (e, f) {
+    ip_within(a, b, c, d, bits)
+  }
+}
+
+proof fn wider_starts_no_later(a: u64, b: u64, c: u64, d: u64, bits: Int, fewer: Int) {
+  claim if 0 <= fewer <= bits <= 128 and ip_within(a, b, c, d, bits) and ip_begins(c, d, fewer) {
+    (c, d) <= (a, b)
+  }
+}
+
 // A record that applies to the routes inside one block.
 pub trait HasBlock { indexed_block(self) -> Block uses nothing }
 

@@ -20,11 +20,11 @@ pub data Judgment { verdict: Verdict, deciding: Evidence?, others: List<Evidence
 
 // The rules' terms, for claims. They use none of this program's code, so that a slip there can't
 // change them too.
-spec fn covers(authorization: Authorization, route: Route) -> Bool {
+pub spec fn covers(authorization: Authorization, route: Route) -> Bool {
   authorization.block.contains_net(route.block)
 }
 
-spec fn matches(authorization: Authorization, route: Route) -> Bool {
+pub spec fn matches(authorization: Authorization, route: Route) -> Bool {
   covers(authorization, route)
     and authorization.origin == route.origin
     and route.origin.number != 0
@@ -38,13 +38,13 @@ spec fn is_unexpired(entry: Published, now: Moment) -> Bool {
   }
 }
 
-spec fn is_published(authorization: Authorization, entries: [Published], now: Moment) -> Bool {
+pub spec fn is_published(authorization: Authorization, entries: [Published], now: Moment) -> Bool {
   any entry in entries {
     is_unexpired(entry, now) and entry.authorization == authorization
   }
 }
 
-spec fn is_filtered(authorization: Authorization, filters: [Filter], now: Moment) -> Bool {
+pub spec fn is_filtered(authorization: Authorization, filters: [Filter], now: Moment) -> Bool {
   any filter in filters {
     now < filter.exception.expires
       and filter.block.contains_net(authorization.block)
@@ -52,13 +52,17 @@ spec fn is_filtered(authorization: Authorization, filters: [Filter], now: Moment
   }
 }
 
-spec fn is_asserted(authorization: Authorization, assertions: [Assertion], now: Moment) -> Bool {
+pub spec fn is_asserted(
+  authorization: Authorization,
+  assertions: [Assertion],
+  now: Moment,
+) -> Bool {
   any assertion in assertions {
     now < assertion.exception.expires and assertion.authorization == authorization
   }
 }
 
-spec fn is_in_force(
+pub spec fn is_in_force(
   authorization: Authorization,
   published: Index<Published>,
   local: Exceptions,
@@ -67,6 +71,39 @@ spec fn is_in_force(
   is_asserted(authorization, local.assertions.records, now)
     or (is_published(authorization, published.records, now)
       and not is_filtered(authorization, local.filters.records, now))
+}
+
+pub spec fn is_matched(
+  route: Route,
+  published: Index<Published>,
+  local: Exceptions,
+  now: Moment,
+) -> Bool {
+  any authorization: Authorization {
+    is_in_force(authorization, published, local, now) and matches(authorization, route)
+  }
+}
+
+pub spec fn is_covered(
+  route: Route,
+  published: Index<Published>,
+  local: Exceptions,
+  now: Moment,
+) -> Bool {
+  any authorization: Authorization {
+    is_in_force(authorization, published, local, now) and covers(authorization, route)
+  }
+}
+
+// The one verdict that the rules allow.
+pub spec fn verdict_of(
+  route: Route,
+  published: Index<Published>,
+  local: Exceptions,
+  now: Moment,
+) -> Verdict {
+  if is_matched(route, published, local, now) { return :valid }
+  if is_covered(route, published, local, now) { :invalid } else { :unknown }
 }
 
 spec fn counts(record: Evidence) -> Bool { record.standing is not :filtered(_) }
@@ -133,6 +170,7 @@ pub fn judge(
   now: Moment,
 ) -> Judgment {
   claim keeps_the_rules(result, route, published, local, now)
+  claim result.verdict == verdict_of(route, published, local, now)
 
   weigh(published_evidence(route, published, local, now) + asserted_evidence(route, local, now))
 }
