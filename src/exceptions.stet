@@ -37,6 +37,13 @@ pub fn Exceptions.new(filters: [Filter] = [], assertions: [Assertion] = []) -> E
   Exceptions { filters: Index.of(filters), assertions: Index.of(assertions) }
 }
 
+pub spec fn includes(all: Exceptions, part: Exceptions) -> Bool {
+  (every filter in part.filters.records { all.filters.records.has(filter) })
+    and every assertion in part.assertions.records { all.assertions.records.has(assertion) }
+}
+
 pub fn Exceptions.is_same_as(self, other: Exceptions) -> Bool {
+  claim if result { includes(self, other) and includes(other, self) }
+
   @filters.is_same_as(other.filters) and @assertions.is_same_as(other.assertions)
 }

@@ -30,16 +30,25 @@ pub data Snapshot {
 pub fn Snapshot.snapshot(self) -> Snapshot { self }
 
 pub fn Snapshot.set_published(edit self, take loaded: Loaded<Export>) {
+  claim @version > old @version
+
   @published = loaded
   @version += 1
 }
 
 pub fn Snapshot.set_local(edit self, take loaded: Loaded<Exceptions>) {
+  claim @version > old @version
+
   @local = loaded
   @version += 1
 }
 
 pub fn Snapshot.set_table(edit self, take loaded: Loaded<Table>) {
+  claim @version > old @version
+
+  // The routes file never affects a check or a preview.
+  claim identical(@published, old @published) and identical(@local, old @local)
+
   @table = loaded
   @version += 1
 }

@@ -10,8 +10,11 @@ import ./routes { block_rank }
 const hash_size = 16
 
 pub type Paged { pub readonly impact: Impact, digest: [u8; 32] }
+  claim @digest == digest_of(@impact.changes)
 
 pub fn Paged.of(take impact: Impact) -> Paged {
+  claim identical(result.impact, old impact)
+
   digest = digest_of(impact.changes)
   Paged { impact, digest }
 }
@@ -35,8 +38,18 @@ pub fn Paged.token(self, position: Size) -> Text {
   "{position}.{codec.hex(hash[..hash_size])}"
 }
 
+// No reload or expiry that leaves the list the same changes a token.
+pub proof fn same_list_same_tokens(a: Paged, b: Paged, position: Size) {
+  claim if a.impact.changes == b.impact.changes { a.token(position) == b.token(position) }
+}
+
 // Returns none unless the token is one of this list's.
 pub fn Paged.position(self, token: [u8]) -> Size? {
+  claim if result is some(at) { at < @impact.changes.size and @token(at) == token }
+  claim every at: Size {
+    if at < @impact.changes.size and @token(at) == token { result == at }
+  }
+
   position = try Size.of(try token.cut('.').0.to_int())
   if position < @impact.changes.size and @token(position) == token { position } else { none }
 }

@@ -9,6 +9,7 @@ import ./pending
 import ./replies
 import ./requests { Request }
 import ./routes { Route }
+import ./surveys { Survey }
 import ./verdicts { Judgment }
 
 // Whether the sender is in 127.0.0.0/8, at ::1, or in a network that's allowed.
@@ -25,13 +26,22 @@ pub spec fn is_reply_to(reply: [u8], request: Request, pending_file: Path?) -> B
 }
 
 // A well-formed check is never refused, and a preview is only for the sake of the pending file.
+// An impact is only if its changes can't be had, or its token isn't one of theirs.
 pub spec fn may_be_refused(request: Request) -> Bool {
   is_malformed = every route: Route { not requests.names_route(request.arguments, route) }
   match request.verb {
     :check => is_malformed
     :preview => is_malformed or pending.load failed _
-    :impact => true
+    :impact => request.arguments.size > 1 or surveys.obtain failed _ or has_bad_token(request)
     :status => not request.arguments.is_empty()
+  }
+}
+
+spec fn has_bad_token(request: Request) -> Bool {
+  request.arguments.size == 1 and any surveys.obtain(_) returned survey {
+    every start: Size {
+      start >= survey.paged.impact.changes.size or survey.paged.token(start) != request.arguments[0]
+    }
   }
 }
 
@@ -39,11 +49,25 @@ pub spec fn is_answer_to(reply: [u8], request: Request, pending_file: Path?) -> 
   if request.verb is :status {
     replies.is_status(reply, request.id)
   } else if request.verb is :impact {
-    reply.size <= 1232
+    reply.size <= 1232 and has_changes(reply, request, pending_file)
   } else {
     reply.size <= 1232 and any route: Route {
       requests.names_route(request.arguments, route)
         and has_verdicts(reply, request, route, pending_file)
+    }
+  }
+}
+
+// The page starts at the first change, or where the request's token is for.
+spec fn has_changes(reply: [u8], request: Request, pending_file: Path?) -> Bool {
+  any survey: Survey {
+    survey.is_current(pending_file) and match request.arguments[..] {
+      [] => replies.is_page(reply, request.id, survey.paged, 0)
+      [token] => any start: Size {
+        survey.paged.token(start) == token
+          and replies.is_page(reply, request.id, survey.paged, start)
+      }
+      else => false
     }
   }
 }

@@ -150,9 +150,40 @@ pub fn status(id: Id, snapshot: Snapshot, states: States, now: Moment) -> Text {
   })
 }
 
+// Whether the text is JSON that has this id, the whole impact's counts and the changes from `start`
+// on, of which there's at least one unless none is left. If it stops short, `next` resumes there.
+pub spec fn is_page(text: [u8], id: Id, paged: Paged, start: Size) -> Bool {
+  impact = paged.impact
+  any reply: ImpactReply {
+    end = start + reply.changes.size
+    json.means(text, reply)
+      and reply.id == id
+      and reply.routes == impact.route_count
+      and reply.to_invalid == impact.to_invalid
+      and reply.to_unknown == impact.to_unknown
+      and reply.to_valid == impact.to_valid
+      and end <= impact.changes.size
+      and (every at, record in reply.changes { shows(record, impact.changes[start + at]) })
+      and if end < impact.changes.size {
+        start < end and reply.next == paged.token(end)
+      } else {
+        reply.next is none
+      }
+  }
+}
+
+spec fn shows(record: ChangeRecord, change: Change) -> Bool {
+  record.prefix == change.route.block
+    and record.asn == change.route.origin
+    and record.current == change.current
+    and record.pending == change.pending
+}
+
 // Writes the page whose first change is at `start`.
 pub fn page(id: Id, paged: Paged, start: Size) -> Text {
-  require start <= paged.impact.changes.size
+  proved require start <= paged.impact.changes.size
+  claim result.size <= 1232
+  claim is_page(result, id, paged, start)
 
   impact = paged.impact
   rest = impact.changes[start..]

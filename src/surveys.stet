@@ -3,10 +3,13 @@ import cores
 import semaphore
 import tasks
 import ./exceptions { Exceptions }
+import ./formats
+import ./impacts
 import ./installed { Installed, Snapshot }
 import ./pages { Paged }
 import ./pending
 import ./requests { Refusal }
+import ./verdicts
 
 // The most impacts that may be having their turn or waiting for it.
 pub const max_in_line = 4096
@@ -21,14 +24,57 @@ pub shared port SurveyLine = semaphore.Semaphore
 
 // An impact, and which files it's of. Holding the snapshot itself would keep an old export in
 // memory.
-pub type Survey { pub readonly paged: Paged, version: Int, proposed: Frozen<Exceptions> }
+pub type Survey {
+  pub readonly paged: Paged,
+  version: Int,
+  basis: ProofOnly<Snapshot>,
+  proposed: Frozen<Exceptions>,
+}
+  claim @basis.version == @version
+    and @basis.table is some(table)
+    and impacts.is_impact(
+      @paged.impact, table.contents.value, @basis.published.contents.index,
+      @basis.local.contents.value, @proposed.value,
+    )
+
+// Whether it has the changes at this moment, for a snapshot that has this version.
+spec fn Survey.is_right(self, version: Int, proposed: Exceptions, now: Moment) -> Bool {
+  opaque
+  Snapshot { published, local, .. } = @basis
+  @basis.version == version
+    and @basis.table is some(table)
+    and @paged.impact.route_count == table.contents.routes.size
+    and impacts.has_the_changes(
+      @paged.impact.changes, table.contents.routes, published.contents.index, local.contents.value,
+      proposed, now,
+    )
+}
+
+// It's right for one version of what's installed, one read of the pending file and one reading of
+// the clock, which were all taken for this request.
+pub spec fn Survey.is_current(self, pending_file: Path?) -> Bool {
+  pending_file is some(path)
+    and any Installed.snapshot() returned snapshot {
+      any Clock.now() returned now {
+        any proposed: Exceptions {
+          formats.was_read_from(path, proposed) and @is_right(snapshot.version, proposed, now)
+        }
+      }
+    }
+}
 
 fn Survey.of(snapshot: Snapshot, proposed: Frozen<Exceptions>, now: Moment) -> Survey {
+  claim result.is_right(snapshot.version, proposed.value, now)
+
   paged = Paged.of(snapshot.impact(proposed.value, now))
-  Survey { paged, version: snapshot.version, proposed }
+  Survey { paged, version: snapshot.version, basis: proof_only(snapshot), proposed }
 }
 
 fn Survey.holds_for(self, snapshot: Snapshot, proposed: Exceptions, now: Moment) -> Bool {
+  claim if result { @is_right(snapshot.version, proposed, now) } by {
+    verdicts.same_exceptions_agree(@basis.published.contents.index, @proposed.value, proposed, now)
+  }
+
   @version == snapshot.version and @paged.impact.holds_at(now) and @proposed.is_same_as(proposed)
 }
 
@@ -42,6 +88,8 @@ pub fn SurveyCache.get(self) -> Frozen<Survey>? { @latest }
 pub fn SurveyCache.put(edit self, take survey: Frozen<Survey>) { @latest = survey }
 
 pub fn obtain(pending_file: Path?) -> Frozen<Survey> fails Refusal {
+  claim if succeeds { result.is_current(pending_file) }
+
   if Installed.snapshot().table is none { fail :no_routes_file }
 
   semaphore.with_permit(SurveyLine, 0s, () => {
@@ -52,6 +100,8 @@ pub fn obtain(pending_file: Path?) -> Frozen<Survey> fails Refusal {
 }
 
 fn recall_or_make(pending_file: Path?) -> Frozen<Survey> fails Refusal {
+  claim if succeeds { result.is_current(pending_file) }
+
   // It may wait for the file, and must see whatever expires or is reloaded meanwhile.
   claim before pending.load(_) { Clock.now never called and Installed.snapshot never called }
 
@@ -62,9 +112,15 @@ fn recall_or_make(pending_file: Path?) -> Frozen<Survey> fails Refusal {
     return latest
   }
 
-  // This takes a second or so, and on another core it keeps no check waiting.
-  survey =
-    cores.compute(() => Frozen.of(Survey.of(snapshot, proposed, now))) else fail :busy_with_impacts
+  survey = make(snapshot, proposed, now)
   LastSurvey.put(survey)
   survey
+}
+
+// This takes a second or so, and on another core it keeps no check waiting.
+fn make(snapshot: Snapshot, proposed: Frozen<Exceptions>, now: Moment) -> Frozen<Survey>
+    fails Refusal {
+  claim if succeeds { result.is_right(snapshot.version, proposed.value, now) }
+
+  cores.compute(() => Frozen.of(Survey.of(snapshot, proposed, now))) else fail :busy_with_impacts
 }

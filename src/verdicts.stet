@@ -102,8 +102,25 @@ pub spec fn verdict_of(
   local: Exceptions,
   now: Moment,
 ) -> Verdict {
+  opaque
   if is_matched(route, published, local, now) { return :valid }
   if is_covered(route, published, local, now) { :invalid } else { :unknown }
+}
+
+pub proof fn same_exceptions_agree(
+  published: Index<Published>,
+  a: Exceptions,
+  b: Exceptions,
+  now: Moment,
+) {
+  require exceptions.includes(a, b), exceptions.includes(b, a)
+  claim every route: Route {
+    verdict_of(route, published, a, now) == verdict_of(route, published, b, now)
+  }
+
+  prove every authorization: Authorization {
+    is_in_force(authorization, published, a, now) == is_in_force(authorization, published, b, now)
+  }
 }
 
 spec fn counts(record: Evidence) -> Bool { record.standing is not :filtered(_) }
