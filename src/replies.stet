@@ -153,6 +153,7 @@ pub fn status(id: Id, snapshot: Snapshot, states: States, now: Moment) -> Text {
 // Whether the text is JSON that has this id, the whole impact's counts and the changes from `start`
 // on, of which there's at least one unless none is left. If it stops short, `next` resumes there.
 pub spec fn is_page(text: [u8], id: Id, paged: Paged, start: Size) -> Bool {
+  opaque
   impact = paged.impact
   any reply: ImpactReply {
     end = start + reply.changes.size
@@ -185,21 +186,26 @@ pub fn page(id: Id, paged: Paged, start: Size) -> Text {
   claim result.size <= 1232
   claim is_page(result, id, paged, start)
 
-  impact = paged.impact
-  rest = impact.changes[start..]
-
   // A change is longer than `next`, so if a page doesn't fit, nor does a last one that's fuller.
-  fullest_that_fits(max(rest.size - 1, 0), room => {
-    shown = rest.first_items(1 + room)
-    line(ImpactReply {
-      id,
-      routes: impact.route_count,
-      to_invalid: impact.to_invalid,
-      to_unknown: impact.to_unknown,
-      to_valid: impact.to_valid,
-      changes: shown.map(change_record),
-      next: if shown.size < rest.size { paged.token(start + shown.size) } else { none },
-    })
+  remaining = paged.impact.changes.size - start
+  fullest_that_fits(max(remaining - 1, 0), room => page_with_room(id, paged, start, room))
+}
+
+// The page has one change, if any is left, and up to `room` more.
+fn page_with_room(id: Id, paged: Paged, start: Size, room: Size) -> Text {
+  proved require start <= paged.impact.changes.size
+  claim is_page(result, id, paged, start)
+
+  impact = paged.impact
+  end = min(start + 1 + room, impact.changes.size)
+  line(ImpactReply {
+    id,
+    routes: impact.route_count,
+    to_invalid: impact.to_invalid,
+    to_unknown: impact.to_unknown,
+    to_valid: impact.to_valid,
+    changes: impact.changes[start..end].map(change_record),
+    next: if end < impact.changes.size { paged.token(end) } else { none },
   })
 }
 
