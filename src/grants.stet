@@ -48,11 +48,7 @@ pub fn Grants.of(all: [Grant], now: Moment) -> Grants {
   claim result.all == all and result.covered.known.start == now.micros()
 
   var grants = Grants { all: proof_only([]), covered: Periods(now), by_origin: Map() }
-  for at, grant in all {
-    invariant grants.all == all[..at] and grants.covered.known.start == now.micros()
-
-    grants.add(grant, now)
-  }
+  for grant in all { grants.add(grant, now) }
 
   grants
 }

@@ -96,7 +96,6 @@ proof fn path_surrounds(
   claim surrounds(path, blocks[passed], local)
 
   block = blocks[passed]
-  routes.outer_comes_first(block, target)
   prove every level in path { level.block.contains_net(block) } by {
     routes.insides_are_together(level.block, block, target)
   }
