@@ -50,8 +50,9 @@
   and so is one that finds 4,096 others in line.
 - Impacts take turns in a line of their own, with the same limits, and each reads the pending file
   when its turn comes. So `busy` can come before the pending file has been looked at.
-- A token depends only on the list of changes and a place in it. So it outlasts a restart or a change
-  to the count of `routes`, and is good again if its list comes back. One that's altered is refused.
+- A token depends only on the list of changes and a place in it. So it outlasts a restart or a
+  change to the count of `routes`, and is good again if its list comes back. An altered one is
+  refused.
 - Removing or emptying the exceptions file keeps its exceptions in force. To drop them, write `{}`.
 - A file that's removed or emptied is `failed`, and so is one that keeps changing in place for five
   seconds.

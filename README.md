@@ -2,13 +2,15 @@
 
 A UDP server that checks whether a network is authorized to announce an IPv4 or IPv6 block
 (RFC 6811). It applies expiring local exceptions to verified authorizations, answers `valid`,
-`invalid` or `unknown` with evidence, and previews the verdict under a pending exceptions file.
+`invalid` or `unknown` with evidence, and previews the verdict under a pending exceptions file, for
+one route or for a whole routing table.
 
 ## Running it
 
     stet build
     tmp/main --listen 127.0.0.1:8323 --authorizations example/roas.json \
-      --exceptions example/exceptions.json --pending example/pending.json
+      --exceptions example/exceptions.json --pending example/pending.json \
+      --routes example/routes.json
 
 Then ask from another bash:
 
@@ -29,8 +31,8 @@ The reply is one line, which is spread out here:
   "omitted":0}}
 ```
 
-`--exceptions` and `--pending` are optional. Only loopback senders are answered until you add
-`--allow NETWORK` for each network that your tools are on. Keep those narrow: queries aren't
+`--exceptions`, `--pending` and `--routes` are optional. Only loopback senders are answered until
+you add `--allow NETWORK` for each network that your tools are on. Keep those narrow: queries aren't
 authenticated, and a forged one can aim a much larger reply at any allowed address.
 
 ## Protocol
@@ -41,23 +43,46 @@ Each request is one datagram of words, and each reply is one datagram of JSON. N
 |-|-|
 | `check ID PREFIX ASN` | The answer, under `current` |
 | `preview ID PREFIX ASN` | That, and under `pending` the answer if the pending file replaced the exceptions |
+| `impact ID` | The first page of the routes whose verdicts the pending file would change |
+| `impact ID TOKEN` | The page that follows the one whose `next` was TOKEN |
 | `status ID` | How many records are loaded, and whether each file is loading |
 
 You choose the ID, and the reply repeats it. It's 1 to 64 letters, digits, dots, dashes or
 underscores. A datagram that doesn't begin with a verb and an ID gets no reply. A request that can't
 be served gets a `message` and an `error`: `bad_arguments`, `bad_prefix`, `bad_asn`,
-`no_pending_file`, `bad_pending_file` or `busy`.
+`no_routes_file`, `no_pending_file`, `bad_pending_file`, `busy` or `bad_token`.
 
 The evidence is the authorizations that cover the route. Each one's `finding` is `matches`,
-`too_long` or `other_origin`. One with `assertedBy` is local, and one with `filteredBy` didn't count.
-`deciding` is a match for a valid route, and the nearest miss for an invalid one. An unknown route
-has one only if filters removed all that covered it. `others` has as many of the rest as fit, and
-`omitted` counts those that didn't.
+`too_long` or `other_origin`. One with `assertedBy` is local, and one with `filteredBy` didn't
+count. `deciding` is a match for a valid route, and the nearest miss for an invalid one. An unknown
+route has one only if filters removed all that covered it. `others` has as many of the rest as fit,
+and `omitted` counts those that didn't.
+
+An impact's page comes from one version of each file and one moment:
+
+```json
+{"id":"q2","routes":3,"toInvalid":1,"toUnknown":0,"toValid":1,"changes":[
+ {"prefix":"192.0.2.0/24","asn":"AS64501","current":"valid","pending":"invalid"},
+ {"prefix":"2001:db8:7::/48","asn":"AS64510","current":"invalid","pending":"valid"}]}
+```
+
+`routes` counts the table's distinct routes, and the other three numbers count all of the changes by
+their pending verdict. A change of evidence alone isn't a change. Changes are ordered by pending
+verdict: `invalid`, `unknown`, `valid`. Then IPv4 comes before IPv6, then the lower address, the
+shorter prefix and the lower origin. A page has as many as fit, and a token in `next` if more
+follow.
+
+A token works under any ID and any number of times, for as long as the whole list is the same,
+whatever reloads or expires. Otherwise it's refused as `bad_token`, and you start again. Impacts
+take turns, and one that waits over a second is refused as `busy`, so ask again. With a million
+routes and a million authorizations, the list takes about a second to work out. It's kept, so a page
+then takes under a millisecond, until a file or the list changes.
 
 A status counts every entry, expired or not, in `authorizations`, `filters` and `assertions`.
 `authorizationsExpired` counts the authorizations that have expired by now. `authorizationsLoaded`
 and `exceptionsLoaded` say when each file was last loaded, and `authorizationsState` and
-`exceptionsState` are each one of these. The pending file affects neither.
+`exceptionsState` are each one of these. The pending file affects neither. With `--routes`, there
+are also `routes`, `routesLoaded` and `routesState`.
 
 | State | Meaning |
 |-|-|
@@ -78,11 +103,16 @@ members are refused. As in SLURM (RFC 8416), a *filter* removes the published au
 prefix and anything inside it, or only those of its `asn`. An *assertion* adds an authorization,
 which no filter removes.
 
-One bad entry spoils its file. The server won't start on bad authorizations or exceptions. It
-reloads them within seconds of a change, or on SIGHUP, and if that fails it logs why and keeps the
-last good version. Replace a file by renaming a new one over it, since a change in place that keeps
-its size and time, as `cp -p` may, goes unnoticed until SIGHUP. The pending file is read for every
-preview. A million authorizations load in about a second and take 250 MB, or 540 MB during a reload.
+**Routes** look like [example/routes.json](example/routes.json). Each needs a `prefix` and an `asn`,
+written as in the export, and other members are ignored. Write a route that has no single origin as
+AS0, which nothing matches. A route that's listed twice counts once, and a file with none is bad.
+
+One bad entry spoils its file. The server won't start on bad authorizations, exceptions or routes.
+It reloads them within seconds of a change, or on SIGHUP, and if that fails it logs why and keeps
+the last good version. Replace a file by renaming a new one over it, since a change in place that
+keeps its size and time, as `cp -p` may, goes unnoticed until SIGHUP. The pending file is read for
+every preview and impact. A million authorizations load in about a second and take 250 MB, or 540 MB
+during a reload. A million routes that would all change take about 130 MB more.
 
 If a file's disk hangs, checks are still answered from the last good version. Each stall is logged
 once, and nothing is abandoned: the file loads when the disk answers.
@@ -105,19 +135,29 @@ once, and nothing is abandoned: the file loads when the disk answers.
 - `pending` has the verdict and the deciding record that a check would give at the same moment if
   the pending file, as it was read for this request, were installed. Its other records are the same
   too, though a preview may have room for fewer.
+- An impact's list has every route in the table whose verdict would change, once and in order, and
+  no other route. Each change has the two verdicts that a preview would give. That's for the pending
+  file as it was read for this request and for this request's moment, even if the list was kept from
+  an earlier one. It's for the installed files too, as far as their version number tells: every
+  reload raises it, but that one number always means the same files is only tested.
+- A page has that list's counts, and its changes from the first, or from where the token is for,
+  with none skipped. It has `next` exactly when more follow, and that's the token for the very next.
+- The same list always has the same tokens, and none of them is refused as `bad_token`. That another
+  list's token is refused rests on SHA-256, and is only tested.
 - A refusal fits in a datagram.
 
 **Proved of the files:**
 - What's loaded, at the start, in a reload or for a preview, has exactly the entries of one
-  well-formed file, with none lost, added or changed. A well-formed file always parses, and an
-  export with no entries never does.
+  well-formed file, with none lost, added or changed, except that a repeated route counts once. A
+  well-formed file always parses, and an export or a routes file with no entries never does.
 - The count of an export's expired entries is right at any moment. That `status` gives that count is
   only tested.
 - Only a reload changes the installed authorizations or exceptions, and no request does.
+  Installing a routes file changes neither.
 
-**Checked at run time:** that a verdict's deciding records fit in a datagram. If they didn't, the
-request would panic and get no reply. A test shows that they fit with the longest value in every
-field, including the longest expiry that's accepted.
+**Checked at run time:** that a verdict's deciding records, or a page's first change, fit in a
+datagram. If they didn't, the request would panic and get no reply. A test shows that they fit with
+the longest value in every field, including the longest expiry that's accepted.
 
 **Where the proofs stop.** They rely on the claims of Stet's library, such as what JSON, a time or
 an address means, and they don't cover a request that's stopped by a panic, a limit or a shutdown.
@@ -128,19 +168,22 @@ These are only tested:
   `too_long` against `other_origin`, which filter or assertion is named, and that an expired entry
   is left out when another repeats it. A plain model checks these on generated records, from /0 to
   /32 and /128, both directly and through the running server.
-- That a reply has as many other records as fit, the names of the JSON members, which error a
-  refusal gives, and what `status` says and that it fits.
+- That a reply has as many other records or changes as fit, the names of the JSON members, which
+  error a refusal gives, that a token has the form of an ID, and what `status` says and that it
+  fits.
 - That `main` puts each option to its use, that a datagram is taken whole from the socket, and the
   exit codes.
 - That a changed file is noticed, that requests then see it, and that the last good one stays in use
   until then.
-- That a preview gets its turn, and reads the pending file in time.
-- That no flood of previews or statuses, and no crowd of filters, keeps checks waiting.
+- That a preview or an impact gets its turn, and reads the pending file in time.
+- That an impact's list is kept for as long as it's the same, and how fast its pages come.
+- That no flood of previews, impacts or statuses, and no crowd of filters, keeps checks waiting.
 - Each file's state, and that a stall is logged once. These depend on how the library's reloader
   logs and waits, and generated runs of good files, bad files and hangs check them.
-- That a hung disk stops neither checks, nor the other file's reloads, nor a shutdown.
+- That a hung disk stops neither checks, nor the other files' reloads, nor a shutdown.
 
 test/full_size.py, which needs Python 3, runs the built server on a million authorizations.
+test/large_impacts.py times its impacts on as many, and a million routes, while entries expire.
 test/crowds.py times it on 100,000 authorizations and filters that all cover one route.
 test/special_files.py gives it pipes and devices as the pending file. test/hung_disk.py, which needs
 Linux, hangs its export.
