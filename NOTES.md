@@ -1,5 +1,12 @@
 # Notes
 
+## Open questions
+- What should a reply show of a comment that's too long for a datagram? The ticket shows every
+  comment, and a file's may be any length, but a reply has 1,232 bytes and rule 3 keeps its deciding
+  record. For now that record's comment is cut to fit and ends in `…`, and the file is still good.
+- May a filter's `comment` be null? That used to spoil its file. The ticket says that an exception
+  with a null comment shows none, so it's now accepted, as an assertion's is.
+
 ## Rules that must always hold
 1. One matching authorization in force makes my route valid, however many others disagree or have
    expired.
@@ -18,6 +25,9 @@
 11. Each change has the verdicts that a preview of that route would give at the same moment.
 12. No `impact`, nor any flood of them, keeps my checks waiting or changes a real verdict.
 13. The routes file never affects a check or a preview.
+14. A comment that I'm shown comes from the very entry that's named, and never from another that
+    shares its id.
+15. Editing only a comment changes no verdict, and spoils no impact's token.
 
 ## Other rules
 - A pending file is the next exceptions file, and would replace the current one whole. A change to
@@ -33,7 +43,12 @@
 - An export's age has no limit of its own. Only its entries expire.
 - Filtering all of an origin's authorizations takes two filters, for 0.0.0.0/0 and ::/0.
 - Exceptions may share an id, such as a ticket's. It has the same form as a request's.
-- An exception may have a `comment`. An assertion's may be null, but no member of a filter may.
+- An exception's `comment` may be null, but no other member may, not even a filter's `asn`.
+- A comment plays no part in the order of the evidence, or in which filter is named.
+- Comments are cut only if the deciding records don't fit with theirs whole. A preview's two are then
+  held to the same number of bytes, so a short one stays whole. No character is cut in two.
+- One of the `others` is shown with its whole comment or not at all. If it doesn't fit, it's omitted
+  along with those after it.
 - An expired exception may stay in its file. It's never shown as evidence, but `status` counts it.
 - An expiry is shown in UTC, to the microsecond. An exception may have expired before the year 0.
 - Expiry goes by the system clock, so setting that back can bring back what has expired.
