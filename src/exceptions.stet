@@ -6,7 +6,9 @@ import ./routes { Asn, Authorization, Block, HasBlock }
 // Replies show these in UTC, and RFC 3339 has no year after 9999.
 pub type Expiry = Moment where it.micros() < 253_402_300_800_000_000
 
-pub data Exception { id: Id, expires: Expiry }
+// A comment may be any length, and a query copies a filter for each authorization that it removes.
+// So the copies share one text.
+pub data Exception { id: Id, expires: Expiry, comment: Frozen<Text>? = none }
 
 pub fn Exception.is_live(self, now: Moment) -> Bool { now < @expires }
 

@@ -115,7 +115,8 @@ data ExceptionsFile is Json {
   assertions: List<AssertionEntry> = [],
 }
 
-data FilterEntry { id: Id, prefix: Text, asn: Asn?, expires: Expiry, comment: Text? }
+// The comment may be null, as `Text??` allows, but the `asn` may only be missing.
+data FilterEntry { id: Id, prefix: Text, asn: Asn?, expires: Expiry, comment: Text?? }
 
 data AssertionEntry {
   id: Id,
@@ -129,9 +130,18 @@ data AssertionEntry {
 FilterEntry is Json { null_is_none = false }
 AssertionEntry is Json { casing = :camel }
 
+// A comment that's missing, null or empty is none, and any other is kept as it's written.
+spec fn is_comment(written: Text?, loaded: Frozen<Text>?) -> Bool {
+  match loaded {
+    some(comment) => written == comment.value and not comment.is_empty()
+    none => written is not some(text) or text.is_empty()
+  }
+}
+
 spec fn is_filter(entry: FilterEntry, loaded: Filter) -> Bool {
   loaded.exception.id == entry.id
     and loaded.exception.expires == entry.expires
+    and is_comment(entry.comment else none, loaded.exception.comment)
     and routes.names_block(entry.prefix, loaded.block)
     and loaded.origin == entry.asn
 }
@@ -139,6 +149,7 @@ spec fn is_filter(entry: FilterEntry, loaded: Filter) -> Bool {
 spec fn is_assertion(entry: AssertionEntry, loaded: Assertion) -> Bool {
   loaded.exception.id == entry.id
     and loaded.exception.expires == entry.expires
+    and is_comment(entry.comment, loaded.exception.comment)
     and is_authorization(entry.prefix, entry.asn, entry.max_length, loaded.authorization)
 }
 
@@ -180,7 +191,7 @@ fn checked_filter(entry: FilterEntry) -> Filter fails BadFile {
   claim if succeeds { is_filter(entry, result) }
 
   Filter {
-    exception: Exception { id: entry.id, expires: entry.expires },
+    exception: exception_of(entry.id, entry.expires, entry.comment else none),
     block: checked_block(entry.prefix),
     origin: entry.asn,
   }
@@ -190,9 +201,14 @@ fn checked_assertion(entry: AssertionEntry) -> Assertion fails BadFile {
   claim if succeeds { is_assertion(entry, result) }
 
   Assertion {
-    exception: Exception { id: entry.id, expires: entry.expires },
+    exception: exception_of(entry.id, entry.expires, entry.comment),
     authorization: checked_authorization(entry.prefix, entry.asn, entry.max_length),
   }
+}
+
+fn exception_of(id: Id, expires: Expiry, comment: Text?) -> Exception {
+  if comment is not some(text) or text.is_empty() { return Exception { id, expires } }
+  Exception { id, expires, comment: Frozen.of(text) }
 }
 
 fn checked_block(prefix: Str) -> Block fails BadFile {

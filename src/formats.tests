@@ -57,9 +57,23 @@ test "filters and assertions are read, and either list may be left out" {
   parsed = parse_exceptions(local)
   block = samples.block("10.0.0.0/24")
   expect parsed.filters.covering(block) == [samples.filter("10.0.0.0/8", 1, samples.at(60))]
-  expect parsed.assertions.covering(block)
-    == [samples.assertion("10.0.0.0/16", 2, 24, samples.at(120))]
+
+  var assertion = samples.assertion("10.0.0.0/16", 2, 24, samples.at(120))
+  assertion.exception.comment = Frozen.of("until the customer's ROA is mended")
+  expect parsed.assertions.covering(block) == [assertion]
   expect parse_exceptions(`{}`).filters.size == 0
+}
+
+fn filter_comment(written: Str) -> Text? {
+  parsed = parse_exceptions(local.replace(`"asn":"AS1"`, `"asn":"AS1","comment":` + written))
+  parsed.filters.at(samples.block("10.0.0.0/8"))[0].exception.comment?.value
+}
+
+test "a filter's comment is only text, even if it looks like a member, and may be null or empty" {
+  expect filter_comment(`"not \"asn\":7"`) == `not "asn":7`
+  expect filter_comment(`" "`) == " "
+  expect filter_comment(each("null", `""`)) is none
+  expect filter_comment(each("7", "[null]", `null,"comment":"twice"`)) fails BadFile { .. }
 }
 
 test "one slip spoils an exceptions file" {
@@ -111,7 +125,7 @@ type Micros = Int where -62_167_132_800_000_000 <= it <= 253_402_214_400_000_000
 type Seconds = Int where 0 <= it <= 253_402_300_799
 
 data AnyGrant { place: AnyPrefix, origin: u32, extra_bits: u8 }
-data AnyTerms { id: AnyId, expires: Micros }
+data AnyTerms { id: AnyId, expires: Micros, comment: Text }
 
 fn AnyGrant.grant(self) -> Grant {
   prefix = @place.prefix()
@@ -121,7 +135,7 @@ fn AnyGrant.grant(self) -> Grant {
 
 fn AnyTerms.terms(self) -> Terms {
   expires = Moment.checked_from_micros(@expires) else panic("it's in range")
-  Terms { id: writing.id_of(@id), expires }
+  Terms { id: writing.id_of(@id), expires, comment: @comment }
 }
 
 fn with_repeats<T: Copy + Owned>(entries: [T]) -> List<T> { entries + entries.first_items(2) }

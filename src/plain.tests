@@ -6,7 +6,7 @@ import ./routes { Authorization, Block, Route }
 pub data Prefix { is_v6: Bool, bits: Text }
 pub data Grant { prefix: Prefix, origin: u32, max_length: Int }
 pub data Listing { grant: Grant, expires: Moment? }
-pub data Terms { id: Text, expires: Moment }
+pub data Terms { id: Text, expires: Moment, comment: Text = "" }
 pub data Removal { terms: Terms, prefix: Prefix, origin: u32? }
 pub data Addition { terms: Terms, grant: Grant }
 pub data Local { removals: List<Removal> = [], additions: List<Addition> = [] }
@@ -33,7 +33,7 @@ pub fn Announcement.of(route: Route) -> Announcement {
 }
 
 pub fn Terms.of(exception: Exception) -> Terms {
-  Terms { id: exception.id, expires: exception.expires }
+  Terms { id: exception.id, expires: exception.expires, comment: exception.comment?.value else "" }
 }
 
 pub fn Prefix.address_size(self) -> Int {

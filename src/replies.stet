@@ -1,6 +1,6 @@
 // Writes replies, each of which is one line of JSON that fits in a datagram.
 import json { Json }
-import ./exceptions { Exception }
+import ./exceptions { Exception, Expiry }
 import ./health { State, States }
 import ./ids { Id }
 import ./impacts { Change }
@@ -16,13 +16,16 @@ pub const max_reply_size = 1232
 // A message may quote the pending file, and JSON's escapes can make each byte into six.
 const max_message_size = 160
 
+// An exception as it's sent.
+data Citation { id: Id, expires: Expiry }
+
 data Record {
   prefix: Block,
   asn: Asn,
   max_length: Int,
   finding: Finding,
-  asserted_by: Exception?,
-  filtered_by: Exception?,
+  asserted_by: Citation?,
+  filtered_by: Citation?,
 }
 
 Record is Json { casing = :camel }
@@ -84,9 +87,13 @@ spec fn describes(record: Record, evidence: Evidence) -> Bool {
     and record.finding == evidence.finding
     and match evidence.standing {
       :published => record.asserted_by is none and record.filtered_by is none
-      :asserted(exception) => record.asserted_by == exception and record.filtered_by is none
-      :filtered(exception) => record.asserted_by is none and record.filtered_by == exception
+      :asserted(exception) => cites(record.asserted_by, exception) and record.filtered_by is none
+      :filtered(exception) => record.asserted_by is none and cites(record.filtered_by, exception)
     }
+}
+
+spec fn cites(citation: Citation?, exception: Exception) -> Bool {
+  citation is some(shown) and shown.id == exception.id and shown.expires == exception.expires
 }
 
 // Whether the text is JSON that names this id and route, and is faithful to each judgment.
@@ -296,7 +303,11 @@ fn record_of(evidence: Evidence) -> Record {
     asn: evidence.authorization.origin,
     max_length: evidence.authorization.max_length,
     finding: evidence.finding,
-    asserted_by: if evidence.standing is :asserted(exception) { exception } else { none },
-    filtered_by: if evidence.standing is :filtered(exception) { exception } else { none },
+    asserted_by: if evidence.standing is :asserted(exception) { cite(exception) } else { none },
+    filtered_by: if evidence.standing is :filtered(exception) { cite(exception) } else { none },
   }
+}
+
+fn cite(exception: Exception) -> Citation {
+  Citation { id: exception.id, expires: exception.expires }
 }

@@ -1,6 +1,5 @@
 import addr
 import time
-import ./exceptions { Expiry }
 import ./samples
 
 fn evidence(origin: u32, finding: Finding) -> Evidence {
@@ -75,14 +74,14 @@ const longest_moment = Moment.checked_from_micros(-(1 << 59)) else panic("it's i
 fn longest_bare_reply() -> VerdictReply {
   prefix = samples.block("ffff:ffff:ffff:ffff:ffff:ffff:ffff:ffff/128")
   asn = Asn { number: u32.max_value() }
-  exception = Exception { id: longest_id, expires: longest_moment }
+  citation = Citation { id: longest_id, expires: longest_moment }
   deciding = Record {
     prefix,
     asn,
     max_length: Int.min_value(),
     finding: Finding.all.max_by(finding => finding.name.size) else panic("there are findings"),
-    asserted_by: exception,
-    filtered_by: exception,
+    asserted_by: citation,
+    filtered_by: citation,
   }
 
   answer = Answer {

@@ -1,9 +1,11 @@
 // Writes the plain model's values as files and requests, in each way that a person or a validator
 // might.
+import json
 import time
 import ./plain { Announcement, Grant, Listing, Local, Prefix, Terms }
 
 pub type AsnStyle = number | quoted | upper | lower
+pub type BlankStyle = missing | null | empty
 pub type Minutes = Int where -1439 <= it <= 1439
 
 pub data Style {
@@ -12,6 +14,7 @@ pub data Style {
   is_reversed: Bool = false,  // The members of each object go last to first.
   is_spread_out: Bool = false,
   has_remarks: Bool = false,
+  no_comment: BlankStyle = :missing,
   offset: Minutes = 0,
 }
 
@@ -44,7 +47,8 @@ pub fn Style.origin(self, origin: u32) -> Text {
 }
 
 pub fn Style.authorizations_file(self, listings: [Listing]) -> Text {
-  remarks = @remarks(`"ta":"ripe","source":{"asn":7,"prefix":"::/0","expires":1}`)
+  remarks =
+    @remarks(`"ta":"ripe","comment":"signed","source":{"asn":7,"prefix":"::/0","expires":1}`)
   entries = listings.map(listing => {
     var members = @grant_members(listing.grant) + remarks
     if listing.expires is some(moment) { members.push("\"expires\":{moment.seconds()}") }
@@ -56,7 +60,7 @@ pub fn Style.authorizations_file(self, listings: [Listing]) -> Text {
 }
 
 pub fn Style.routes_file(self, announced: [Announcement]) -> Text {
-  remarks = @remarks(`"maxLength":"none","expires":1,"peer":{"asn":7,"prefix":"::/0"}`)
+  remarks = @remarks(`"maxLength":"none","comment":7,"expires":1,"peer":{"asn":7,"prefix":"::/0"}`)
   entries = announced.map(route => {
     @object([@prefix_member(route.prefix), @origin_member(route.origin)] + remarks)
   })
@@ -87,7 +91,16 @@ fn Style.terms_members(self, terms: Terms) -> List<Text> {
   sign = if @offset < 0 { "-" } else { "+" }
   offset = "{sign}{(@offset.abs() / 60).zero_pad(2)}:{(@offset.abs() % 60).zero_pad(2)}"
   zone = if @offset == 0 { "Z" } else { offset }
-  @remarks(`"comment":"not \"asn\":7"`) + ["\"id\":\"{terms.id}\"", "\"expires\":\"{clock}{zone}\""]
+  @comment_members(terms.comment) + ["\"id\":\"{terms.id}\"", "\"expires\":\"{clock}{zone}\""]
+}
+
+fn Style.comment_members(self, comment: Str) -> List<Text> {
+  if not comment.is_empty() { return ["\"comment\":{json.quote(comment)}"] }
+  match @no_comment {
+    :missing => []
+    :null => [`"comment":null`]
+    :empty => [`"comment":""`]
+  }
 }
 
 fn Style.prefix_member(self, prefix: Prefix) -> Text { "\"prefix\":\"{@prefix(prefix)}\"" }
