@@ -39,13 +39,32 @@ pub fn Exceptions.new(filters: [Filter] = [], assertions: [Assertion] = []) -> E
   Exceptions { filters: Index.of(filters), assertions: Index.of(assertions) }
 }
 
+// Whether `all` has each of the exceptions of `part`, though perhaps with another comment.
 pub spec fn includes(all: Exceptions, part: Exceptions) -> Bool {
-  (every filter in part.filters.records { all.filters.records.has(filter) })
-    and every assertion in part.assertions.records { all.assertions.records.has(assertion) }
+  (every filter in part.filters.records {
+    any other in all.filters.records { filter.is_like(other) }
+  })
+    and every assertion in part.assertions.records {
+      any other in all.assertions.records { assertion.is_like(other) }
+    }
 }
 
-pub fn Exceptions.is_same_as(self, other: Exceptions) -> Bool {
+// True if they differ only in their comments.
+pub fn Exceptions.is_like(self, other: Exceptions) -> Bool {
   claim if result { includes(self, other) and includes(other, self) }
 
-  @filters.is_same_as(other.filters) and @assertions.is_same_as(other.assertions)
+  @filters.is_like(other.filters, Filter.is_like)
+    and @assertions.is_like(other.assertions, Assertion.is_like)
+}
+
+fn Exception.is_like(self, other: Exception) -> Bool {
+  @id == other.id and @expires == other.expires
+}
+
+fn Filter.is_like(self, other: Filter) -> Bool {
+  @exception.is_like(other.exception) and @block == other.block and @origin == other.origin
+}
+
+fn Assertion.is_like(self, other: Assertion) -> Bool {
+  @exception.is_like(other.exception) and @authorization == other.authorization
 }

@@ -34,13 +34,30 @@ pub fn Index.of<T: HasBlock + Equal + Copy + Owned>(records: [T]) -> Index<T> {
   Index { by_block, size: records.size, records: proof_only(records) }
 }
 
-pub fn Index.is_same_as<T: HasBlock + Equal + Copy + Owned>(self, other: Index<T>) -> Bool {
+// Whether they have the same blocks, and each block's records are alike, one by one.
+pub fn Index.is_like<T: HasBlock + Equal + Copy + Owned>(
+  self,
+  other: Index<T>,
+  are_alike: pure fn(T, T) -> Bool,
+) -> Bool {
   claim if result {
-    (every record in @records { other.records.has(record) })
-      and every record in other.records { @records.has(record) }
+    (every ours in @records {
+      any theirs in other.records { are_alike(ours, theirs) }
+    })
+      and every theirs in other.records {
+        any ours in @records { are_alike(ours, theirs) }
+      }
   }
 
-  @by_block == other.by_block
+  other.by_block.all((block, _) => @by_block.has(block)) and @by_block.all((block, ours) => {
+    theirs = other.by_block.get(block) else return false
+    if ours.size != theirs.size { return false }
+    for at, record in ours {
+      if not are_alike(record, theirs[at]) { return false }
+    }
+
+    true
+  })
 }
 
 // Returns each block that has a record.

@@ -1417,6 +1417,30 @@ test "a token is refused if only a verdict on the last page differs, and is good
   })
 }
 
+test "editing only a comment spoils no token, and an impact shows no comment" {
+  neighbors = List.filled_by(256, n => `{"prefix":"10.0.` + "{n}" + `.0/24","asn":64505}`)
+  draft = wide_assertion.replace(`"id"`, `"comment":"draft","id"`)
+  with_routes(impact_roas, `{"routes":[` + neighbors.join(",") + "]\}", () => {
+    scenarios.write_file("local.json", filter_file.replace(`"id"`, `"comment":"old","id"`))
+    scenarios.write_file("next.json", draft)
+    scenarios.wait(3s)
+    first = ask("impact q")
+    request = "impact q {field(first, "next")}"
+    second = ask(request)
+    expect member(first, "toInvalid") == "256" and follow(page_in(first)) == many_changes()
+    for reply in [first, second, ask("status q")] {
+      expect not reply.contains("comment") and not reply.contains("draft")
+    }
+
+    scenarios.write_file("next.json", draft.replace("draft", "approved"))
+    expect ask(request) == second
+
+    scenarios.write_file("local.json", filter_file.replace(`"id"`, `"comment":"new","id"`))
+    scenarios.wait(3s)
+    expect ask(request) == second and ask("impact q") == first
+  })
+}
+
 test "impacts that race with each other and with a reload each see one whole version" {
   with_proposal(() => {
     before = impact()

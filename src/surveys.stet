@@ -75,7 +75,7 @@ fn Survey.holds_for(self, snapshot: Snapshot, proposed: Exceptions, now: Moment)
     verdicts.same_exceptions_agree(@basis.published.contents.index, @proposed.value, proposed, now)
   }
 
-  @version == snapshot.version and @paged.impact.holds_at(now) and @proposed.is_same_as(proposed)
+  @version == snapshot.version and @paged.impact.holds_at(now) and @proposed.is_like(proposed)
 }
 
 // Saves going through the whole table again for each page.

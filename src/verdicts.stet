@@ -107,6 +107,7 @@ pub spec fn verdict_of(
   if is_covered(route, published, local, now) { :invalid } else { :unknown }
 }
 
+// Editing only a comment changes no verdict.
 pub proof fn same_exceptions_agree(
   published: Index<Published>,
   a: Exceptions,
