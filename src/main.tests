@@ -1161,7 +1161,8 @@ fn record_in(node: json.Node) -> Record {
 
 fn terms_in(node: json.Node) -> Terms {
   expires = time.parse(node.at("expires").text()) else panic("it's a time")
-  Terms { id: node.at("id").text(), expires }
+  comment = node.get("comment").map(member => member.text(min: 1)) else ""
+  Terms { id: node.at("id").text(), expires, comment }
 }
 
 const impact_roas = `

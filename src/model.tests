@@ -21,7 +21,10 @@ fn entry(listing: Listing) -> Published {
 
 fn route_of(route: Announcement) -> Route { samples.route(route.prefix.written(), route.origin) }
 
-fn exception(terms: Terms) -> Exception { Exception { id: terms.id, expires: terms.expires } }
+fn exception(terms: Terms) -> Exception {
+  comment = if terms.comment.is_empty() { none } else { Frozen.of(terms.comment) }
+  Exception { id: terms.id, expires: terms.expires, comment }
+}
 
 fn exceptions_of(local: Local) -> Exceptions {
   Exceptions(

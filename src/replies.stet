@@ -16,8 +16,11 @@ pub const max_reply_size = 1232
 // A message may quote the pending file, and JSON's escapes can make each byte into six.
 const max_message_size = 160
 
+// Ends a comment that there was only room for the start of.
+const cut_mark = "…"
+
 // An exception as it's sent.
-data Citation { id: Id, expires: Expiry }
+data Citation { id: Id, expires: Expiry, comment: Text? }
 
 data Record {
   prefix: Block,
@@ -93,7 +96,18 @@ spec fn describes(record: Record, evidence: Evidence) -> Bool {
 }
 
 spec fn cites(citation: Citation?, exception: Exception) -> Bool {
-  citation is some(shown) and shown.id == exception.id and shown.expires == exception.expires
+  citation is some(shown)
+    and shown.id == exception.id
+    and shown.expires == exception.expires
+    and match exception.comment {
+      some(whole) =>
+        shown.comment is some(text) and (text == whole.value or is_cut(text, whole.value))
+      none => shown.comment is none
+    }
+}
+
+spec fn is_cut(text: Str, whole: Str) -> Bool {
+  any kept in 0..whole.size { text == whole.first_bytes(kept) + "…" }
 }
 
 // Whether the text is JSON that names this id and route, and is faithful to each judgment.
@@ -122,16 +136,55 @@ pub fn verdict(id: Id, route: Route, current: Judgment, pending: Judgment? = non
   claim result.size <= 1232
   claim reports(result, id, route, current, pending)
 
+  // A comment that's longer than a datagram can't fit, so it's never worth encoding all of it.
   count = max(current.others.size, pending?.others.size else 0)
-  fullest_that_fits(count, room => {
-    line(VerdictReply {
-      id,
-      prefix: route.block,
-      asn: route.origin,
-      current: trimmed(current, room),
-      pending: pending.map(judgment => trimmed(judgment, room)),
-    })
+  fullest_that_fits(
+    count,
+    room => verdict_with_room(id, route, current, pending, room, max_reply_size),
+  ) else with_comments_cut(limit => verdict_with_room(id, route, current, pending, 0, limit))
+}
+
+// Each answer has up to `room` other records, and each comment is cut to `limit` bytes.
+fn verdict_with_room(
+  id: Id,
+  route: Route,
+  current: Judgment,
+  pending: Judgment?,
+  room: Size,
+  limit: Size,
+) -> Text {
+  line(VerdictReply {
+    id,
+    prefix: route.block,
+    asn: route.origin,
+    current: trimmed(current, room, limit),
+    pending: pending.map(judgment => trimmed(judgment, room, limit)),
   })
+}
+
+// `write` makes the reply whose deciding records' comments are cut to so many bytes. This finds
+// the most that fit, by halving.
+fn with_comments_cut(write: fn(Size) -> Text) -> Text {
+  var reply = write(0)
+
+  // The prover can't follow the encoder through a whole reply, so replies.tests bounds its size.
+  if reply.size > max_reply_size {
+    panic("ids are short enough to leave room for a deciding record")
+  }
+
+  var fitting: Size = 0, too_many: Size = max_reply_size
+  while fitting + 1 < too_many {
+    middle = (fitting + too_many) / 2
+    fuller = write(middle)
+    if fuller.size > max_reply_size {
+      too_many = middle
+    } else {
+      fitting = middle
+      reply = fuller
+    }
+  }
+
+  reply
 }
 
 pub spec fn is_status(text: [u8], id: Id) -> Bool {
@@ -196,6 +249,7 @@ pub fn page(id: Id, paged: Paged, start: Size) -> Text {
   // A change is longer than `next`, so if a page doesn't fit, nor does a last one that's fuller.
   remaining = paged.impact.changes.size - start
   fullest_that_fits(max(remaining - 1, 0), room => page_with_room(id, paged, start, room))
+    else panic("ids are short enough to leave room for a change, as replies.tests shows")
 }
 
 // The page has one change, if any is left, and up to `room` more.
@@ -266,14 +320,10 @@ proof fn limit_quoted_size(text: [u8]) {
 }
 
 // `write` makes the reply that has room for so many records after its first, of which there are
-// `count`.
-fn fullest_that_fits(count: Size, write: fn(Size) -> Text) -> Text {
+// `count`. Returns none if not even the first fits.
+fn fullest_that_fits(count: Size, write: fn(Size) -> Text) -> Text? {
   var reply = write(0)
-
-  // The prover can't follow the encoder through a whole reply, so replies.tests bounds its size.
-  if reply.size > max_reply_size {
-    panic("ids are short enough to leave room for a deciding record or a change")
-  }
+  if reply.size > max_reply_size { return none }
 
   // Counting up stops after a dozen records, even if there are a million.
   for room in 1..count + 1 {
@@ -285,29 +335,47 @@ fn fullest_that_fits(count: Size, write: fn(Size) -> Text) -> Text {
   reply
 }
 
-fn trimmed(judgment: Judgment, room: Size) -> Answer {
+fn trimmed(judgment: Judgment, room: Size, limit: Size) -> Answer {
   claim is_faithful(result, judgment)
 
-  kept = judgment.others.first_items(room)
+  others = judgment.others.first_items(room)
   Answer {
     verdict: judgment.verdict,
-    deciding: judgment.deciding.map(record_of),
-    others: kept.map(record_of),
-    omitted: judgment.others.size - kept.size,
+    deciding: judgment.deciding.map(evidence => record_of(evidence, limit)),
+    others: others.map(evidence => record_of(evidence, limit)),
+    omitted: judgment.others.size - others.size,
   }
 }
 
-fn record_of(evidence: Evidence) -> Record {
+fn record_of(evidence: Evidence, limit: Size) -> Record {
   Record {
     prefix: evidence.authorization.block,
     asn: evidence.authorization.origin,
     max_length: evidence.authorization.max_length,
     finding: evidence.finding,
-    asserted_by: if evidence.standing is :asserted(exception) { cite(exception) } else { none },
-    filtered_by: if evidence.standing is :filtered(exception) { cite(exception) } else { none },
+    asserted_by: if evidence.standing is :asserted(exception) {
+      cite(exception, limit)
+    } else {
+      none
+    },
+    filtered_by: if evidence.standing is :filtered(exception) {
+      cite(exception, limit)
+    } else {
+      none
+    },
   }
 }
 
-fn cite(exception: Exception) -> Citation {
-  Citation { id: exception.id, expires: exception.expires }
+fn cite(exception: Exception, limit: Size) -> Citation {
+  Citation {
+    id: exception.id,
+    expires: exception.expires,
+    comment: exception.comment.map(comment => shortened(comment.value, limit)),
+  }
+}
+
+// The mark counts toward the limit, and is all that's left if the limit is 0.
+fn shortened(comment: Str, limit: Size) -> Text {
+  if comment.size <= limit { return comment }
+  comment.first_bytes(max(limit - cut_mark.size, 0)) + cut_mark
 }

@@ -66,15 +66,117 @@ test "the longest possible preview still has both verdicts and both deciding rec
   expect reply.at("pending").at("omitted").int() == 1000
 }
 
+fn commented(comment: Str) -> Evidence {
+  exception = Exception {
+    id: "x",
+    expires: samples.at(1),
+    comment: if comment.is_empty() { none } else { Frozen.of(copy comment) },
+  }
+
+  Evidence { ..evidence(1, :matches), standing: :asserted(exception) }
+}
+
+fn decided_by(comment: Str, others: [Evidence] = []) -> Judgment {
+  Judgment { verdict: :valid, deciding: commented(comment), others }
+}
+
+fn comment_in(answer: Answer?) -> Text { answer?.deciding?.asserted_by?.comment else "" }
+
+fn VerdictReply.with_comments(self, current: Text, pending: Text) -> VerdictReply {
+  var reply = self
+  reply.current.deciding = record_of(commented(current), current.size)
+  if edit reply.pending is some(answer) {
+    answer.deciding = record_of(commented(pending), pending.size)
+  }
+
+  reply
+}
+
+test "a deciding comment is whole if it fits to the byte, and otherwise keeps all that does" {
+  route = samples.route("10.0.0.0/8", 1)
+  room = 1232 - verdict("q", route, decided_by("c")).size + 1
+  for size in 1..1300 {
+    text = verdict("q", route, decided_by("c".repeat(size)))
+    expect text.size == min(1232, 1232 - room + size)
+    expect comment_in(json.decode<VerdictReply>(text).current)
+      == if size <= room { "c".repeat(size) } else { "c".repeat(room - 3) + "…" }
+  }
+}
+
+// A comment that may be long, and of characters that take from one to six bytes in a reply.
+data AnyComment { piece: Text, tail: Tail, repeats: u8 }
+
+table Tail | text: Str {
+  bare     | ""
+  plain    | "plain words "
+  wide     | "é€😀"
+  escaped  | "\"\n\0"
+}
+
+fn AnyComment.text(self) -> Text { (@piece + @tail.text).repeat(@repeats) }
+
+test "any comments leave the verdicts and the deciding records, and are only cut if they must be" (
+  first: AnyComment,
+  second: AnyComment?,
+) {
+  (current, pending) = (first.text(), second?.text() else "")
+  others = [evidence(2, :other_origin)]
+  text = verdict(
+    "q",
+    samples.route("10.0.0.0/8", 1),
+    decided_by(current, others),
+    second.map(_ => decided_by(pending, others)),
+  )
+  expect text.size <= 1232 and text.lines().size == 1
+
+  reply = json.decode<VerdictReply>(text)
+  whole = reply.with_comments(current, pending)
+  expect reply == whole or (line(whole).size > 1232 and reply.current.others.is_empty())
+  expect reply == reply.with_comments(comment_in(reply.current), comment_in(reply.pending))
+  expect reply.current.verdict == :valid and reply.current.others.size + reply.current.omitted == 1
+
+  for (shown, written) in [
+    (comment_in(reply.current), current),
+    (comment_in(reply.pending), pending),
+  ] {
+    if shown == written { continue }
+    expect shown.strip_suffix("…") is some(start) and written.starts_with(start)
+
+    // Neither crowds the other out, and little room is left: at most that for the last four bytes
+    // of each, which take the mark's place together.
+    expect text.size > 1232 - 2 * (4 * 6 - 3) and shown.size > 50
+  }
+}
+
+test "a short comment stays whole beside a long one" {
+  (short, long) = (decided_by("short"), decided_by("long ".repeat(1000)))
+  route = samples.route("10.0.0.0/8", 1)
+  expect comment_in(json.decode<VerdictReply>(verdict("q", route, short, long)).current) == "short"
+  expect comment_in(json.decode<VerdictReply>(verdict("q", route, long, short)).pending) == "short"
+}
+
+test "another record is shown with its whole comment, or omitted with those after it" {
+  for size in 1..1300 {
+    others = [commented("first"), commented("c".repeat(size)), commented("last")]
+    text = verdict("q", samples.route("10.0.0.0/8", 1), decided_by("why", others))
+    answer = json.decode<VerdictReply>(text).current
+    expect text.size <= 1232 and comment_in(answer) == "why"
+    expect answer.others.size >= 1 and answer.others.size + answer.omitted == 3
+    expect answer.others.filter_map(record => record.asserted_by?.comment)
+      == ["first", "c".repeat(size), "last"].first_items(answer.others.size)
+  }
+}
+
 const longest_id: Id = "i".repeat(ids.max_size)
 const longest_moment = Moment.checked_from_micros(-(1 << 59)) else panic("it's in range")
 
-// No reply that has only its deciding records is longer than this. Each field has the longest value
-// of its type, even where the server never sends one, such as a negative count.
+// No reply that has only its deciding records, with comments cut short, is longer than this.
+// Each other field has the longest value of its type, even where the server never sends one, such
+// as a negative count.
 fn longest_bare_reply() -> VerdictReply {
   prefix = samples.block("ffff:ffff:ffff:ffff:ffff:ffff:ffff:ffff/128")
   asn = Asn { number: u32.max_value() }
-  citation = Citation { id: longest_id, expires: longest_moment }
+  citation = Citation { id: longest_id, expires: longest_moment, comment: cut_mark }
   deciding = Record {
     prefix,
     asn,
@@ -132,6 +234,10 @@ test "any expiry that can be shown is RFC 3339" (expires: Expiry) {
   if expires < Moment.from_seconds(0) { return }
   shown = json.parse(json.encode(expires)).root().text()
   expect shown[4] == '-' and time.parse(shown) == expires
+}
+
+test "any comment can be cut down to the mark" (comment: Text) {
+  expect comment.is_empty() or shortened(comment, 0) == cut_mark
 }
 
 test "no character of an id takes more than a byte in a reply" {

@@ -33,7 +33,7 @@ pub fn LocalDraw.plus(self, more: LocalDraw) -> LocalDraw {
 }
 
 // IPv4 blocks take their bits from the start of `address`.
-pub data World { address: [u8; 16] }
+pub data World { address: [u8; 16], shares_ids: Bool, first_comment: u8 }
 
 pub fn all_places() -> List<Place> {
   Rung.all.flat_map(rung => {
@@ -84,19 +84,29 @@ pub fn World.listings(self, draws: [ListingDraw]) -> List<Listing> {
   draws.map(draw => Listing { grant: @grant(draw.grant), expires: draw.expires.map(at) })
 }
 
-// Each exception gets its own id, so that a test can tell which one was named.
+// Each exception gets its own id, unless they share one, so that a test can tell which was named.
+// Two in three get their own comments too, which sort in another order than the file's.
+fn World.terms(self, kind: Str, number: Int, expires: Hour) -> Terms {
+  turn = number + @first_comment
+  Terms {
+    id: if @shares_ids { "shared" } else { "{kind}-{number}" },
+    expires: at(expires),
+    comment: if turn % 3 == 0 { "" } else { "{turn * 3 % 5}: \"{kind}\"\nnº {number}" },
+  }
+}
+
 pub fn World.local(self, draw: LocalDraw) -> Local {
   var local = Local {}
   for number, removal in draw.removals {
     local.removals.push(Removal {
-      terms: Terms { id: "filter-{number}", expires: at(removal.expires) },
+      terms: @terms("filter", number, removal.expires),
       prefix: @prefix(removal.place),
       origin: removal.origin?.number,
     })
   }
 
   for number, (grant, expires) in draw.additions {
-    terms = Terms { id: "assertion-{number}", expires: at(expires) }
+    terms = @terms("assertion", number, expires)
     local.additions.push(Addition { terms, grant: @grant(grant) })
   }
 
