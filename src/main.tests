@@ -1492,3 +1492,118 @@ test "no flood of impacts keeps a check waiting, even with previews, or crowds a
     expect_proposal_impact()
   })
 }
+
+const noc_42_comment = "until the customer's ROA is published"
+
+// `more` has any other members, each after a comma.
+fn noc_42_file(more: Str) -> Text {
+  `{"assertions":[{"id":"NOC-42","prefix":"2001:db8:7::/48","asn":64510,"maxLength":48,`
+    + `"expires":"2099-01-01T00:00:00Z"`
+    + more
+    + "\}]\}"
+}
+
+fn comment_member(comment: Str) -> Text { `,"comment":` + json.quote(comment) }
+
+fn noc_42_answer(more: Str) -> Text {
+  `{"verdict":"valid","deciding":{"prefix":"2001:db8:7::/48","asn":"AS64510","maxLength":48,`
+    + `"finding":"matches","assertedBy":{"id":"NOC-42","expires":"2099-01-01T00:00:00.000Z"`
+    + more
+    + `}},"others":[{"prefix":"2001:db8::/32","asn":"AS64500","maxLength":48,`
+    + `"finding":"other_origin"}],"omitted":0}`
+}
+
+test "an assertion's comment follows its id and expiry, and an export's is ignored" {
+  published = impact_roas.replace(":48\}", each(":48\}", `:48,"comment":"signed"}`))
+  with_files(published, noc_42_file(comment_member(noc_42_comment)), () => {
+    expect answer(r5) == noc_42_answer(`,"comment":"until the customer's ROA is published"`)
+  })
+}
+
+test "a comment that's missing, null or empty isn't shown" {
+  with_files(impact_roas, noc_42_file(each("", `,"comment":null`, `,"comment":""`)), () => {
+    expect answer(r5) == noc_42_answer("")
+  })
+}
+
+// Returns the JSON of the `filteredBy` of each record in the route's evidence that has one.
+fn filters_named(route: Str) -> List<Text> {
+  current = json.parse(answer(route))
+  records = [current.at("deciding")] + current.at("others").items().list()
+  records.filter_map(record => record.get("filteredBy")?.json())
+}
+
+test "a filter's comment is shown, whether or not its record decides" {
+  local = `
+    {"filters":[
+    {"id":"NOC-41","prefix":"192.0.2.0/24","asn":64501,"expires":"2099-01-01T00:00:00Z",
+     "comment":"contract ended"},
+    {"id":"NOC-43","prefix":"2001:db8::/32","expires":"2099-01-01T00:00:00Z",
+     "comment":"signed by mistake"}]}
+    `
+  with_files(impact_roas, local, () => {
+    expect verdict(r2) == "invalid" and field(answer(r2), "deciding.asn") == "AS64500"
+    expect filters_named(r2)
+      == [`{"id":"NOC-41","expires":"2099-01-01T00:00:00.000Z","comment":"contract ended"}`]
+
+    expect verdict(r6) == "unknown"
+    expect member(member(answer(r6), "deciding"), "filteredBy")
+      == `{"id":"NOC-43","expires":"2099-01-01T00:00:00.000Z","comment":"signed by mistake"}`
+  })
+}
+
+test "a comment is the named filter's own, though another has its id" {
+  renewed = comment_member("renewed")
+  (written, shown) = each((renewed, renewed), ("", ""), (`,"comment":null`, ""))
+  local = `
+    {"filters":[
+    {"id":"NOC-41","prefix":"192.0.2.0/24","expires":"2098-01-01T00:00:00Z","comment":"first try"},
+    {"id":"NOC-41","prefix":"192.0.2.0/24","expires":"2099-01-01T00:00:00Z"}]}
+    `
+  with_files(impact_roas, local.replace("\}]", written + "\}]"), () => {
+    expect verdict("192.0.2.0/24 64500") == "unknown"
+    named = `{"id":"NOC-41","expires":"2099-01-01T00:00:00.000Z"` + shown + "\}"
+    expect filters_named("192.0.2.0/24 64500") == [named, named]
+  })
+}
+
+test "each half of a preview has its own file's comment, and an edit to one alone is picked up" {
+  installed = comment_member(noc_42_comment)
+  with_files(impact_roas, noc_42_file(installed), () => {
+    (march, april) = (comment_member("ROA due in March"), comment_member("ROA due in April"))
+    for proposed in [march, april] {
+      scenarios.write_file("next.json", noc_42_file(proposed))
+      reply = ask("preview q {r5}")
+      expect member(reply, "current") == noc_42_answer(installed)
+      expect member(reply, "pending") == noc_42_answer(proposed)
+    }
+
+    scenarios.write_file("local.json", noc_42_file(april))
+    scenarios.wait(3s)
+    expect answer(r5) == noc_42_answer(april)
+  })
+}
+
+test "quotes, line breaks and accents in a comment come through, on one line" {
+  with_files(impact_roas, noc_42_file(`,"comment":"Zoë said \"wait\"\nsee noc\\42"`), () => {
+    reply = ask("check q {r5}")
+    expect reply.find('\n') == reply.size - 1
+    expect field(reply, "current.deciding.assertedBy.comment") == "Zoë said \"wait\"\nsee noc\\42"
+  })
+}
+
+test "a comment that's too long for a datagram spoils neither its file nor the reply" {
+  comment = each("x", "é", "\n").repeat(5000)
+  with_files(impact_roas, noc_42_file(comment_member(comment)), () => {
+    scenarios.write_file("next.json", noc_42_file(comment_member(comment)))
+    (checked, previewed) = (ask("check q {r5}"), ask("preview q {r5}"))
+    for (reply, side) in [(checked, "current"), (previewed, "current"), (previewed, "pending")] {
+      expect reply.size <= 1232 and field(reply, "{side}.verdict") == "valid"
+      expect member(member(reply, side), "omitted") == "1"
+      shown = field(reply, "{side}.deciding.assertedBy.comment")
+      expect shown.strip_suffix("…") is some(start)
+        and start.size > 100
+        and comment.starts_with(start)
+    }
+  })
+}

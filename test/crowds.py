@@ -29,8 +29,8 @@ def roa(prefix, asn):
     return {"prefix": prefix, "asn": asn, "maxLength": 32}
 
 
-def filter_on(prefix, **origin):
-    return {"id": "f", "expires": "9999-01-01T00:00:00Z", "prefix": prefix, **origin}
+def filter_on(prefix, **more):
+    return {"id": "f", "expires": "9999-01-01T00:00:00Z", "prefix": prefix, **more}
 
 
 def expect_verdict(roas, filters, verdict):
@@ -62,6 +62,9 @@ for roas in [many_origins, one_origin, nested]:
     expect_verdict(roas, [filter_on(each["prefix"], asn=each["asn"]) for each in roas], "unknown")
     expect_verdict(roas, [filter_on("0.0.0.0/0", asn=n + 1) for n in range(SIZE)], "unknown")
     expect_verdict(roas, [filter_on(enclosing(n % 25)) for n in range(SIZE)], "unknown")
+
+    # Copying this comment for each authorization would take a terabyte.
+    expect_verdict(roas, [filter_on("0.0.0.0/0", comment="why " * 2_500_000)], "unknown")
 
     # These remove none.
     expect_verdict(roas, [filter_on(CROWDED, asn=SIZE + n + 1) for n in range(SIZE)], "valid")
