@@ -50,14 +50,28 @@ pub fn Index.is_like<T: HasBlock + Equal + Copy + Owned>(
   }
 
   other.by_block.all((block, _) => @by_block.has(block)) and @by_block.all((block, ours) => {
-    theirs = other.by_block.get(block) else return false
-    if ours.size != theirs.size { return false }
-    for at, record in ours {
-      if not are_alike(record, theirs[at]) { return false }
-    }
-
-    true
+    other.by_block.get(block) is some(theirs) and pair_up(ours, theirs, are_alike)
   })
+}
+
+fn pair_up<T>(left: [T], right: [T], are_alike: pure fn(T, T) -> Bool) -> Bool {
+  claim if result {
+    (every ours in left {
+      any theirs in right { are_alike(ours, theirs) }
+    })
+      and every theirs in right {
+        any ours in left { are_alike(ours, theirs) }
+      }
+  }
+
+  if left.size != right.size { return false }
+  for at, ours in left {
+    invariant every done in 0..at { are_alike(left[done], right[done]) }
+
+    if not are_alike(ours, right[at]) { return false }
+  }
+
+  true
 }
 
 // Returns each block that has a record.

@@ -118,6 +118,7 @@ pub spec fn reports(
   current: Judgment,
   pending: Judgment?,
 ) -> Bool {
+  opaque
   any reply: VerdictReply {
     json.means(text, reply)
       and reply.id == id
@@ -153,6 +154,8 @@ fn verdict_with_room(
   room: Size,
   limit: Size,
 ) -> Text {
+  claim reports(result, id, route, current, pending)
+
   line(VerdictReply {
     id,
     prefix: route.block,

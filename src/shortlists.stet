@@ -40,6 +40,7 @@ pub fn Shortlist.of(take filters: List<Filter>) -> Shortlist {
 // The authorization comes back when this filter expires. If several tie, it's the first.
 pub fn Shortlist.longest_removing(self, authorization: Authorization) -> read Filter? {
   claim (result is not none) == any filter in @filters { filter.removes(authorization) }
+  claim if result is some(filter) { @filters.has(filter) and filter.removes(authorization) }
 
   removing = (@positions(none) + @positions(authorization.origin)).filter(
     at => @filters[at].removes(authorization)

@@ -131,6 +131,25 @@ spec fn is_accurate(record: Evidence, route: Route) -> Bool {
     and (record.finding is :matches) == matches(record.authorization, route)
 }
 
+// Whether the exception that it names, comment and all, is that of one unexpired entry that asserts
+// or removes this very authorization.
+spec fn names_its_cause(record: Evidence, local: Exceptions, now: Moment) -> Bool {
+  match record.standing {
+    :published => true
+    :asserted(named) => any assertion in local.assertions.records {
+      assertion.exception == named
+        and now < named.expires
+        and assertion.authorization == record.authorization
+    }
+    :filtered(named) => any filter in local.filters.records {
+      filter.exception == named
+        and now < named.expires
+        and filter.block.contains_net(record.authorization.block)
+        and (filter.origin is none or filter.origin == record.authorization.origin)
+    }
+  }
+}
+
 // Whether a judgment keeps the rules, for these records at this moment.
 pub spec fn keeps_the_rules(
   judgment: Judgment,
@@ -178,7 +197,10 @@ pub spec fn keeps_the_rules(
       or is_asserted(record.authorization, local.assertions.records, now)
   }
 
-  misses_nothing and is_borne_out and is_shown_truly and shows_nothing_stale
+  names_true_causes = (judgment.deciding is not some(record) or names_its_cause(record, local, now))
+    and every other in judgment.others { names_its_cause(other, local, now) }
+
+  misses_nothing and is_borne_out and is_shown_truly and shows_nothing_stale and names_true_causes
 }
 
 pub fn judge(
@@ -205,6 +227,7 @@ fn published_evidence(
       and counts(record) != is_filtered(record.authorization, local.filters.records, now)
   }
 
+  claim every record in result { names_its_cause(record, local, now) }
   claim every entry in published.records {
     if is_unexpired(entry, now) and covers(entry.authorization, route) {
       any record in result { record.authorization == entry.authorization }
@@ -243,6 +266,9 @@ fn published_evidence(
 fn standing_under(shortlist: Shortlist, authorization: Authorization) -> Standing {
   claim (result is :filtered(_))
     == any filter in shortlist.filters { filter.removes(authorization) }
+  claim result is :published or any filter in shortlist.filters {
+    filter.removes(authorization) and result == :filtered(filter.exception)
+  }
 
   filter = shortlist.longest_removing(authorization) else return :published
   :filtered(filter.exception)
@@ -253,6 +279,7 @@ fn asserted_evidence(route: Route, local: Exceptions, now: Moment) -> List<Evide
     is_asserted(record.authorization, local.assertions.records, now)
       and is_accurate(record, route)
       and counts(record)
+      and names_its_cause(record, local, now)
   }
 
   claim every assertion in local.assertions.records {
