@@ -26,7 +26,8 @@ The reply is one line, which is spread out here:
   "others":[],"omitted":0},
  "pending":{"verdict":"valid",
   "deciding":{"prefix":"2001:db8:7::/48","asn":"AS64510","maxLength":48,"finding":"matches",
-   "assertedBy":{"id":"NOC-42","expires":"2099-01-01T00:00:00.000Z"}},
+   "assertedBy":{"id":"NOC-42","expires":"2099-01-01T00:00:00.000Z",
+    "comment":"until the customer's ROA is published"}},
   "others":[{"prefix":"2001:db8::/32","asn":"AS64500","maxLength":48,"finding":"other_origin"}],
   "omitted":0}}
 ```
@@ -34,6 +35,9 @@ The reply is one line, which is spread out here:
 `--exceptions`, `--pending` and `--routes` are optional. Only loopback senders are answered until
 you add `--allow NETWORK` for each network that your tools are on. Keep those narrow: queries aren't
 authenticated, and a forged one can aim a much larger reply at any allowed address.
+
+**Anyone who may ask can read the exceptions' comments,** both installed and pending, and replies
+aren't encrypted. Keep secrets out of them, and look over the ones that you already have.
 
 ## Protocol
 Each request is one datagram of words, and each reply is one datagram of JSON. Neither is ever over
@@ -58,6 +62,11 @@ count. `deciding` is a match for a valid route, and the nearest miss for an inva
 route has one only if filters removed all that covered it. `others` has as many of the rest as fit,
 and `omitted` counts those that didn't.
 
+`assertedBy` and `filteredBy` have the exception's `id`, its `expires` and its `comment`, unless
+that's missing, null or empty. Comments take room from `others`. If the deciding records don't fit
+with theirs whole, those are cut and end in `…`. There's usually room for about 900 bytes of comment
+in a check, and 300 in each half of a preview.
+
 An impact's page comes from one version of each file and one moment:
 
 ```json
@@ -76,7 +85,8 @@ A token works under any ID and any number of times, for as long as the whole lis
 whatever reloads or expires. Otherwise it's refused as `bad_token`, and you start again. Impacts
 take turns, and one that waits over a second is refused as `busy`, so ask again. With a million
 routes and a million authorizations, the list takes about a second to work out. It's kept, so a page
-then takes under a millisecond, until a file or the list changes.
+then takes under a millisecond, until a file or the list changes. The target of 10 seconds for a
+first page is for an ordinary table. One under dozens of nested blocks may take longer.
 
 A status counts every entry, expired or not, in `authorizations`, `filters` and `assertions`.
 `authorizationsExpired` counts the authorizations that have expired by now. `authorizationsLoaded`
@@ -98,10 +108,10 @@ entry as if it weren't in the file, even if another repeats it. Other members ar
 export with no entries is a bad file, but one whose entries have all expired is good.
 
 **Exceptions,** installed or pending, look like [example/pending.json](example/pending.json). Each
-needs an `id`, a `prefix` and an `expires` time, which can't be after the year 9999 in UTC. Unknown
-members are refused. As in SLURM (RFC 8416), a *filter* removes the published authorizations for its
-prefix and anything inside it, or only those of its `asn`. An *assertion* adds an authorization,
-which no filter removes.
+needs an `id`, a `prefix` and an `expires` time, which can't be after the year 9999 in UTC. It may
+have a `comment` of any length, and unknown members are refused. As in SLURM (RFC 8416), a *filter*
+removes the published authorizations for its prefix and anything inside it, or only those of its
+`asn`. An *assertion* adds an authorization, which no filter removes.
 
 **Routes** look like [example/routes.json](example/routes.json). Each needs a `prefix` and an `asn`,
 written as in the export, and other members are ignored. Write a route that has no single origin as
@@ -130,11 +140,14 @@ once, and nothing is abandoned: the file loads when the disk answers.
 - A valid or invalid verdict has a deciding record that's in force and bears it out. An unknown one
   has one exactly when filters removed what covered the route, and it's marked `filteredBy`. A
   deciding record says `matches` exactly when it does match.
+- The `id`, `expires` and `comment` in an `assertedBy` or a `filteredBy` all come from one unexpired
+  entry of that answer's file, which asserts or removes that very record. The comment is there
+  exactly when that entry has one that isn't empty, and it's either whole or its start and a `…`.
 - Trimming keeps the verdict and the deciding record, drops others only from the end, and counts
   those that it drops.
 - `pending` has the verdict and the deciding record that a check would give at the same moment if
   the pending file, as it was read for this request, were installed. Its other records are the same
-  too, though a preview may have room for fewer.
+  too, though a preview may have room for fewer, and for less of a comment.
 - An impact's list has every route in the table whose verdict would change, once and in order, and
   no other route. Each change has the two verdicts that a preview would give. That's for the pending
   file as it was read for this request and for this request's moment, even if the list was kept from
@@ -144,6 +157,8 @@ once, and nothing is abandoned: the file loads when the disk answers.
   with none skipped. It has `next` exactly when more follow, and that's the token for the very next.
 - The same list always has the same tokens, and none of them is refused as `bad_token`. That another
   list's token is refused rests on SHA-256, and is only tested.
+- Exceptions that differ only in their comments give every route the same verdict. So they give an
+  impact the same changes, and the same tokens.
 - A refusal fits in a datagram.
 
 **Proved of the files:**
@@ -155,9 +170,10 @@ once, and nothing is abandoned: the file loads when the disk answers.
 - Only a reload changes the installed authorizations or exceptions, and no request does.
   Installing a routes file changes neither.
 
-**Checked at run time:** that a verdict's deciding records, or a page's first change, fit in a
-datagram. If they didn't, the request would panic and get no reply. A test shows that they fit with
-the longest value in every field, including the longest expiry that's accepted.
+**Checked at run time:** that a verdict's deciding records, with their comments cut, or a page's
+first change, fit in a datagram. If they didn't, the request would panic and get no reply. A test
+shows that they fit with the longest value in every field, including the longest expiry that's
+accepted.
 
 **Where the proofs stop.** They rely on the claims of Stet's library, such as what JSON, a time or
 an address means, and they don't cover a request that's stopped by a panic, a limit or a shutdown.
@@ -165,9 +181,12 @@ These are only tested:
 - Which characters an ID may have, which members a file's entries need, and how late an expiry may
   be. The proofs take those from the code, as their meaning of "a request" and "well formed".
 - Which evidence there is besides the deciding record, its order, which of several records decides,
-  `too_long` against `other_origin`, which filter or assertion is named, and that an expired entry
-  is left out when another repeats it. A plain model checks these on generated records, from /0 to
-  /32 and /128, both directly and through the running server.
+  `too_long` against `other_origin`, which of several filters or assertions is named, that comments
+  play no part in those, and that an expired entry is left out when another repeats it. A plain
+  model checks these on generated records, from /0 to /32 and /128, both directly and through the
+  running server.
+- That a comment is cut only in a deciding record, only when it has to be, and by no more than is
+  needed, and that a reply is one line.
 - That a reply has as many other records or changes as fit, the names of the JSON members, which
   error a refusal gives, that a token has the form of an ID, and what `status` says and that it
   fits.
@@ -184,6 +203,7 @@ These are only tested:
 
 test/full_size.py, which needs Python 3, runs the built server on a million authorizations.
 test/large_impacts.py times its impacts on as many, and a million routes, while entries expire.
-test/crowds.py times it on 100,000 authorizations and filters that all cover one route.
+test/crowds.py times it on 100,000 authorizations and filters that all cover one route,
+and with a 10 MB comment.
 test/special_files.py gives it pipes and devices as the pending file. test/hung_disk.py, which needs
 Linux, hangs its export.
