@@ -39,13 +39,20 @@ pub fn Exceptions.new(filters: [Filter] = [], assertions: [Assertion] = []) -> E
   Exceptions { filters: Index.of(filters), assertions: Index.of(assertions) }
 }
 
-// Whether `all` has each of the exceptions of `part`, though perhaps with another comment.
+// Whether `all` has each of the exceptions of `part`, though perhaps with another id or comment.
 pub spec fn includes(all: Exceptions, part: Exceptions) -> Bool {
   (every filter in part.filters.records {
-    any other in all.filters.records { filter.is_like(other) }
+    any other in all.filters.records {
+      other.exception.expires == filter.exception.expires
+        and other.block == filter.block
+        and other.origin == filter.origin
+    }
   })
     and every assertion in part.assertions.records {
-      any other in all.assertions.records { assertion.is_like(other) }
+      any other in all.assertions.records {
+        other.exception.expires == assertion.exception.expires
+          and other.authorization == assertion.authorization
+      }
     }
 }
 
