@@ -129,42 +129,44 @@ once, and nothing is abandoned: the file loads when the disk answers.
 
 ## How far it's checked
 **Proved of each reply that's sent** (src/promises.stet), for any datagram, files and time:
-- A request from this machine or an allowed network gets one reply, which goes to its sender and
-  repeats its ID. Nothing else is sent.
+- A request from a loopback address or an allowed network gets one reply, which goes to its sender
+  and repeats its ID. Nothing else is sent. This machine's other addresses need `--allow` too.
 - A well-formed `check` gets a verdict and never an error. The reply names the route that was
   written in the request, and `current` comes from the installed authorizations and exceptions.
 - One matching authorization in force makes a route valid, however many others disagree. It's
   invalid exactly when one covers it and none matches, and otherwise unknown. "In force" means
   published, unexpired and not removed by an unexpired filter, or added by an unexpired assertion.
 - Each record in the evidence is published or asserted by some entry that hasn't expired.
-- A valid or invalid verdict has a deciding record that's in force and bears it out. An unknown one
-  has one exactly when filters removed what covered the route, and it's marked `filteredBy`. A
-  deciding record says `matches` exactly when it does match.
-- The `id`, `expires` and `comment` in an `assertedBy` or a `filteredBy` all come from one unexpired
-  entry of that answer's file, which asserts or removes that very record. The comment is there
-  exactly when that entry has one that isn't empty, and it's either whole or its start and a `…`.
+- A valid or invalid verdict has a deciding record that's in force and bears it out. An unknown
+  route has a deciding record exactly when filters removed what covered it, and that record has a
+  `filteredBy`. A deciding record says `matches` exactly when it does match.
+- Where a record has an `assertedBy` or a `filteredBy`, its `id`, `expires` and `comment` all come
+  from one unexpired exception, which asserts or removes that very record. That's an installed one
+  under `current`, and a pending one under `pending`. Its comment is shown unless it's missing or
+  empty, either whole or cut short with `…`. That every local record has an `assertedBy` is only
+  tested.
 - Trimming keeps the verdict and the deciding record, drops others only from the end, and counts
   those that it drops.
 - `pending` has the verdict and the deciding record that a check would give at the same moment if
   the pending file, as it was read for this request, were installed. Its other records are the same
   too, though a preview may have room for fewer, and for less of a comment.
 - An impact's list has every route in the table whose verdict would change, once and in order, and
-  no other route. Each change has the two verdicts that a preview would give. That's for the pending
-  file as it was read for this request and for this request's moment, even if the list was kept from
-  an earlier one. It's for the installed files too, as far as their version number tells: every
-  reload raises it, but that one number always means the same files is only tested.
-- A page has that list's counts, and its changes from the first, or from where the token is for,
-  with none skipped. It has `next` exactly when more follow, and that's the token for the very next.
-- The same list always has the same tokens, and none of them is refused as `bad_token`. That another
-  list's token is refused rests on SHA-256, and is only tested.
+  no other route. Each change has the two verdicts that a preview would give. Even a list that was
+  kept from an earlier request is right for this moment, and for the pending file as it was just
+  read. That it comes from the authorizations, exceptions and routes that are installed now is only
+  tested.
+- A page has the whole list's counts, and skips no change. It starts with the first change, or where
+  its token points. It has `next` exactly when more follow, and `next` points to the very next one.
+- A token stays good for as long as the list is the same. That it's refused once the list differs,
+  so that pages never mix two lists, rests on SHA-256 and is only tested.
 - Exceptions that differ only in their comments give every route the same verdict. So they give an
   impact the same changes, and the same tokens.
 - A refusal fits in a datagram.
 
 **Proved of the files:**
-- What's loaded, at the start, in a reload or for a preview, has exactly the entries of one
-  well-formed file, with none lost, added or changed, except that a repeated route counts once. A
-  well-formed file always parses, and an export or a routes file with no entries never does.
+- A file is loaded whole or not at all, whether at the start, in a reload or for a preview. No entry
+  is lost, added or changed, except that a repeated route counts once. A well-formed file always
+  parses, and a malformed one never does, nor does an export or a routes file with no entries.
 - The count of an export's expired entries is right at any moment. That `status` gives that count is
   only tested.
 - Only a reload changes the installed authorizations or exceptions, and no request does.
@@ -193,8 +195,9 @@ These are only tested:
 - That `main` puts each option to its use, that a datagram is taken whole from the socket, and the
   exit codes.
 - That a changed file is noticed, that requests then see it, and that the last good one stays in use
-  until then.
-- That a preview or an impact gets its turn, and reads the pending file in time.
+  until then. Also that reloading the authorizations or the exceptions leaves the other files alone.
+- That a good preview or impact is answered, and not refused. The proofs say what an answer has to
+  hold, but would allow every one of these requests to be `busy`.
 - That an impact's list is kept for as long as it's the same, and how fast its pages come.
 - That no flood of previews, impacts or statuses, and no crowd of filters, keeps checks waiting.
 - Each file's state, and that a stall is logged once. These depend on how the library's reloader
