@@ -39,6 +39,10 @@ pub fn serve(socket: net.Socket, config: Config) -> Bool {
   claim never uses Installed except [Installed.snapshot]
   claim never uses Udp except [Udp.receive, respond]
 
+  // Checks wait for all that this core does, and reading, parsing, comparing or even freeing a file
+  // takes longer the larger it is.
+  claim never uses files
+
   tasks.workers<Datagram>(
     max_tasks: max_workers,
     limits: tasks.request_limits,

@@ -1,10 +1,11 @@
 #!/usr/bin/env python3
-"""Sends steady checks to the built server while it previews a very large pending file."""
+"""Sends steady checks to the built server while it previews and installs very large files."""
 import itertools
 import json
-import select
+import socket
+import time
 
-from traffic import after, ask, connect, exception, expect_prompt, install, send_checks, serving
+from traffic import ask, connect, exception, expect_prompt, install, send_checks, serving
 
 SIZE = 1_000_000
 ROUTE = "192.0.2.0/24 64500"
@@ -18,28 +19,44 @@ def install_anew(name, text):
 
 def during(request, text, is_right):
     """The request is the first for a new version of the pending file, and is asked alone."""
+    def work():
+        reply = ask(port, request)
+        assert is_right(reply), reply
+        time.sleep(0.3)  # The old version may be freed after the reply is sent.
+
     install_anew("next.json", text)
-    with connect(port) as asker:
-        asker.send(request.encode())
-        is_late = after(60)
-        outcome = send_checks(
-            port, ROUTE, "valid", lambda: select.select([asker], [], [], 0)[0] or is_late()
-        )
-        reply = json.loads(asker.recv(65536))
-    assert is_right(reply), reply
-    return outcome
+    return send_checks(port, ROUTE, "valid", work)
 
 
 def during_impacts():
     """A hundred come each second, of a file that doesn't change."""
-    ends = [after(n / 100) for n in reversed(range(300))]
-    with connect(port) as flooder:
-        def is_over():
-            if ends[-1]():
-                ends.pop()
+    def work():
+        with connect(port) as flooder:
+            for _ in range(300):
                 flooder.send(b"impact q")
-            return not ends
-        return send_checks(port, ROUTE, "valid", is_over)
+                time.sleep(0.01)
+
+    return send_checks(port, ROUTE, "valid", work)
+
+
+def during_install(text):
+    """The file takes the place of the installed exceptions, which are then freed."""
+    def has_loaded():
+        try:
+            return ask(port, "status q", timeout=1)["exceptionsLoaded"] != before
+        except socket.timeout:
+            return False  # Then checks were lost or kept waiting too, and they're counted.
+
+    def work():
+        deadline = time.monotonic() + 60
+        while not has_loaded():
+            assert time.monotonic() < deadline, "the file wasn't reloaded"
+            time.sleep(0.1)
+        time.sleep(0.3)
+
+    before = ask(port, "status q")["exceptionsLoaded"]
+    install_anew("local.json", text)
+    return send_checks(port, ROUTE, "valid", work)
 
 
 def has_no_changes(reply):
@@ -55,8 +72,24 @@ many_filters = json.dumps({"filters": [
     for n in range(SIZE)
 ]})
 
+# Each is large in another way, and the first two bear on the route that's previewed.
+asserting = exception("192.0.0.0/8", asn=1, maxLength=8)
+other_files = [
+    ("assertions", json.dumps({"assertions": [asserting] * (SIZE // 2)}), is_still_valid),
+    ("filters", json.dumps({"filters": [exception("0.0.0.0/0", asn=1)] * (SIZE // 2)}), is_still_valid),
+    ("comment", json.dumps({"filters": [exception("::/0", comment="x" * 100 * SIZE)]}), is_still_valid),
+    ("damage", many_filters[:-1], lambda reply: reply.get("error") == "bad_pending_file"),
+]
+
 with serving() as port:
     expect_prompt("first impact", lambda: during("impact q", many_filters, has_no_changes))
     expect_prompt("first preview", lambda: during(f"preview q {ROUTE}", many_filters, is_still_valid))
     assert has_no_changes(ask(port, "impact q"))
     expect_prompt("later impacts", during_impacts)
+
+    time.sleep(2)  # By the end of this, the flood has been answered or refused.
+    for name, text, is_right in other_files:
+        expect_prompt(name, lambda: during(f"preview q {ROUTE}", text, is_right))
+
+    during_install(many_filters)
+    expect_prompt("install", lambda: during_install(many_filters))

@@ -1,4 +1,5 @@
 """Runs the built server under steady checks, for the scripts that see whether any is kept waiting."""
+import concurrent.futures
 import contextlib
 import json
 import os
@@ -33,13 +34,13 @@ def install(name, text):
 def connect(port):
     connection = socket.socket(socket.AF_INET, socket.SOCK_DGRAM)
     connection.setsockopt(socket.SOL_SOCKET, socket.SO_RCVBUF, 1 << 20)
-    connection.settimeout(60)
     connection.connect(("127.0.0.1", port))
     return connection
 
 
-def ask(port, request):
+def ask(port, request, timeout=60):
     with connect(port) as connection:
+        connection.settimeout(timeout)
         connection.send(request.encode())
         return json.loads(connection.recv(65536))
 
@@ -62,10 +63,10 @@ def serving(filters=()):
         server.wait()
 
 
-def send_checks(port, route, verdict, is_over):
-    """Checks the route until `is_over()`. Returns how many were lost, and the longest wait."""
+def send_checks(port, route, verdict, work):
+    """Checks the route while `work` runs. Returns how many were lost, and the longest wait."""
     unanswered, count, longest = {}, 0, 0
-    with connect(port) as checker:
+    with connect(port) as checker, concurrent.futures.ThreadPoolExecutor() as threads:
         def receive(timeout):
             nonlocal longest
             while unanswered and select.select([checker], [], [], timeout)[0]:
@@ -73,8 +74,8 @@ def send_checks(port, route, verdict, is_over):
                 assert reply["current"]["verdict"] == verdict, reply
                 longest = max(longest, time.monotonic() - unanswered.pop(reply["id"]))
 
-        due = time.monotonic()
-        while not is_over():
+        running, due = threads.submit(work), time.monotonic()
+        while not running.done():
             # If this script was held up itself, it doesn't make up for that in one burst.
             due = max(due, time.monotonic() - 0.01)
             while due <= time.monotonic():
@@ -84,13 +85,9 @@ def send_checks(port, route, verdict, is_over):
                 due += 1 / CHECKS_A_SECOND
             time.sleep(0.0005)
             receive(0)
+        running.result()
         receive(2)
     return len(unanswered), longest
-
-
-def after(seconds):
-    end = time.monotonic() + seconds
-    return lambda: time.monotonic() > end
 
 
 def expect_prompt(name, attempt):
