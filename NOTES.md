@@ -28,6 +28,7 @@
 14. A comment that I'm shown comes from the very entry that's named, and never from another that
     shares its id.
 15. Editing only a comment changes no verdict, and spoils no impact's token.
+16. The size of the pending file never keeps my checks waiting.
 
 ## Other rules
 - A pending file is the next exceptions file, and would replace the current one whole. A change to
@@ -65,6 +66,8 @@
   and so is one that finds 4,096 others in line.
 - Impacts take turns in a line of their own, with the same limits, and each reads the pending file
   when its turn comes. So `busy` can come before the pending file has been looked at.
+- No preview or impact is answered, or even refused, while a new pending file is being parsed. If
+  12,288 are waiting by then, more are `busy` at once. So is one whose work is stopped by a limit.
 - A token depends only on the list of changes and a place in it. So it outlasts a restart or a
   change to the count of `routes`, and is good again if its list comes back. An altered one is
   refused.

@@ -121,7 +121,7 @@ One bad entry spoils its file. The server won't start on bad authorizations, exc
 It reloads them within seconds of a change, or on SIGHUP, and if that fails it logs why and keeps
 the last good version. Replace a file by renaming a new one over it, since a change in place that
 keeps its size and time, as `cp -p` may, goes unnoticed until SIGHUP. The pending file is read for
-every preview and impact. A million authorizations load in about a second and take 250 MB, or 540 MB
+every preview and impact, on a thread that answers no checks. A million authorizations load in about a second and take 250 MB, or 540 MB
 during a reload. A million routes that would all change take about 130 MB more.
 
 If a file's disk hangs, checks are still answered from the last good version. Each stall is logged
@@ -162,6 +162,10 @@ once, and nothing is abandoned: the file loads when the disk answers.
 - Exceptions that differ only in their comments give every route the same verdict. So they give an
   impact the same changes, and the same tokens.
 - A refusal fits in a datagram.
+
+Previews and impacts are answered on a thread of their own. The proofs cover each reply that it
+makes, and that what it hands back is sent unchanged. That the library's mailbox hands each request
+its own reply is only tested. The compiler checks that answering a check or a status uses no file.
 
 **Proved of the files:**
 - A file is loaded whole or not at all, whether at the start, in a reload or for a preview. No entry
@@ -208,5 +212,6 @@ test/full_size.py, which needs Python 3, runs the built server on a million auth
 test/large_impacts.py times its impacts on as many, and a million routes, while entries expire.
 test/crowds.py times it on 100,000 authorizations and filters that all cover one route,
 and with a 10 MB comment.
+test/large_pending.py sends it 5,000 checks a second while it previews a million filters.
 test/special_files.py gives it pipes and devices as the pending file. test/hung_disk.py, which needs
 Linux, hangs its export.

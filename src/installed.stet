@@ -29,28 +29,30 @@ pub data Snapshot {
 
 pub fn Snapshot.snapshot(self) -> Snapshot { self }
 
-pub fn Snapshot.set_published(edit self, take loaded: Loaded<Export>) {
+// Each of these returns the version that it replaces, since checks would wait while that was freed
+// under the lock.
+pub fn Snapshot.set_published(edit self, take loaded: Loaded<Export>) -> Loaded<Export> {
   claim @version > old @version
 
-  @published = loaded
   @version += 1
+  replace(edit @published, loaded)
 }
 
-pub fn Snapshot.set_local(edit self, take loaded: Loaded<Exceptions>) {
+pub fn Snapshot.set_local(edit self, take loaded: Loaded<Exceptions>) -> Loaded<Exceptions> {
   claim @version > old @version
 
-  @local = loaded
   @version += 1
+  replace(edit @local, loaded)
 }
 
-pub fn Snapshot.set_table(edit self, take loaded: Loaded<Table>) {
+pub fn Snapshot.set_table(edit self, take loaded: Loaded<Table>) -> Loaded<Table>? {
   claim @version > old @version
 
   // The routes file never affects a check or a preview.
   claim identical(@published, old @published) and identical(@local, old @local)
 
-  @table = loaded
   @version += 1
+  replace(edit @table, loaded)
 }
 
 pub fn Snapshot.judge(self, route: Route, now: Moment) -> Judgment {
@@ -129,19 +131,16 @@ pub fn Files.watch(self) {
   }
 
   _ = tasks.all(
-    () => watch_file(
-      :authorizations,
-      @authorizations,
-      load_published,
-      loaded => Installed.set_published(loaded),
-    ),
+    () => watch_file(:authorizations, @authorizations, load_published, loaded => {
+      _ = Installed.set_published(loaded)
+    }),
     () => {
       path = @exceptions else return
-      watch_file(:exceptions, path, load_local, loaded => Installed.set_local(loaded))
+      watch_file(:exceptions, path, load_local, loaded => { _ = Installed.set_local(loaded) })
     },
     () => {
       path = @routes else return
-      watch_file(:routes, path, load_table, loaded => Installed.set_table(loaded))
+      watch_file(:routes, path, load_table, loaded => { _ = Installed.set_table(loaded) })
     },
   )
 }
@@ -224,7 +223,7 @@ fn load_table(path: Path) -> Loaded<Table> {
   load(:routes, path, bytes => Table.of(formats.parse_routes(bytes)))
 }
 
-// Parses on another core, so that queries are still answered while a large file loads.
+// Parses on another thread, so that the other files and SIGTERM aren't kept waiting.
 fn load<T: Copy + Owned>(
   source: Source,
   path: Path,

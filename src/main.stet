@@ -7,11 +7,11 @@ import net
 import semaphore
 import serving
 import tasks
+import server/mailbox
 import ./health { Health }
 import ./installed { Installed }
-import ./pending { LastParse, ParseCache, PlaceInLine, ReadingTurn }
+import ./proposals { ReferralPlace, Referrals }
 import ./server
-import ./surveys { LastSurvey, SurveyCache, SurveyLine, SurveyTurn }
 
 data Options {
   listen: net.Address,       // where to receive queries
@@ -29,6 +29,7 @@ claim never uses Installed except [Installed.snapshot, installed.Files.watch]
 
 // The server's claims about its replies cover all that's sent.
 claim never uses Udp except [net.listen_udp, server.serve]
+claim never uses Referrals except [proposals.refer, proposals.serve]
 
 fn until_stopped<R, E>(work: fn() -> R fails E) -> R fails E {
   tasks.cancel_when(work, () => { _ = Signal.wait_for_term() })
@@ -61,18 +62,23 @@ fn run(options: Options, files: installed.Files) -> u8 {
   port = LocalPort.of_socket(socket) else panic("a UDP socket has a port")
   Console.line("listening on {options.listen.line_with_port(port)}")
 
-  config = server.Config { allowed: options.allow, pending_file: options.pending?.path() }
+  config = server.Config { allowed: options.allow }
   with Installed = take snapshot,
-      LastParse = ParseCache {},
-      ReadingTurn = semaphore.Semaphore(1),
-      PlaceInLine = semaphore.Semaphore(pending.max_in_line),
-      LastSurvey = SurveyCache {},
-      SurveyTurn = semaphore.Semaphore(1),
-      SurveyLine = semaphore.Semaphore(surveys.max_in_line) {
-    was_stopped = tasks.cancel_when(
+      Referrals = mailbox.new(),
+      ReferralPlace = semaphore.Semaphore(proposals.max_referred) {
+    (_, was_stopped) = tasks.race(
+      () => until_stopped(() => work_on_files(files, options.pending?.path())),
       () => server.serve(socket, config),
-      () => until_stopped(() => files.watch()),
     )
     if was_stopped { 0 } else { io.report(1, "verdicts: the socket failed") }
   }
+}
+
+// Core 0 is the caller's, and is left for checks. Nor does a large pending file hold up a reload.
+fn work_on_files(files: installed.Files, pending_file: Path?) {
+  cores.each(3, core => match core {
+    1 => proposals.serve(pending_file)
+    2 => files.watch()
+    else => {}
+  })
 }

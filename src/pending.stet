@@ -19,7 +19,7 @@ const max_read_time = 5s
 // Previews take turns to read the file, or each one in a burst would hold its own copy in memory.
 pub shared port ReadingTurn = semaphore.Semaphore
 
-// Each one that waits holds a worker, so an endless line would leave none for checks.
+// An endless line would leave no room for impacts.
 pub shared port PlaceInLine = semaphore.Semaphore
 
 type Outcome = good(Frozen<Exceptions>) | bad(reason: Text)
@@ -69,7 +69,7 @@ pub fn load(file: Path?) -> Frozen<Exceptions> fails Refusal {
 }
 
 fn read_and_parse(path: Path) -> Frozen<Exceptions> fails Refusal {
-  // A disk that has hung mustn't hold up checks, or keep the turn for good.
+  // A disk that has hung mustn't hold up the core, or keep the turn for good.
   bytes = tasks.limit_waits(
     max_read_time,
     () => cores.without_blocking(() => read_bytes(path)),

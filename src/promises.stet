@@ -2,10 +2,12 @@
 // read. The server claims this of each datagram that it sends.
 import addr
 import net
+import server/mailbox
 import ./exceptions { Exceptions }
 import ./formats
 import ./installed { Installed, Snapshot }
 import ./pending
+import ./proposals
 import ./replies
 import ./requests { Request }
 import ./routes { Route }
@@ -25,14 +27,27 @@ pub spec fn is_reply_to(reply: [u8], request: Request, pending_file: Path?) -> B
     or (may_be_refused(request) and replies.refuses(reply, request.id) and reply.size <= 1232)
 }
 
+// Whether the other core gave this reply to this very request. Each of its replies meets
+// `is_reply_to`.
+pub spec fn is_referred_reply(reply: [u8], request: Request) -> Bool {
+  request.verb is :preview | :impact
+    and any mailbox.call<Request, Text>(_, referred, _) returned text {
+      referred == request and text == reply
+    }
+}
+
 // A well-formed check is never refused, and a preview is only for the sake of the pending file.
-// An impact is only if its changes can't be had, or its token isn't one of theirs.
+// An impact is only if its changes can't be had, or its token isn't one of theirs. Either is if the
+// other core can't take it.
 pub spec fn may_be_refused(request: Request) -> Bool {
   is_malformed = every route: Route { not requests.names_route(request.arguments, route) }
   match request.verb {
     :check => is_malformed
-    :preview => is_malformed or pending.load failed _
-    :impact => request.arguments.size > 1 or surveys.obtain failed _ or has_bad_token(request)
+    :preview => is_malformed or pending.load failed _ or proposals.refer failed _
+    :impact => request.arguments.size > 1
+      or surveys.obtain failed _
+      or proposals.refer failed _
+      or has_bad_token(request)
     :status => not request.arguments.is_empty()
   }
 }

@@ -4,18 +4,17 @@ import net
 import tasks
 import ./health { Health }
 import ./installed { Installed }
-import ./pending
-import ./promises { is_answer_to, is_reply_to, is_welcome, may_be_refused }
+import ./promises { is_answer_to, is_referred_reply, is_reply_to, is_welcome, may_be_refused }
+import ./proposals
 import ./replies
 import ./requests { Refusal, Request }
-import ./surveys
 
 const max_request_size = 1232
 
 // However many previews and impacts wait, thousands of workers are left for other requests.
-const max_workers = pending.max_in_line + surveys.max_in_line + 4096
+const max_workers = proposals.max_referred + 4096
 
-pub data Config { allowed: List<addr.Net>, pending_file: Path? }
+pub data Config { allowed: List<addr.Net> }
 
 // A reply can be 80 times the size of its request, and a sender's address can be forged, so a
 // server that answered everyone could be used to flood anyone.
@@ -35,7 +34,7 @@ data Datagram { sender: net.Peer, bytes: List<u8> }
 
 // Returns true if it was canceled, and false if the socket failed.
 pub fn serve(socket: net.Socket, config: Config) -> Bool {
-  // No request, not even a preview or an impact, changes what real verdicts come from.
+  // No request changes what real verdicts come from.
   claim never uses Installed except [Installed.snapshot]
   claim never uses Udp except [Udp.receive, respond]
 
@@ -80,7 +79,7 @@ fn respond(socket: net.Socket, datagram: Datagram, config: Config) {
   claim before Udp.reply(_, _, reply) {
     any request: Request {
       requests.is_written_in(request, datagram.bytes)
-        and is_reply_to(reply, request, config.pending_file)
+        and (is_reply_to(reply, request, none) or is_referred_reply(reply, request))
     }
   }
 
@@ -90,20 +89,17 @@ fn respond(socket: net.Socket, datagram: Datagram, config: Config) {
   // Only requests are answered, or one forged datagram could set two servers refusing each other's
   // replies forever.
   request = requests.parse(datagram.bytes) else return
-  reply = answer(request, config.pending_file) catch refusal {
-    replies.refusal(request.id, refusal)
-  }
+  reply = answer(request) catch refusal { replies.refusal(request.id, refusal) }
 
   // A reply that can't be sent is like one that's lost on the way: the client asks again.
   _ = Udp.reply(socket, datagram.sender, reply)
 }
 
-fn answer(request: Request, pending_file: Path?) -> Text fails Refusal {
-  claim if succeeds { is_answer_to(result, request, pending_file) } else { may_be_refused(request) }
-
-  // A preview may wait for the file, and must see whatever expires or is reloaded meanwhile.
-  claim before pending.load(_) {
-    if request.verb is :preview { Clock.now never called and Installed.snapshot never called }
+fn answer(request: Request) -> Text fails Refusal {
+  claim if succeeds {
+    is_answer_to(result, request, none) or is_referred_reply(result, request)
+  } else {
+    may_be_refused(request)
   }
 
   match request.verb {
@@ -111,30 +107,7 @@ fn answer(request: Request, pending_file: Path?) -> Text fails Refusal {
       route = request.route()
       replies.verdict(request.id, route, Installed.snapshot().judge(route, Clock.now()))
     }
-    :preview => {
-      route = request.route()
-      proposed = pending.load(pending_file)
-
-      // With one snapshot and one moment, the verdicts differ only by what the file changes.
-      snapshot = Installed.snapshot()
-      now = Clock.now()
-      replies.verdict(
-        request.id,
-        route,
-        snapshot.judge(route, now),
-        snapshot.preview(route, proposed.value, now),
-      )
-    }
-    :impact => {
-      if request.arguments.size > 1 { fail :several_tokens }
-      survey = surveys.obtain(pending_file)
-      start = match request.arguments.first() {
-        some(token) => survey.paged.position(token) else fail :bad_token
-        none => 0
-      }
-
-      replies.page(request.id, survey.paged, start)
-    }
+    :preview | :impact => proposals.refer(request)
     :status => {
       if not request.arguments.is_empty() { fail :bad_arguments }
 

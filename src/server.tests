@@ -1,5 +1,5 @@
 fn is_allowed(sender: Str, networks: Str) -> Bool {
-  config = Config { allowed: addr.parse_nets(networks), pending_file: none }
+  config = Config { allowed: addr.parse_nets(networks) }
   config.allows(addr.parse(sender) else panic("a test's address is well formed"))
 }
 

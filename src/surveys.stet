@@ -19,7 +19,7 @@ const max_wait = 1s
 // Impacts take turns, so a flood of them takes one core, and one place among the previews.
 pub shared port SurveyTurn = semaphore.Semaphore
 
-// Each one that waits holds a worker, so an endless line would leave none for checks.
+// An endless line would leave no room for previews.
 pub shared port SurveyLine = semaphore.Semaphore
 
 // An impact, and which files it's of. Holding the snapshot itself would keep an old export in
@@ -117,7 +117,7 @@ fn recall_or_make(pending_file: Path?) -> Frozen<Survey> fails Refusal {
   survey
 }
 
-// This takes a second or so, and on another core it keeps no check waiting.
+// This takes a second or so, and on another thread it keeps no preview waiting.
 fn make(snapshot: Snapshot, proposed: Frozen<Exceptions>, now: Moment) -> Frozen<Survey>
     fails Refusal {
   claim if succeeds { result.is_right(snapshot.version, proposed.value, now) }
