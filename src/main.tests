@@ -1607,3 +1607,68 @@ test "a comment that's too long for a datagram spoils neither its file nor the r
     }
   })
 }
+
+const example_routes = `
+  {"routes":[
+  {"prefix":"192.0.2.0/24","asn":64500},
+  {"prefix":"192.0.2.0/24","asn":64501},
+  {"prefix":"2001:db8:7::/48","asn":64510}]}
+  `
+
+// `more` has any other members, each after a comma.
+fn noc_41_file(more: Str = "") -> Text {
+  `{"filters":[{"id":"NOC-41","prefix":"192.0.2.0/24","asn":64501,"expires":"2099-01-01T00:00:00Z"`
+    + more
+    + "\}]\}"
+}
+
+fn stat_of(path: Path) -> io.Stat? {
+  scenarios.main_host().run_function(() => io.stat(path) catch _ { panic("the disk works") })
+}
+
+// The file keeps its size, time and inode number, as it may with `tar xf` or `cp -p`.
+fn overwrite_unseen(name: Str, contents: Str) {
+  before = stat_of("./{name}")
+  scenarios.main_host().edit_disk((edit disk) => { disk.files[name] = copy contents.bytes })
+  expect stat_of("./{name}") == before and scenarios.read_file(name) == contents
+}
+
+test "exceptions that change but keep their size, time and inode are noticed, good or damaged" {
+  with_files(impact_roas, noc_41_file(), () => {
+    scenarios.wait(3s)
+    changed = noc_41_file().replace("64501", "64500")
+    overwrite_unseen("local.json", changed)
+    scenarios.wait(1m)
+    expect verdict("192.0.2.0/24 64500") == "invalid" and verdict(r2) == "valid"
+
+    (status, since) = (ask("status q"), checkpoint())
+    scenarios.wait(2m)
+    expect ask("status q") == status and since.log_lines().is_empty()
+
+    overwrite_unseen("local.json", "x" + changed[1..])
+    scenarios.wait(1m)
+    expect states() == ("ok", "failed")
+    expect verdict("192.0.2.0/24 64500") == "invalid" and verdict(r2) == "valid"
+  })
+}
+
+test "an export that changes but keeps its size, time and inode is noticed" {
+  with_files(impact_roas, `{}`, () => {
+    scenarios.wait(3s)
+    overwrite_unseen("roas.json", impact_roas.replace("64501", "64502"))
+    scenarios.wait(1m)
+    expect verdict("192.0.2.0/24 64502") == "valid"
+  })
+}
+
+test "a routes file that changes but keeps its size, time and inode is noticed" {
+  with_routes(impact_roas, example_routes, () => {
+    scenarios.write_file("next.json", noc_41_file())
+    scenarios.wait(3s)
+    expect member(ask("impact q"), "toInvalid") == "1"
+
+    overwrite_unseen("routes.json", example_routes.replace("64501", "64502"))
+    scenarios.wait(1m)
+    expect member(ask("impact q"), "toInvalid") == "0"
+  })
+}
