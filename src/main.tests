@@ -1672,3 +1672,91 @@ test "a routes file that changes but keeps its size, time and inode is noticed" 
     expect member(ask("impact q"), "toInvalid") == "0"
   })
 }
+
+// Every edition of a file has the same size, and shows which it is by one digit of an origin.
+type Digit = u8 where it <= 3
+
+fn edition(target: Target, digit: Digit) -> Text {
+  match target {
+    :export => roas.replace("AS64500", "AS{digit}")
+    :local => assertion_until("2100-01-01T00:00:00Z").replace("64503", "{digit}")
+    :routing => `{"routes":[{"prefix":"10.0.0.0/8","asn":` + "{digit}\}]\}"
+    :proposal => wide_assertion.replace("/16", "/8")
+  }
+}
+
+// Returns the origin that the server's replies have from this file.
+fn origin_in_use(target: Target) -> Text {
+  match target {
+    :export => field(answer("192.0.2.0/24 9"), "deciding.asn")
+    :local => field(answer("203.0.113.0/24 9"), "deciding.asn")
+    :routing | :proposal => impact().changes[0].words().list()[1]
+  }
+}
+
+const reloaded = [Target.export, Target.local, Target.routing]
+
+fn with_editions(scenario: fn()) {
+  files = Target.all.map(target => (target.file, edition(target, 0)))
+  scenarios.run(
+    main,
+    settings: routed_arguments.words().list(),
+    files: files.map(((name, text)) => (name, text.bytes)),
+    scenario,
+  )
+}
+
+table Pause | length: Duration {
+  instant   | 0s
+  short     | 1500ms
+  medium    | 8s
+  long      | 17s
+  very_long | 3m
+}
+
+type Reloaded = Target where it is not :proposal
+
+data Edit { pause: Pause, target: Reloaded, digit: Digit, is_damaged: Bool, is_unseen: Bool }
+
+type Edits = List<Edit> where it.size <= 5
+
+test "within a minute of any edits, each file is in use or has failed, and then all is quiet" (
+  edits: Edits,
+) {
+  with_editions(() => {
+    var latest = Map<Target, Edit>()
+    for change in edits {
+      scenarios.wait(change.pause.length)
+      good = edition(change.target, change.digit)
+      contents = if change.is_damaged { good.replace(":", ";") } else { good }
+      if change.is_unseen {
+        overwrite_unseen(change.target.file, contents)
+      } else {
+        scenarios.write_file(change.target.file, contents)
+      }
+
+      latest[change.target] = change
+    }
+
+    scenarios.wait(1m)
+    for target in reloaded {
+      is_damaged = latest.get(target)?.is_damaged else false
+      expect_states(Map.of_pairs([(target, if is_damaged { "failed"[..] } else { "ok" })]))
+      expect is_damaged or origin_in_use(target) == "AS{latest.get(target)?.digit else 0}"
+    }
+
+    // A damaged file is tried again now and then, and logged.
+    (status, since) = (ask("status q"), checkpoint())
+    scenarios.wait(1m)
+    expect ask("status q") == status
+    expect status.contains("failed") or since.log_lines().is_empty()
+  })
+}
+
+test "files that nobody touches keep their times of loading from the start, and log nothing" {
+  with_editions(() => {
+    (status, since) = (ask("status q"), checkpoint())
+    scenarios.wait(5m)
+    expect ask("status q") == status and since.log_lines().is_empty()
+  })
+}
