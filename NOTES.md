@@ -29,6 +29,8 @@
     shares its id.
 15. Editing only a comment changes no verdict, and spoils no impact's token.
 16. The size of the pending file never keeps my checks waiting.
+17. Within a minute of a good file being put in place, my answers come from it, unless its disk has
+    stalled.
 
 ## Other rules
 - A pending file is the next exceptions file, and would replace the current one whole. A change to
@@ -74,6 +76,7 @@
 - Removing or emptying the exceptions file keeps its exceptions in force. To drop them, write `{}`.
 - A file that's removed or emptied is `failed`, and so is one that keeps changing in place for five
   seconds.
+- A file that nobody touches keeps its time of loading, and logs nothing unless it's `failed`.
 - A file that's a pipe, as with `<(…)`, loads only at the start. SIGHUP makes it `failed` for good.
 - A stall is logged even before the server is listening. Time spent parsing is never a stall.
 - The exit code is 0 after SIGTERM, even while the first files are loading. It's 2 for a bad option

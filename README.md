@@ -119,10 +119,12 @@ AS0, which nothing matches. A route that's listed twice counts once, and a file 
 
 One bad entry spoils its file. The server won't start on bad authorizations, exceptions or routes.
 It reloads them within seconds of a change, or on SIGHUP, and if that fails it logs why and keeps
-the last good version. Replace a file by renaming a new one over it, since a change in place that
-keeps its size and time, as `cp -p` may, goes unnoticed until SIGHUP. The pending file is read for
-every preview and impact, on a thread that answers no checks. A million authorizations load in about a second and take 250 MB, or 540 MB
-during a reload. A million routes that would all change take about 130 MB more.
+the last good version. It also reads each one every 15 seconds, so a change that keeps the file's
+size and time, as `tar xf` or `cp -p` may, is noticed within a minute. Renaming a new file over the
+old is still best, since it can't be read half written. The pending file is read for every preview
+and impact, on a thread that answers no checks. A million authorizations load in about a second and
+take 250 MB, or 540 MB during a reload. A million routes that would all change take about 130 MB
+more.
 
 If a file's disk hangs, checks are still answered from the last good version. Each stall is logged
 once, and nothing is abandoned: the file loads when the disk answers.
@@ -198,8 +200,9 @@ These are only tested:
   fits.
 - That `main` puts each option to its use, that a datagram is taken whole from the socket, and the
   exit codes.
-- That a changed file is noticed, that requests then see it, and that the last good one stays in use
-  until then. Also that reloading the authorizations or the exceptions leaves the other files alone.
+- That a changed file is noticed within a minute, however it was changed, that requests then see it,
+  and that the last good one stays in use until then. Also that an untouched file isn't reloaded,
+  and that reloading the authorizations or the exceptions leaves the other files alone.
 - That a good preview or impact is answered, and not refused. The proofs say what an answer has to
   hold, but would allow every one of these requests to be `busy`.
 - That an impact's list is kept for as long as it's the same, and how fast its pages come.
@@ -214,4 +217,4 @@ test/crowds.py times it on 100,000 authorizations and filters that all cover one
 and with a 10 MB comment.
 test/large_pending.py sends it 5,000 checks a second while it previews a million filters.
 test/special_files.py gives it pipes and devices as the pending file. test/hung_disk.py, which needs
-Linux, hangs its export.
+Linux, hangs its export. test/unseen_changes.py changes its files but not their sizes or times.

@@ -1,6 +1,7 @@
 // Whether each installed file is loading, as `status` reports it.
 import net { Reload }
 import system { LogRecord }
+import ./audits { Audits }
 
 // A longer wait for a file's disk is a stall.
 const max_wait = 5s
@@ -17,13 +18,18 @@ pub data States { authorizations: State, exceptions: State, routes: State }
 
 pub locked port Health = Board { states, set_failed, set_disk, notice_stall }
 
-// What the task that loads a file is doing about its disk.
+// The tasks that read each file.
+pub type Reader = loader | auditor
+
+// What one of them is doing about its disk.
 pub type DiskUse = idle | waiting(since: MonotonicTime) | stalled
 
-data Progress { has_failed: Bool = false, disk: DiskUse = :idle }
+data Progress { has_failed: Bool = false, disk: [DiskUse; 2] = [:idle; 2] }
+
+fn Progress.is_stalled(self) -> Bool { @disk.any(usage => usage is :stalled) }
 
 fn Progress.state(self) -> State {
-  if @disk is :stalled { return :stalled }
+  if @is_stalled() { return :stalled }
   if @has_failed { :failed } else { :ok }
 }
 
@@ -43,19 +49,26 @@ pub fn Board.set_failed(edit self, source: Source, has_failed: Bool) {
   @files[Int(source)].has_failed = has_failed
 }
 
-pub fn Board.set_disk(edit self, source: Source, disk: DiskUse) { @files[Int(source)].disk = disk }
-
-// Returns true once for each wait that has become a stall.
-pub fn Board.notice_stall(edit self, source: Source, now: MonotonicTime) -> Bool {
-  edit file = @files[Int(source)]
-  is_new = file.disk is :waiting(since) and now - since > max_wait
-  if is_new { file.disk = :stalled }
-  is_new
+pub fn Board.set_disk(edit self, source: Source, reader: Reader, disk: DiskUse) {
+  @files[Int(source)].disk[Int(reader)] = disk
 }
 
-pub fn begin_wait(source: Source) { Health.set_disk(source, :waiting(Clock.monotonic())) }
+// Returns true once for each stall, even if both readers are caught in it.
+pub fn Board.notice_stall(edit self, source: Source, now: MonotonicTime) -> Bool {
+  edit file = @files[Int(source)]
+  was_stalled = file.is_stalled()
+  for edit usage in file.disk {
+    if usage is :waiting(since) and now - since > max_wait { usage = :stalled }
+  }
 
-pub fn end_wait(source: Source) { Health.set_disk(source, :idle) }
+  file.is_stalled() and not was_stalled
+}
+
+pub fn begin_wait(source: Source, reader: Reader) {
+  Health.set_disk(source, reader, :waiting(Clock.monotonic()))
+}
+
+pub fn end_wait(source: Source, reader: Reader) { Health.set_disk(source, reader, :idle) }
 
 // Follows `settings.on_reload` by the ports that it calls, since it has no hooks of its own.
 pub data Observer { source: Source }
@@ -71,12 +84,14 @@ pub Observer is Log {
   }
 }
 
-// It rests by waiting for SIGHUP, and looks at the file whenever that wait ends.
+// It rests by waiting for SIGHUP, and looks at the file whenever that wait ends. Each reload that
+// an audit asks for is passed off as one more SIGHUP.
 pub Observer is Reload {
   fn wait(self, seen: Int) -> Reload.wait {
-    end_wait(@source)
-    outcome = Reload.wait(seen)
-    begin_wait(@source)
-    outcome
+    end_wait(@source, :loader)
+    extra = Audits.count_requests(@source)
+    outcome = Reload.wait(seen - extra)
+    begin_wait(@source, :loader)
+    if outcome is :again(count) { :again(count + extra) } else { outcome }
   }
 }

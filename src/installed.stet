@@ -4,6 +4,7 @@ import io
 import net { Reload }
 import settings
 import tasks
+import ./audits { Audits }
 import ./exceptions { Exceptions }
 import ./exports { Export }
 import ./formats { BadFile }
@@ -160,15 +161,27 @@ fn report_stall(source: Source, path: Path) {
   }
 }
 
-// If the file's disk hangs, only this task waits for it, and the last good version stays in use.
 fn watch_file<T: Owned>(
   source: Source,
   path: Path,
   reload: concurrent fn(Path) -> T fails settings.Invalid | io.Error,
   install: concurrent fn(take T),
 ) {
+  tasks.cancel_when(
+    () => keep_loaded(source, path, reload, install),
+    () => audits.watch(source, path),
+  )
+}
+
+// If the file's disk hangs, only this task waits for it, and the last good version stays in use.
+fn keep_loaded<T: Owned>(
+  source: Source,
+  path: Path,
+  reload: concurrent fn(Path) -> T fails settings.Invalid | io.Error,
+  install: concurrent fn(take T),
+) {
   cores.without_blocking(() => {
-    health.begin_wait(source)
+    health.begin_wait(source, :loader)
 
     // `on_reload` leaves alone a file that's empty when it begins, but this one loaded before that.
     if was_emptied(path) {
@@ -176,23 +189,28 @@ fn watch_file<T: Owned>(
       Health.set_failed(source, true)
     }
 
+    // Its first check reads the file even if nobody has touched it since it was loaded.
+    var at_start = Audits.last_loaded(source)
     with Log, Reload = Observer { source } {
       settings.on_reload(
         [path],
         check_interval,
-        _ => {
+        is_asked => {
+          earlier = at_start.take()
+
           // `on_reload` looks at the file again after each read, to see that it didn't change.
           loaded = reload(path) catch e {
             Health.set_failed(source, true)
-            health.begin_wait(source)
+            health.begin_wait(source, :loader)
             fail e
           }
 
-          health.begin_wait(source)
-          loaded
+          health.begin_wait(source, :loader)
+          is_untouched = earlier is not none and earlier == Audits.last_loaded(source)
+          if is_untouched and not is_asked { none } else { some(loaded) }
         },
-        loaded => {
-          install(loaded)
+        newer => {
+          if take newer is some(loaded) { install(loaded) }
           Health.set_failed(source, false)
         },
       )
@@ -229,10 +247,7 @@ fn load<T: Copy + Owned>(
   path: Path,
   parse: pure fn([u8]) -> T fails BadFile,
 ) -> Loaded<T> {
-  health.begin_wait(source)
-  bytes = io.read(path)
-  health.end_wait(source)
-
+  bytes = audits.read_to_load(source, path)
   parsed = cores.compute(() => Frozen.of(parse(bytes))) catch e {
     fail settings.invalid(source.option, "{path.display()}: {e.reason}")
   }

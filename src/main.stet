@@ -8,6 +8,7 @@ import semaphore
 import serving
 import tasks
 import server/mailbox
+import ./audits { Audits }
 import ./health { Health }
 import ./installed { Installed }
 import ./proposals { ReferralPlace, Referrals }
@@ -45,7 +46,7 @@ fn main() -> u8 {
     routes: options.routes?.path(),
   }
 
-  with Health = health.Board() {
+  with Health = health.Board(), Audits = audits.Ledger() {
     tasks.cancel_when(() => run(options, files), () => files.report_stalls())
   }
 }

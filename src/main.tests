@@ -1760,3 +1760,59 @@ test "files that nobody touches keep their times of loading from the start, and 
     expect ask("status q") == status and since.log_lines().is_empty()
   })
 }
+
+test "a file that's changed unseen every second or two is still loaded within a minute" {
+  with_editions(() => {
+    scenarios.wait(3s)
+    pause = each(1s, 2s)
+    for turn in 0..(60 / pause.seconds()) {
+      overwrite_unseen(
+        "roas.json",
+        edition(:export, u8(1 + turn % 3)).replace("48", "{40 + turn % 7}"),
+      )
+      scenarios.wait(pause)
+    }
+
+    expect origin_in_use(:export) != "AS0"
+  })
+}
+
+test "a change that can be seen is loaded and logged just once, whenever it's made" {
+  with_editions(() => {
+    scenarios.wait(10s + 500ms * each(0..20))
+    since = checkpoint()
+    scenarios.write_file("roas.json", edition(:export, 1))
+    scenarios.wait(3s)
+    status = ask("status q")
+    scenarios.wait(1m)
+    expect ask("status q") == status and since.log_lines().size == 1
+  })
+}
+
+test "a file that's written slowly in place isn't loaded until its writer stops" {
+  with_editions(() => {
+    scenarios.wait(3s)
+    for padding in 1..100 {
+      scenarios.write_file("roas.json", edition(:export, 1) + " ".repeat(padding))
+      scenarios.wait(400ms)
+    }
+
+    expect origin_in_use(:export) == "AS0"
+  })
+}
+
+test "SIGHUP still reloads once each time, after a change that was found by its contents" {
+  with_editions(() => {
+    scenarios.wait(3s)
+    overwrite_unseen("roas.json", edition(:export, 1))
+    scenarios.wait(1m)
+    since = checkpoint()
+    overwrite_unseen("roas.json", edition(:export, 2))
+    reload_config([])
+    scenarios.wait(100ms)
+    expect origin_in_use(:export) == "AS2"
+
+    scenarios.wait(1m)
+    expect since.log_lines().size == reloaded.size
+  })
+}
