@@ -1816,3 +1816,56 @@ test "SIGHUP still reloads once each time, after a change that was found by its 
     expect since.log_lines().size == reloaded.size
   })
 }
+
+fn xs(count: Size) -> Text { "x".repeat(count) }
+
+// Returns the id and the comment of the filter in an answer's only other record.
+fn other_filter(reply: Str, side: Str, omitted: Int = 0) -> (Text, Text) {
+  shown = json.parse(member(reply, side))
+  others = shown.at("others").items().list()
+  expect others.size == 1 and shown.at("omitted").int() == omitted
+  filter = others[0].get("filteredBy") else return ("", "")
+  (filter.at("id").text(), filter.at("comment").text())
+}
+
+test "the filter that made a route invalid is named, however long its comment is" {
+  (size, shown) = each((877, xs(877)), (878, xs(874) + "…"), (5000, xs(874) + "…"))
+  with_files(impact_roas, noc_41_file(comment_member(xs(size))), () => {
+    reply = ask("check q {r2}")
+    expect field(reply, "current.verdict") == "invalid" and reply.size == 1232
+    expect other_filter(reply, "current") == ("NOC-41", shown)
+  })
+}
+
+test "a preview names that filter too, in one half or in both" {
+  file = noc_41_file(comment_member(xs(1000)))
+  with_files(impact_roas, `{}`, () => {
+    scenarios.write_file("next.json", file)
+    expect preview(r2) == ("valid", "invalid")
+    expect other_filter(ask("preview q {r2}"), "current") == ("", "")
+    expect other_filter(ask("preview q {r2}"), "pending") == ("NOC-41", xs(651) + "…")
+
+    scenarios.write_file("local.json", file)
+    scenarios.wait(3s)
+    for side in ["current", "pending"] {
+      expect other_filter(ask("preview q {r2}"), side) == ("NOC-41", xs(283) + "…")
+    }
+  })
+}
+
+test "a deciding record's comment is cut to leave room for the first of the others" {
+  with_files(impact_roas, noc_42_file(comment_member(xs(1000))), () => {
+    expect answer(r5) == noc_42_answer(comment_member(xs(869) + "…"))
+  })
+}
+
+test "no comment is cut for the sake of a later record" {
+  published = impact_roas.replace("]", `,{"prefix":"192.0.2.0/24","asn":64502,"maxLength":24}]`)
+  noc_44 = `{"id":"NOC-44","prefix":"192.0.2.0/24","asn":64502,"expires":"2099-01-01T00:00:00Z"`
+    + comment_member(xs(1000))
+  local = noc_41_file(comment_member("contract ended")).replace("]", ",{noc_44}\}]")
+  with_files(published, local, () => {
+    expect verdict(r2) == "invalid"
+    expect other_filter(ask("check q {r2}"), "current", omitted: 1) == ("NOC-41", "contract ended")
+  })
+}
