@@ -1,6 +1,7 @@
 import addr
 import time
 import ./samples
+import ./writing
 
 fn evidence(origin: u32, finding: Finding) -> Evidence {
   Evidence {
@@ -164,6 +165,101 @@ test "another record is shown with its whole comment, or omitted with those afte
     expect answer.others.size >= 1 and answer.others.size + answer.omitted == 3
     expect answer.others.filter_map(record => record.asserted_by?.comment)
       == ["first", "c".repeat(size), "last"].first_items(answer.others.size)
+  }
+}
+
+// A slow model of trimming, which tries each way to write a reply from the best down.
+fn plain_reply(whole: VerdictReply) -> Text {
+  count = max(whole.current.others.size, whole.pending?.others.size else 0)
+  for room in reverse 0..count + 1 {
+    if whole.plain_text(room, none) is some(text) { return text }
+    if room > 1 { continue }
+    for limit in reverse 0..1232 {
+      if whole.plain_text(room, limit) is some(text) { return text }
+    }
+  }
+
+  panic("the deciding records fit")
+}
+
+// Returns none if it doesn't fit.
+fn VerdictReply.plain_text(self, room: Size, limit: Size?) -> Text? {
+  current = @current.plain_trim(room, limit)
+  pending = @pending.map(answer => answer.plain_trim(room, limit))
+  text = json.encode(VerdictReply { id: @id, prefix: @prefix, asn: @asn, current, pending }) + "\n"
+  if text.size <= 1232 { text } else { none }
+}
+
+fn Answer.plain_trim(self, room: Size, limit: Size?) -> Answer {
+  Answer {
+    verdict: @verdict,
+    deciding: @deciding.map(record => record.plain_cut(limit)),
+    others: @others.first_items(room).map(record => record.plain_cut(limit)),
+    omitted: max(@others.size - room, 0),
+  }
+}
+
+fn Record.plain_cut(self, limit: Size?) -> Record {
+  size = limit else return self
+  citation = @filtered_by else return self
+  if citation.comment is not some(text) or text.size <= size { return self }
+  comment = text.first_bytes(max(size - 3, 0)) + "…"
+  Record { ..self, filtered_by: Citation { ..citation, comment } }
+}
+
+// Each list has the comments of an answer's records, from the deciding one on.
+fn expect_plain_reply(id: Id, prefix: Str, current: [Text], pending: [Text]?) {
+  route = samples.route(prefix, u32.max_value())
+  (first, second) =
+    (filtered_with(current, id, route), pending.map(it => filtered_with(it, id, route)))
+  whole = VerdictReply {
+    id,
+    prefix: route.block,
+    asn: route.origin,
+    current: trimmed(first, Size.max_items(), Size.max_items()),
+    pending: second.map(judgment => trimmed(judgment, Size.max_items(), Size.max_items())),
+  }
+
+  expect verdict(id, route, first, second) == plain_reply(whole)
+}
+
+fn filtered_with(comments: [Text], id: Id, route: Route) -> Judgment {
+  records = comments.map(text => Evidence {
+    authorization: routes.Authorization {
+      block: route.block,
+      origin: route.origin,
+      max_length: 128,
+    },
+    finding: :matches,
+    standing: :filtered(Exception {
+      id,
+      expires: samples.at(1),
+      comment: if text.is_empty() { none } else { Frozen.of(text) },
+    }),
+  })
+
+  Judgment { verdict: :unknown, deciding: records.first(), others: records[min(1, records.size)..] }
+}
+
+type FewComments = List<AnyComment> where it.size <= 4
+
+test "whatever the comments, the first others are shown, with as much of each as fits" (
+  id: writing.AnyId,
+  is_long: Bool,
+  current: FewComments,
+  pending: FewComments?,
+) {
+  texts = pending.map(comments => comments.map(AnyComment.text))
+  prefix = if is_long { longest_prefix } else { "::/0" }
+  expect_plain_reply(writing.id_of(id), prefix, current.map(AnyComment.text), texts)
+}
+
+// A comment of a byte or two takes less room than the mark, and one of escapes takes more.
+test "they're also shown when they only just fit, and otherwise the deciding records are alone" {
+  comment = each("x", "xy", "\0\0\0", "long ".repeat(100))
+  last = each("", "x", "\0", "longer")
+  for size in 25..55 {
+    expect_plain_reply("i".repeat(size), longest_prefix, [comment, comment], [comment, last])
   }
 }
 
