@@ -1,11 +1,7 @@
 # Notes
 
 ## Open questions
-- What should a reply show of a comment that's too long for a datagram? The ticket shows every
-  comment, and a file's may be any length, but a reply has 1,232 bytes and rule 3 keeps its deciding
-  record. For now that record's comment is cut to fit and ends in `…`, and the file is still good.
-- May a filter's `comment` be null? That used to spoil its file. The ticket says that an exception
-  with a null comment shows none, so it's now accepted, as an assertion's is.
+None.
 
 ## Rules that must always hold
 1. One matching authorization in force makes my route valid, however many others disagree or have
@@ -31,6 +27,8 @@
 16. The size of the pending file never keeps my checks waiting.
 17. Within a minute of a good file being put in place, my answers come from it, unless its disk has
     stalled.
+18. A filter that removed my invalid route's best match is named whenever there's room with comments
+    cut.
 
 ## Other rules
 - A pending file is the next exceptions file, and would replace the current one whole. A change to
@@ -48,10 +46,12 @@
 - Exceptions may share an id, such as a ticket's. It has the same form as a request's.
 - An exception's `comment` may be null, but no other member may, not even a filter's `asn`.
 - A comment plays no part in the order of the evidence, or in which filter is named.
-- Comments are cut only if the deciding records don't fit with theirs whole. A preview's two are then
-  held to the same number of bytes, so a short one stays whole. No character is cut in two.
-- One of the `others` is shown with its whole comment or not at all. If it doesn't fit, it's omitted
-  along with those after it.
+- Comments that are cut are all held to the same number of bytes, as many as fit, so a short one
+  stays whole. No character is cut in two.
+- If a preview's first `others` can't both fit even with comments cut, neither is shown. The deciding
+  records' comments are then cut only if they don't fit by themselves.
+- A later one of the `others` is shown with its whole comment or not at all. If it doesn't fit, it's
+  omitted along with those after it.
 - An expired exception may stay in its file. It's never shown as evidence, but `status` counts it.
 - An expiry is shown in UTC, to the microsecond. An exception may have expired before the year 0.
 - Expiry goes by the system clock, so setting that back can bring back what has expired.

@@ -63,9 +63,11 @@ route has one only if filters removed all that covered it. `others` has as many 
 and `omitted` counts those that didn't.
 
 `assertedBy` and `filteredBy` have the exception's `id`, its `expires` and its `comment`, unless
-that's missing, null or empty. Comments take room from `others`. If the deciding records don't fit
-with theirs whole, those are cut and end in `…`. There's usually room for about 900 bytes of comment
-in a check, and 300 in each half of a preview.
+that's missing, null or empty. Comments take room from `others`. If the deciding records and the
+first of each answer's `others` don't fit with theirs whole, those are cut and end in `…`. So the
+filter that removed an invalid route's best match is named, unless a preview has no room for it even
+then, which takes very long ids. There's usually room for about 870 bytes of comment in a check, and
+280 in each half of a preview.
 
 An impact's page comes from one version of each file and one moment:
 
@@ -193,8 +195,9 @@ These are only tested:
   play no part in those, and that an expired entry is left out when another repeats it. A plain
   model checks these on generated records, from /0 to /32 and /128, both directly and through the
   running server.
-- That a comment is cut only in a deciding record, only when it has to be, and by no more than is
-  needed, and that a reply is one line.
+- That the first of the `others` is shown whenever it can fit. That a comment is cut only there or
+  in a deciding record, only when it has to be, and by no more than is needed. A slow model checks
+  these on generated comments. Also that a reply is one line.
 - That a reply has as many other records or changes as fit, the names of the JSON members, which
   error a refusal gives, that a token has the form of an ID, and what `status` says and that it
   fits.

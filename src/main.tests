@@ -1599,7 +1599,7 @@ test "a comment that's too long for a datagram spoils neither its file nor the r
     (checked, previewed) = (ask("check q {r5}"), ask("preview q {r5}"))
     for (reply, side) in [(checked, "current"), (previewed, "current"), (previewed, "pending")] {
       expect reply.size <= 1232 and field(reply, "{side}.verdict") == "valid"
-      expect member(member(reply, side), "omitted") == "1"
+      expect member(member(reply, side), "omitted") == "0"
       shown = field(reply, "{side}.deciding.assertedBy.comment")
       expect shown.strip_suffix("…") is some(start)
         and start.size > 100

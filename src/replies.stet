@@ -137,12 +137,19 @@ pub fn verdict(id: Id, route: Route, current: Judgment, pending: Judgment? = non
   claim result.size <= 1232
   claim reports(result, id, route, current, pending)
 
-  // A comment that's longer than a datagram can't fit, so it's never worth encoding all of it.
+  // The first of the others may name the filter that made the route invalid, so it's worth cutting
+  // comments for. Later ones aren't.
   count = max(current.others.size, pending?.others.size else 0)
+  first = min(count, 1)
+
+  // A comment that's longer than a datagram can't fit, so it's never worth encoding all of it.
   fullest_that_fits(
-    count,
-    room => verdict_with_room(id, route, current, pending, room, max_reply_size),
-  ) else with_comments_cut(limit => verdict_with_room(id, route, current, pending, 0, limit))
+    count - first,
+    later => verdict_with_room(id, route, current, pending, first + later, max_reply_size),
+  )
+    else with_comments_cut(limit => verdict_with_room(id, route, current, pending, first, limit))
+    else with_comments_cut(limit => verdict_with_room(id, route, current, pending, 0, limit))
+    else panic("ids are short enough to leave room for a deciding record, as replies.tests shows")
 }
 
 // Each answer has up to `room` other records, and each comment is cut to `limit` bytes.
@@ -165,17 +172,18 @@ fn verdict_with_room(
   })
 }
 
-// `write` makes the reply whose deciding records' comments are cut to so many bytes. This finds
-// the most that fit, by halving.
-fn with_comments_cut(write: fn(Size) -> Text) -> Text {
-  var reply = write(0)
-
-  // The prover can't follow the encoder through a whole reply, so replies.tests bounds its size.
-  if reply.size > max_reply_size {
-    panic("ids are short enough to leave room for a deciding record")
+// `write` makes the reply whose comments are cut to so many bytes. This finds the most that fit, by
+// halving, or returns none if no number does.
+fn with_comments_cut(write: fn(Size) -> Text) -> Text? {
+  // Up to the mark's own size, a lower limit can make a reply longer, so each of those is tried.
+  var fitting: Size = cut_mark.size, too_many: Size = max_reply_size
+  var reply = write(fitting)
+  while reply.size > max_reply_size {
+    too_many = fitting
+    fitting = try Size.of(fitting - 1)
+    reply = write(fitting)
   }
 
-  var fitting: Size = 0, too_many: Size = max_reply_size
   while fitting + 1 < too_many {
     middle = (fitting + too_many) / 2
     fuller = write(middle)
@@ -322,8 +330,8 @@ proof fn limit_quoted_size(text: [u8]) {
   }
 }
 
-// `write` makes the reply that has room for so many records after its first, of which there are
-// `count`. Returns none if not even the first fits.
+// `write` makes the reply that has room for so many records after its first ones, of which there
+// are `count`. Returns none if not even the first ones fit.
 fn fullest_that_fits(count: Size, write: fn(Size) -> Text) -> Text? {
   var reply = write(0)
   if reply.size > max_reply_size { return none }

@@ -132,9 +132,11 @@ test "any comments leave the verdicts and the deciding records, and are only cut
 
   reply = json.decode<VerdictReply>(text)
   whole = reply.with_comments(current, pending)
-  expect reply == whole or (line(whole).size > 1232 and reply.current.others.is_empty())
+  expect reply == whole or line(whole).size > 1232
   expect reply == reply.with_comments(comment_in(reply.current), comment_in(reply.pending))
-  expect reply.current.verdict == :valid and reply.current.others.size + reply.current.omitted == 1
+  expect reply.current.verdict == :valid
+    and reply.current.others.size == 1
+    and reply.current.omitted == 0
 
   for (shown, written) in [
     (comment_in(reply.current), current),
@@ -156,7 +158,7 @@ test "a short comment stays whole beside a long one" {
   expect comment_in(json.decode<VerdictReply>(verdict("q", route, long, short)).pending) == "short"
 }
 
-test "another record is shown with its whole comment, or omitted with those after it" {
+test "a later record is shown with its whole comment, or omitted with those after it" {
   for size in 1..1300 {
     others = [commented("first"), commented("c".repeat(size)), commented("last")]
     text = verdict("q", samples.route("10.0.0.0/8", 1), decided_by("why", others))
