@@ -1,0 +1,29 @@
+#!/usr/bin/env python3
+"""Sends steady checks to the built server while very many filters cover their routes."""
+import time
+
+from traffic import ask, exception, expect_prompt, send_checks, serving
+
+EXPIRED = "2020-01-01T00:00:00Z"
+
+
+def expect_prompt_checks(name, route, verdict, seconds):
+    expect_prompt(name, lambda: send_checks(port, route, verdict, lambda: time.sleep(seconds)))
+
+
+def whole_origins(**more):
+    return [
+        exception(prefix, asn=asn, **more)
+        for asn in range(100_000, 110_000) for prefix in ["0.0.0.0/0", "::/0"]
+    ]
+
+
+for name, filters in [("live", whole_origins()), ("expired", whole_origins(expires=EXPIRED))]:
+    with serving(filters) as port:
+        expect_prompt_checks(f"{name}, uncovered", "198.51.100.0/24 1", "unknown", 4)
+        expect_prompt_checks(f"{name}, valid", "192.0.2.0/24 64500", "valid", 4)
+
+with serving(whole_origins() + [exception("0.0.0.0/0", asn=64501, id="NOC-45")]) as port:
+    answer = ask(port, "check q 192.0.2.0/24 64501")["current"]
+    assert answer["verdict"] == "invalid", answer
+    assert answer["others"][0]["filteredBy"]["id"] == "NOC-45", answer
