@@ -1,5 +1,7 @@
 #!/usr/bin/env python3
 """Sends steady checks to the built server while very many filters cover their routes."""
+import ipaddress
+import random
 import time
 
 from traffic import ask, exception, expect_prompt, send_checks, serving
@@ -27,3 +29,29 @@ with serving(whole_origins() + [exception("0.0.0.0/0", asn=64501, id="NOC-45")])
     answer = ask(port, "check q 192.0.2.0/24 64501")["current"]
     assert answer["verdict"] == "invalid", answer
     assert answer["others"][0]["filteredBy"]["id"] == "NOC-45", answer
+
+
+def drawn_crowd(rng, route):
+    """Filters of every length around the route, for no origin, its own ones and any others."""
+    block = ipaddress.ip_network(route.split()[0])
+    around = [str(block.supernet(new_prefix=length)) for length in range(block.prefixlen + 1)]
+    for _ in range(60_000):
+        prefix = rng.choice(around)
+        yield rng.choice([
+            exception(prefix, asn=rng.randrange(100_000, 2**32)),
+            exception(prefix, asn=64501),
+            exception(prefix, asn=64500, expires=EXPIRED),
+            exception(prefix, expires=EXPIRED),
+        ])
+
+
+routes = {
+    "192.0.2.0/24 64500": "valid",
+    "192.0.2.128/25 64501": "invalid",
+    "2001:db8::1/128 64500": "invalid",
+    "198.51.100.1/32 1": "unknown",
+}
+rng = random.Random(1)
+with serving([each for route in routes for each in drawn_crowd(rng, route)]) as port:
+    for route, verdict in routes.items():
+        expect_prompt_checks(f"drawn, {route}", route, verdict, 1)
