@@ -24,7 +24,8 @@ None.
 14. A comment that I'm shown comes from the very entry that's named, and never from another that
     shares its id.
 15. Editing only a comment changes no verdict, and spoils no impact's token.
-16. The size of the pending file never keeps my checks waiting.
+16. Neither the size of the pending file, nor filters of origins that have no authorization for my
+    route, keep my checks waiting.
 17. Within a minute of a good file being put in place, my answers come from it, unless its disk has
     stalled.
 18. A filter that removed my invalid route's best match is named whenever there's room with comments

@@ -218,6 +218,7 @@ test/full_size.py, which needs Python 3, runs the built server on a million auth
 test/large_impacts.py times its impacts on as many, and a million routes, while entries expire.
 test/crowds.py times it on 100,000 authorizations and filters that all cover one route,
 and with a 10 MB comment.
-test/large_pending.py sends it 5,000 checks a second while it previews a million filters.
+test/large_pending.py sends it 5,000 checks a second while it previews a million filters, and
+test/wide_filters.py does so under filters of 10,000 whole origins, and other crowds of filters.
 test/special_files.py gives it pipes and devices as the pending file. test/hung_disk.py, which needs
 Linux, hangs its export. test/unseen_changes.py changes its files but not their sizes or times.

@@ -2,6 +2,7 @@
 import ./ids { Id }
 import ./index { Index }
 import ./routes { Asn, Authorization, Block, HasBlock }
+import ./shortlists { Shortlist }
 
 // Replies show these in UTC, and RFC 3339 has no year after 9999.
 pub type Expiry = Moment where it.micros() < 253_402_300_800_000_000
@@ -31,12 +32,22 @@ pub fn Filter.removes(self, authorization: Authorization) -> Bool {
 }
 
 // Expired ones stay here and are passed over by each query, so expiry needs no timer or reload.
-pub data Exceptions { filters: Index<Filter>, assertions: Index<Assertion> }
+// An impact goes through the filters by block, and a check looks them up by origin, in `shortlist`.
+pub type Exceptions {
+  pub readonly filters: Index<Filter>,
+  pub readonly assertions: Index<Assertion>,
+  pub readonly shortlist: Shortlist,
+}
+  claim @shortlist.filters == @filters.records
 
-pub fn Exceptions.new(filters: [Filter] = [], assertions: [Assertion] = []) -> Exceptions {
-  claim result.filters.records == filters and result.assertions.records == assertions
+pub fn Exceptions.new(take filters: List<Filter> = [], assertions: [Assertion] = []) -> Exceptions {
+  claim result.filters.records == old filters and result.assertions.records == assertions
 
-  Exceptions { filters: Index.of(filters), assertions: Index.of(assertions) }
+  Exceptions {
+    filters: Index.of(filters),
+    assertions: Index.of(assertions),
+    shortlist: Shortlist.of(filters),
+  }
 }
 
 // Whether `all` has each of the exceptions of `part`, though perhaps with another id or comment.

@@ -117,7 +117,7 @@ pub fn Index.covering<T: HasBlock + Equal + Copy + Owned>(self, block: Block) ->
 }
 
 // Returns the only block of this prefix length that contains `block`.
-fn enclosing(block: Block, length: Int) -> addr.Net {
+pub fn enclosing(block: Block, length: Int) -> addr.Net {
   require 0 <= length <= block.prefix_length
   claim result.prefix_length == length and result.contains_net(block)
   claim every other: Block {

@@ -3,7 +3,7 @@ import ./exceptions { Assertion, Exception, Exceptions, Filter }
 import ./exports { Published }
 import ./index { Index }
 import ./routes { Authorization, Finding, Route }
-import ./shortlists { Shortlist }
+import ./shortlists
 
 pub type Verdict = valid | invalid | unknown
 
@@ -234,7 +234,8 @@ fn published_evidence(
     }
   }
 
-  filters = local.filters.covering(route.block).filter(filter => filter.exception.is_live(now))
+  // These are the same for every authorization, of which there may be a crowd.
+  for_all_origins = local.shortlist.covering(route.block, none, now)
 
   // A filter that removes a covering authorization covers the route too, so none was missed.
   prove every filter in local.filters.records {
@@ -248,14 +249,13 @@ fn published_evidence(
     routes.containment_is_transitive(filter.block, entry.authorization.block, route.block)
   }
 
-  shortlist = Shortlist.of(filters)
   live = published.covering(route.block).filter(entry => entry.is_live(now))
   evidence = live.map(entry => {
     authorization = entry.authorization
     Evidence {
       authorization,
       finding: authorization.finding(route),
-      standing: standing_under(shortlist, authorization),
+      standing: standing_under(local, authorization, for_all_origins, now),
     }
   })
 
@@ -263,14 +263,32 @@ fn published_evidence(
   evidence
 }
 
-fn standing_under(shortlist: Shortlist, authorization: Authorization) -> Standing {
-  claim (result is :filtered(_))
-    == any filter in shortlist.filters { filter.removes(authorization) }
-  claim result is :published or any filter in shortlist.filters {
-    filter.removes(authorization) and result == :filtered(filter.exception)
+fn standing_under(
+  local: Exceptions,
+  authorization: Authorization,
+  for_all_origins: [Size],
+  now: Moment,
+) -> Standing {
+  proved require every at in for_all_origins {
+    at < local.shortlist.filters.size and now < local.shortlist.filters[at].exception.expires
   }
 
-  filter = shortlist.longest_removing(authorization) else return :published
+  proved require every filter in local.shortlist.filters {
+    if shortlists.applies(filter, authorization.block, none, now) {
+      any at in for_all_origins { local.shortlist.filters[at].removes(authorization) }
+    }
+  }
+
+  claim (result is :filtered(_)) == is_filtered(authorization, local.filters.records, now)
+  claim result is :published or any filter in local.filters.records {
+    now < filter.exception.expires
+      and filter.removes(authorization)
+      and result == :filtered(filter.exception)
+  }
+
+  own = local.shortlist.covering(authorization.block, authorization.origin, now)
+  filter =
+    local.shortlist.longest_removing(authorization, for_all_origins + own) else return :published
   :filtered(filter.exception)
 }
 
