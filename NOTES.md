@@ -69,8 +69,9 @@ None.
   and so is one that finds 4,096 others in line.
 - Impacts take turns in a line of their own, with the same limits, and each reads the pending file
   when its turn comes. So `busy` can come before the pending file has been looked at.
-- No preview or impact is answered, or even refused, while a new pending file is being parsed. If
-  12,288 are waiting by then, more are `busy` at once. So is one whose work is stopped by a limit.
+- Parsing a new pending file is part of a turn, but not of the 5 seconds for reading it.
+- A preview or an impact is also `busy` if 12,288 of them are unanswered, or if a panic or a limit
+  stops its work.
 - A token depends only on the list of changes and a place in it. So it outlasts a restart or a
   change to the count of `routes`, and is good again if its list comes back. An altered one is
   refused.

@@ -167,6 +167,7 @@ pub spec fn lists_exceptions(contents: [u8], loaded: Exceptions) -> Bool {
 
 // Whether `loaded` is what these bytes give, whether they're installed or pending.
 pub spec fn loads_as(contents: [u8], loaded: Exceptions) -> Bool {
+  opaque
   lists_exceptions(contents, loaded)
     and parse_exceptions(contents) returns parsed
     and identical(parsed, loaded)

@@ -97,11 +97,13 @@ fn read_bytes(path: Path) -> List<u8> fails Refusal {
   }
 }
 
-fn parse_or_recall(take bytes: List<u8>) -> Frozen<Parse> {
-  claim result.source == old bytes
+fn parse_or_recall(bytes: [u8]) -> Frozen<Parse> fails Refusal {
+  claim if succeeds { result.source == bytes } else { fails :slow_pending_file }
 
   if LastParse.get() is some(latest) and latest.source == bytes { return latest }
-  parse = Frozen.of(Parse.of(bytes))
+
+  // Meanwhile, those who are waiting have to be refused on time, and not all at once afterward.
+  parse = cores.compute(() => Frozen.of(Parse.of(bytes))) else fail :slow_pending_file
   LastParse.put(parse)
   parse
 }

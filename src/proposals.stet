@@ -16,7 +16,7 @@ pub const max_referred = pending.max_in_line + surveys.max_in_line + 4096
 
 pub locked port Referrals = mailbox.Mailbox<Request, Text>
 
-// Each one holds a worker until it's answered, and none is even refused while a file is parsed.
+// Each one holds a worker until it's answered, and the other core may fall behind.
 pub shared port ReferralPlace = semaphore.Semaphore
 
 // Returns the reply that `serve` gives on its own core.

@@ -108,19 +108,22 @@ fn recall_or_make(pending_file: Path?) -> Frozen<Survey> fails Refusal {
   proposed = pending.load(pending_file)
   snapshot = Installed.snapshot()
   now = Clock.now()
-  if LastSurvey.get() is some(latest) and latest.holds_for(snapshot, proposed.value, now) {
-    return latest
-  }
-
-  survey = make(snapshot, proposed, now)
+  survey = renew(LastSurvey.get(), snapshot, proposed, now)
   LastSurvey.put(survey)
   survey
 }
 
-// This takes a second or so, and on another thread it keeps no preview waiting.
-fn make(snapshot: Snapshot, proposed: Frozen<Exceptions>, now: Moment) -> Frozen<Survey>
-    fails Refusal {
+// A new survey takes a second or so, and even comparing large files would keep previews waiting.
+fn renew(
+  latest: Frozen<Survey>?,
+  snapshot: Snapshot,
+  proposed: Frozen<Exceptions>,
+  now: Moment,
+) -> Frozen<Survey> fails Refusal {
   claim if succeeds { result.is_right(snapshot.version, proposed.value, now) }
 
-  cores.compute(() => Frozen.of(Survey.of(snapshot, proposed, now))) else fail :busy_with_impacts
+  cores.compute(() => {
+    if latest is some(kept) and kept.holds_for(snapshot, proposed.value, now) { return kept }
+    Frozen.of(Survey.of(snapshot, proposed, now))
+  }) else fail :busy_with_impacts
 }

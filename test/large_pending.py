@@ -28,15 +28,25 @@ def during(request, text, is_right):
     return send_checks(port, ROUTE, "valid", work)
 
 
-def during_impacts():
-    """A hundred come each second, of a file that doesn't change."""
+def during_flood(request, each_second):
     def work():
         with connect(port) as flooder:
             for _ in range(300):
-                flooder.send(b"impact q")
+                for _ in range(each_second // 100):
+                    flooder.send(request.encode())
                 time.sleep(0.01)
+        time.sleep(1.5)  # By the end of this, the flood has been answered or refused.
 
     return send_checks(port, ROUTE, "valid", work)
+
+
+def during_flood_of_new_file():
+    """If these piled up while the file was parsed, checks would wait behind all their refusals."""
+    install_anew("next.json", many_filters)
+    outcome = during_flood(f"preview q {ROUTE}", 8_000)
+    while ask(port, f"preview q {ROUTE}").get("error") == "busy":
+        pass
+    return outcome
 
 
 def during_install(text):
@@ -85,9 +95,9 @@ with serving() as port:
     expect_prompt("first impact", lambda: during("impact q", many_filters, has_no_changes))
     expect_prompt("first preview", lambda: during(f"preview q {ROUTE}", many_filters, is_still_valid))
     assert has_no_changes(ask(port, "impact q"))
-    expect_prompt("later impacts", during_impacts)
+    expect_prompt("later impacts", lambda: during_flood("impact q", 100))
+    expect_prompt("flood of a new file", during_flood_of_new_file)
 
-    time.sleep(2)  # By the end of this, the flood has been answered or refused.
     for name, text, is_right in other_files:
         expect_prompt(name, lambda: during(f"preview q {ROUTE}", text, is_right))
 
