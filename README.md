@@ -88,7 +88,11 @@ whatever reloads or expires. Otherwise it's refused as `bad_token`, and you star
 take turns, and one that waits over a second is refused as `busy`, so ask again. With a million
 routes and a million authorizations, the list takes about a second to work out. It's kept, so a page
 then takes under a millisecond, until a file or the list changes. The target of 10 seconds for a
-first page is for an ordinary table. One under dozens of nested blocks may take longer.
+first page is for an ordinary table. One under dozens of nested blocks may take longer. So does a
+very large pending file: with a million filters, each page takes about 0.3 seconds, and the first
+preview or impact of each version about 2. Checks don't wait for any of that.
+
+A burst of checks of a route with 100,000 authorizations can hold up other checks.
 
 A status counts every entry, expired or not, in `authorizations`, `filters` and `assertions`.
 `authorizationsExpired` counts the authorizations that have expired by now. `authorizationsLoaded`
@@ -101,6 +105,11 @@ are also `routes`, `routesLoaded` and `routesState`.
 | `stalled` | Looking at or reading the file has been waiting on its disk for over 5 seconds. |
 | `failed` | Otherwise, a reload has failed, and no good version has been put to use since. |
 | `ok` | Anything else, as when there's no `--exceptions`. |
+
+Only `status` and the log show a stale routes file or an export that has wholly expired. An impact
+answers from the last good routes file, with no warning but `routesState` and the failed reload in
+the log. Under such an export, routes are `unknown` and its state is still `ok`, so watch
+`authorizationsExpired`.
 
 ## Files
 **Authorizations** are a `roas` list as RPKI validators export it, like
@@ -126,7 +135,7 @@ size and time, as `tar xf` or `cp -p` may, is noticed within a minute. Renaming 
 old is still best, since it can't be read half written. The pending file is read for every preview
 and impact, on a thread that answers no checks. A million authorizations load in about a second and
 take 250 MB, or 540 MB during a reload. A million routes that would all change take about 130 MB
-more.
+more, and a million filters about 450 MB.
 
 If a file's disk hangs, checks are still answered from the last good version. Each stall is logged
 once, and nothing is abandoned: the file loads when the disk answers.
@@ -169,7 +178,8 @@ once, and nothing is abandoned: the file loads when the disk answers.
 
 Previews and impacts are answered on a thread of their own. The proofs cover each reply that it
 makes, and that what it hands back is sent unchanged. That the library's mailbox hands each request
-its own reply is only tested. The compiler checks that answering a check or a status uses no file.
+its own reply is only tested. The compiler checks that the code that takes requests from the socket,
+and answers checks and statuses, uses no file.
 
 **Proved of the files:**
 - A file is loaded whole or not at all, whether at the start, in a reload or for a preview. No entry
@@ -181,9 +191,9 @@ its own reply is only tested. The compiler checks that answering a check or a st
   Installing a routes file changes neither.
 
 **Checked at run time:** that a verdict's deciding records, with their comments cut, or a page's
-first change, fit in a datagram. If they didn't, the request would panic and get no reply. A test
-shows that they fit with the longest value in every field, including the longest expiry that's
-accepted.
+first change, fit in a datagram. If they didn't, the request would panic. A check would get no
+reply, and a preview or an impact would be `busy`. A test shows that they fit with the longest value
+in every field, including the longest expiry that's accepted.
 
 **Where the proofs stop.** They rely on the claims of Stet's library, such as what JSON, a time or
 an address means, and they don't cover a request that's stopped by a panic, a limit or a shutdown.
@@ -209,7 +219,8 @@ These are only tested:
 - That a good preview or impact is answered, and not refused. The proofs say what an answer has to
   hold, but would allow every one of these requests to be `busy`.
 - That an impact's list is kept for as long as it's the same, and how fast its pages come.
-- That no flood of previews, impacts or statuses, and no crowd of filters, keeps checks waiting.
+- That no flood of previews, impacts or statuses, no large pending file and no crowd of filters
+  keeps checks waiting.
 - Each file's state, and that a stall is logged once. These depend on how the library's reloader
   logs and waits, and generated runs of good files, bad files and hangs check them.
 - That a hung disk stops neither checks, nor the other files' reloads, nor a shutdown.

@@ -1,4 +1,6 @@
 # Reviews
+Each is of the commit that it names. The three bugs below have since been fixed, as have the gaps of
+the hidden filter and the missed file. The other gaps stand.
 
 ## 2027-01-08, of commit 70a4c0e
 One bug, which needs a very large pending file. No wrong verdict, lost data or panic was seen.
