@@ -66,8 +66,6 @@ fn pair_up<T>(left: [T], right: [T], are_alike: pure fn(T, T) -> Bool) -> Bool {
 
   if left.size != right.size { return false }
   for at, ours in left {
-    invariant every done in 0..at { are_alike(left[done], right[done]) }
-
     if not are_alike(ours, right[at]) { return false }
   }
 
