@@ -49,8 +49,8 @@ None.
 - A comment plays no part in the order of the evidence, or in which filter is named.
 - Comments that are cut are all held to the same number of bytes, as many as fit, so a short one
   stays whole. No character is cut in two.
-- If a preview's first `others` can't both fit even with comments cut, neither is shown. The deciding
-  records' comments are then cut only if they don't fit by themselves.
+- If a preview's first `others` can't both fit even with comments cut, neither is shown. The
+  deciding records' comments are then cut only if they don't fit by themselves.
 - A later one of the `others` is shown with its whole comment or not at all. If it doesn't fit, it's
   omitted along with those after it.
 - An expired exception may stay in its file. It's never shown as evidence, but `status` counts it.
