@@ -12,7 +12,8 @@ import ./writing { Style }
 
 with scenarios
 
-const roas = `
+// Only AS64500 may announce 192.0.2.0/24, and only AS64501 2001:db8::/32.
+const one_origin_roas = `
   {"roas":[
   {"prefix":"192.0.2.0/24","asn":"AS64500","maxLength":24},
   {"prefix":"2001:db8::/32","asn":64501,"maxLength":48}]}
@@ -31,7 +32,7 @@ const assertion_file = `
 const filter_file =
   `{"filters":[{"id":"NOC-2","prefix":"192.0.0.0/8","expires":"2100-01-01T00:00:00Z"}]}`
 
-fn with_server(local: Str = `{}`, scenario: fn()) { with_files(roas, local, scenario) }
+fn with_server(local: Str = `{}`, scenario: fn()) { with_files(one_origin_roas, local, scenario) }
 
 fn with_files(published: Str, local: Str, scenario: fn()) {
   scenarios.run(
@@ -57,7 +58,7 @@ const announced = `
 
 const routed_arguments = arguments + " --routes routes.json"
 
-fn with_routes(published: Str = roas, table: Str = announced, scenario: fn()) {
+fn with_routes(published: Str = one_origin_roas, table: Str = announced, scenario: fn()) {
   scenarios.run(
     main,
     settings: routed_arguments.words().list(),
@@ -79,12 +80,22 @@ fn ask(request: [u8], client: Str = "client") -> Text {
   write_bytes(client, request, 1s).bytes().utf8_lossy()
 }
 
+// Returns the reply to a request that this client sent earlier, which is empty if none comes in
+// time.
+fn await_reply(client: Str, timeout: Duration) -> Text {
+  write_bytes(client, "", timeout).bytes().utf8_lossy()
+}
+
 // Returns the text at a path such as "current.deciding.prefix".
 fn field(reply: Str, path: Str) -> Text {
   document = json.parse(reply) catch _ { panic("the reply isn't JSON") }
   var node = document.root()
   for name in path.split('.') { node = node.at(name) }
   node.as_text() else "no {path} in {reply}"
+}
+
+fn refusal_of(request: [u8], client: Str = "client") -> Text {
+  field(ask(request, client), "error")
 }
 
 fn verdict(route: Str) -> Text { field(ask("check q {route}"), "current.verdict") }
@@ -130,10 +141,10 @@ test "a malformed query gets an error, and no verdict" {
     expect ask("check q 192.0.2.0/24 4294967296")
       == `{"id":"q","error":"bad_asn","message":"expected an AS number from 0 to 4294967295"}`
         + "\n"
-    expect field(ask("check q 192.0.2.1/24 1"), "error") == "bad_prefix"
-    expect field(ask(concat(["check q ", [0xff], " 1"])), "error") == "bad_prefix"
-    expect field(ask("check q 192.0.2.0/24"), "error") == "bad_arguments"
-    expect field(ask("check q 192.0.2.0/24 1 2"), "error") == "bad_arguments"
+    expect refusal_of("check q 192.0.2.1/24 1") == "bad_prefix"
+    expect refusal_of(concat(["check q ", [0xff], " 1"])) == "bad_prefix"
+    expect refusal_of("check q 192.0.2.0/24") == "bad_arguments"
+    expect refusal_of("check q 192.0.2.0/24 1 2") == "bad_arguments"
   })
 }
 
@@ -309,7 +320,7 @@ fn assertion_until(expiry: Str) -> Text {
 test "an expiry after the year 9999 in UTC spoils a pending file, and one just before is shown" {
   with_dated_server(() => {
     scenarios.write_file("next.json", assertion_until("9999-12-31T23:59:59-05:00"))
-    expect field(ask("preview q 203.0.113.0/24 64503"), "error") == "bad_pending_file"
+    expect refusal_of("preview q 203.0.113.0/24 64503") == "bad_pending_file"
     scenarios.wait(3s)
     expect states() == ("ok", "ok")
 
@@ -355,7 +366,7 @@ test "a changed file is picked up, with or without SIGHUP" {
     scenarios.wait(100ms)
     expect verdict("192.0.2.0/24 64510") == "valid"
 
-    scenarios.write_file("roas.json", roas.replace("AS64500", "AS7"))
+    scenarios.write_file("roas.json", one_origin_roas.replace("AS64500", "AS7"))
     scenarios.wait(3s)
     expect verdict("192.0.2.0/24 7") == "valid"
     expect verdict("192.0.2.0/24 64500") == "invalid"
@@ -371,7 +382,8 @@ test "the last good files stay in use if they're damaged or removed" {
     match each(0..3) {
       0 => scenarios.remove_file(name)
       1 => scenarios.write_file(name, "")
-      else => scenarios.write_file(name, roas.replace("AS64500", "AS7").replace(":48", ":8"))
+      else =>
+        scenarios.write_file(name, one_origin_roas.replace("AS64500", "AS7").replace(":48", ":8"))
     }
 
     scenarios.wait(5s)
@@ -385,7 +397,10 @@ test "the last good files stay in use if they're damaged or removed" {
 
 test "a damaged exceptions file holds up neither expiry nor new authorizations" {
   with_server(assertion_file, () => {
-    reload_config([("local.json", "oops"), ("roas.json", roas.replace("AS64500", "AS7"))])
+    reload_config([
+      ("local.json", "oops"),
+      ("roas.json", one_origin_roas.replace("AS64500", "AS7")),
+    ])
     set_clock("2100-01-01T00:00:00Z")
     scenarios.wait(100ms)
     expect verdict("192.0.2.0/24 7") == "valid"
@@ -399,7 +414,7 @@ test "clients that ask together during a reload each get their own answer" {
       only: [],
       () => tasks.all(
         () => tasks.map_index(3, i => ask("check q{i} 192.0.2.0/24 {64500 + i}", "client-{i}")),
-        () => reload_config([("roas.json", roas.replace(":24", ":25"))]),
+        () => reload_config([("roas.json", one_origin_roas.replace(":24", ":25"))]),
       ),
     )
 
@@ -418,7 +433,7 @@ test "status says how much is loaded, and when it was" {
     expect reply.contains(`"authorizations":2,`) and reply.contains(`"filters":0,"assertions":1,`)
     expect field(reply, "authorizationsLoaded") < "2090"
     expect field(reply, "exceptionsLoaded").starts_with("2090-01-01T00:00:0")
-    expect field(ask("status q now"), "error") == "bad_arguments"
+    expect refusal_of("status q now") == "bad_arguments"
   })
 }
 
@@ -443,12 +458,17 @@ test "without a routes file, status says nothing of routes" {
 }
 
 test "the server doesn't start on a routes file that's missing, damaged or has no routes" {
-  scenarios.run(main, autostart: false, files: [("roas.json", roas), ("local.json", `{}`)], () => {
-    expect scenarios.run_command(routed_arguments).exit_code == 2
-    scenarios.write_file("routes.json", each(`{"routes":[]}`, announced.replace(".0/", ".1/")))
-    result = scenarios.run_command(routed_arguments)
-    expect result.exit_code == 2 and result.stderr.contains("routes.json")
-  })
+  scenarios.run(
+    main,
+    autostart: false,
+    files: [("roas.json", one_origin_roas), ("local.json", `{}`)],
+    () => {
+      expect scenarios.run_command(routed_arguments).exit_code == 2
+      scenarios.write_file("routes.json", each(`{"routes":[]}`, announced.replace(".0/", ".1/")))
+      result = scenarios.run_command(routed_arguments)
+      expect result.exit_code == 2 and result.stderr.contains("routes.json")
+    },
+  )
 }
 
 test "whatever happens to the routes file, checks, previews and the other reloads go on" {
@@ -461,7 +481,10 @@ test "whatever happens to the routes file, checks, previews and the other reload
     scenarios.wait(11s)
     expect ask("preview q 192.0.2.0/24 64510") == before
 
-    reload_config([("roas.json", roas.replace("AS64500", "AS7")), ("local.json", assertion_file)])
+    reload_config([
+      ("roas.json", one_origin_roas.replace("AS64500", "AS7")),
+      ("local.json", assertion_file),
+    ])
     scenarios.wait(100ms)
     expect verdict("192.0.2.0/24 7") == "valid" and verdict("192.0.2.0/24 64510") == "valid"
   })
@@ -516,11 +539,11 @@ test "the exceptions stay failed when a new export loads, until they're good the
   })
 }
 
-table Target | file: Str     | good: Str      | state_member: Str? {
-  export     | "roas.json"   | roas           | "authorizationsState"
-  local      | "local.json"  | assertion_file | "exceptionsState"
-  routing    | "routes.json" | announced      | "routesState"
-  proposal   | "next.json"   | filter_file    | none
+table Target | file: Str     | good: Str       | state_member: Str? {
+  export     | "roas.json"   | one_origin_roas | "authorizationsState"
+  local      | "local.json"  | assertion_file  | "exceptionsState"
+  routing    | "routes.json" | announced       | "routesState"
+  proposal   | "next.json"   | filter_file     | none
 }
 
 fn expect_states(expected: Map<Target, Str>) {
@@ -603,7 +626,7 @@ test "a file that keeps changing has failed, though each version is good" {
   with_server(() => {
     scenarios.wait(3s)
     for padding in 1..20 {
-      scenarios.write_file("roas.json", roas + " ".repeat(padding))
+      scenarios.write_file("roas.json", one_origin_roas + " ".repeat(padding))
       scenarios.wait(400ms)
     }
 
@@ -614,7 +637,7 @@ test "a file that keeps changing has failed, though each version is good" {
 }
 
 const first_files: List<(Str, [u8])> = [
-  ("roas.json", roas),
+  ("roas.json", one_origin_roas),
   ("local.json", `{}`),
   ("routes.json", announced),
 ]
@@ -651,10 +674,7 @@ test "a preview changes no real verdict, and foretells the answer once the file 
     before = ask("check q 192.0.2.0/24 64510")
     scenarios.write_file("next.json", filter_file)
     expect preview("192.0.2.0/24 64510") == ("valid", "unknown")
-    foretold = json.parse(ask("preview q 192.0.2.0/24 64510")).at("pending").json() catch _ {
-      panic("the reply isn't JSON")
-    }
-
+    foretold = member(ask("preview q 192.0.2.0/24 64510"), "pending")
     expect field(foretold, "deciding.filteredBy.id") == "NOC-2"
 
     scenarios.wait(5s)
@@ -668,7 +688,7 @@ test "a preview changes no real verdict, and foretells the answer once the file 
 
 test "a preview uses the pending file as it is now, or says why it can't" {
   with_server(() => {
-    expect field(ask("preview q 192.0.2.0/24 64510"), "error") == "no_pending_file"
+    expect refusal_of("preview q 192.0.2.0/24 64510") == "no_pending_file"
     scenarios.write_file("next.json", assertion_file)
     expect preview("192.0.2.0/24 64510") == ("invalid", "valid")
     scenarios.write_file("next.json", assertion_file.replace("64510", "64511"))
@@ -683,7 +703,7 @@ test "a preview uses the pending file as it is now, or says why it can't" {
 
     expect verdict("192.0.2.0/24 64500") == "valid"
     scenarios.remove_file("next.json")
-    expect field(ask("preview q 192.0.2.0/24 64510"), "error") == "no_pending_file"
+    expect refusal_of("preview q 192.0.2.0/24 64510") == "no_pending_file"
   })
 }
 
@@ -738,7 +758,7 @@ test "a pending file that can't be read fails the preview, though it was good be
     expect preview("192.0.2.0/24 64510") == ("invalid", "valid")
     scenarios.remove_file("next.json")
     scenarios.write_file("next.json/now-a-folder", "")
-    expect field(ask("preview q 192.0.2.0/24 64510"), "error") == "bad_pending_file"
+    expect refusal_of("preview q 192.0.2.0/24 64510") == "bad_pending_file"
   })
 }
 
@@ -749,7 +769,7 @@ test "a preview of a file on a hung disk is refused, and checks are answered mea
     expect ask("preview q 192.0.2.0/24 64510", "previewer") == ""
     expect ask("check q 192.0.2.0/24 64500").contains(`"verdict":"valid"`)
 
-    reply = write_bytes("previewer", "", 5s).bytes().utf8_lossy()
+    reply = await_reply("previewer", 5s)
     expect field(reply, "error") == "bad_pending_file"
   })
 }
@@ -773,7 +793,7 @@ test "whichever file hangs, checks are answered, and the other files are still r
     expect verdict("192.0.2.0/24 64500") == "valid"
 
     if name != "roas.json" {
-      scenarios.write_file("roas.json", roas.replace("AS64500", "AS7"))
+      scenarios.write_file("roas.json", one_origin_roas.replace("AS64500", "AS7"))
     }
 
     if name != "local.json" { scenarios.write_file("local.json", assertion_file) }
@@ -821,7 +841,7 @@ test "a hang before the server is listening is logged once too, and only of the 
 }
 
 test "files on one hung disk are each stalled, as every client that asks is told" {
-  files: [(Str, [u8])] = [("disk/roas.json", roas), ("disk/local.json", `{}`)]
+  files: [(Str, [u8])] = [("disk/roas.json", one_origin_roas), ("disk/local.json", `{}`)]
   settings = arguments.replace("roas.json", "disk/roas.json").replace("local", "disk/local")
   scenarios.run(main, settings: settings.words().list(), files: files, () => {
     scenarios.wait(3s)
@@ -838,7 +858,7 @@ test "a file that hung is used again once its disk comes back" {
   with_server(() => {
     hang(file_names[each(0..3)])
     scenarios.set_disk_fault(:ok)
-    scenarios.write_file("roas.json", roas.replace("AS64500", "AS7"))
+    scenarios.write_file("roas.json", one_origin_roas.replace("AS64500", "AS7"))
     scenarios.write_file("local.json", assertion_file)
     scenarios.write_file("next.json", filter_file)
     scenarios.wait(3s)
@@ -917,24 +937,24 @@ test "4,096 previews may wait together and be served, and only those after them 
     scenarios.set_disk_fault(:stalled("next.json"))
     flood("preview q ::/0 1", 4095)
     expect ask_briefly("preview last 192.0.2.0/24 64510") == ""
-    expect field(ask("preview extra 192.0.2.0/24 64510", "latecomer"), "error") == "busy"
+    expect refusal_of("preview extra 192.0.2.0/24 64510", "latecomer") == "busy"
 
     scenarios.set_disk_fault(:ok)
-    reply = write_bytes("client", "", 1s).bytes().utf8_lossy()
+    reply = await_reply("client", 1s)
     expect field(reply, "id") == "last" and field(reply, "pending.verdict") == "valid"
   })
 }
 
 test "files that no option names aren't used" {
   files: [(Str, [u8])] = [
-    ("roas.json", roas),
+    ("roas.json", one_origin_roas),
     ("local.json", assertion_file),
     ("next.json", assertion_file),
   ]
   settings = ["--listen", "127.0.0.1:8090", "--authorizations", "roas.json"]
   scenarios.run(main, settings: settings, files: files, () => {
     expect verdict("192.0.2.0/24 64510") == "invalid"
-    expect field(ask("preview q 192.0.2.0/24 64510"), "error") == "no_pending_file"
+    expect refusal_of("preview q 192.0.2.0/24 64510") == "no_pending_file"
 
     reload_config([("local.json", "oops")])
     scenarios.wait(12s)
@@ -953,12 +973,12 @@ test "a bad option exits with 2, and a port that's taken with 1" {
 test "the server doesn't start with a file that's missing or damaged" {
   scenarios.run(main, autostart: false, () => {
     expect scenarios.run_command(arguments).exit_code == 2
-    scenarios.write_file("roas.json", roas.replace(":24", ":23"))
+    scenarios.write_file("roas.json", one_origin_roas.replace(":24", ":23"))
     result = scenarios.run_command(arguments)
     expect result.exit_code == 2
     expect result.stderr.contains("the maxLength of 192.0.2.0/24 must be 24 to 32")
 
-    scenarios.write_file("roas.json", roas)
+    scenarios.write_file("roas.json", one_origin_roas)
     expect scenarios.run_command(arguments).exit_code == 2
     scenarios.write_file("local.json", assertion_file.replace("expires", "until"))
     expect scenarios.run_command(arguments).exit_code == 2
@@ -968,7 +988,7 @@ test "the server doesn't start with a file that's missing or damaged" {
 test "a sender outside the allowed networks gets no reply" {
   (allowed, is_answered) = each(("0.0.0.0/0", true), ("203.0.113.0/24", false))
   settings = ["--listen", "0.0.0.0:8090", "--authorizations", "roas.json", "--allow", allowed]
-  scenarios.run(main, settings: settings, files: [("roas.json", roas)], () => {
+  scenarios.run(main, settings: settings, files: [("roas.json", one_origin_roas)], () => {
     expect verdict("192.0.2.0/24 64500") == "valid"
     expect scenarios.main_host().address() == "10.0.0.1"
     got_reply = scenarios.host("stranger").run_function(() => {
@@ -1165,7 +1185,9 @@ fn terms_in(node: json.Node) -> Terms {
   Terms { id: node.at("id").text(), expires, comment }
 }
 
-const impact_roas = `
+// The export in example/. AS64500 and AS64501 may both announce 192.0.2.0/24, and only AS64500
+// 2001:db8::/32.
+const two_origin_roas = `
   {"roas":[
   {"prefix":"192.0.2.0/24","asn":64500,"maxLength":24},
   {"prefix":"192.0.2.0/24","asn":64501,"maxLength":24},
@@ -1179,14 +1201,8 @@ const proposal = `
   {"id":"b","prefix":"2001:db8:7::/48","asn":64510,"maxLength":48,"expires":"2099-03-01T00:00:00Z"}]}
   `
 
-const r2 = "192.0.2.0/24 AS64501"
-const r3 = "198.51.100.0/24 AS64502"
-const r4 = "198.51.101.0/24 AS64503"
-const r5 = "2001:db8:7::/48 AS64510"
-const r6 = "2001:db8::/32 AS64500"
-
 fn with_proposal(scenario: fn()) {
-  with_routes(impact_roas, announced, () => {
+  with_routes(two_origin_roas, announced, () => {
     scenarios.write_file("next.json", proposal)
     scenario()
   })
@@ -1222,16 +1238,14 @@ fn follow(first: Page, id: Str = "q") -> List<Text> {
   changes
 }
 
-fn refusal_of(request: Str) -> Text { field(ask(request), "error") }
-
 fn expect_proposal_impact() {
   expect impact() == Page {
     counts: [7, 2, 0, 2],
     changes: [
-      "{r2} valid invalid",
-      "{r4} unknown invalid",
-      "{r3} unknown valid",
-      "{r5} invalid valid",
+      "192.0.2.0/24 AS64501 valid invalid",
+      "198.51.101.0/24 AS64503 unknown invalid",
+      "198.51.100.0/24 AS64502 unknown valid",
+      "2001:db8:7::/48 AS64510 invalid valid",
     ],
   }
 }
@@ -1262,10 +1276,10 @@ test "an installed file has no impact, and dropping it would undo its changes" {
     expect impact() == Page {
       counts: [7, 1, 2, 1],
       changes: [
-        "{r5} valid invalid",
-        "{r3} valid unknown",
-        "{r4} invalid unknown",
-        "{r2} invalid valid",
+        "2001:db8:7::/48 AS64510 valid invalid",
+        "198.51.100.0/24 AS64502 valid unknown",
+        "198.51.101.0/24 AS64503 invalid unknown",
+        "192.0.2.0/24 AS64501 invalid valid",
       ],
     }
   })
@@ -1277,8 +1291,10 @@ test "a filter only changes routes whose authorizations it removes" {
     expect impact() == Page { counts: [7, 0, 0, 0], changes: [] }
 
     scenarios.write_file("next.json", filter_file.replace("192.0.0.0/8", "::/0"))
-    expect impact()
-      == Page { counts: [7, 0, 2, 0], changes: ["{r6} valid unknown", "{r5} invalid unknown"] }
+    expect impact() == Page {
+      counts: [7, 0, 2, 0],
+      changes: ["2001:db8::/32 AS64500 valid unknown", "2001:db8:7::/48 AS64510 invalid unknown"],
+    }
   })
 }
 
@@ -1290,7 +1306,11 @@ test "an impact follows the pending filter's expiry, with no file touched" {
     set_clock("2099-02-01T00:00:00Z")
     expect impact() == Page {
       counts: [7, 1, 0, 2],
-      changes: ["{r4} unknown invalid", "{r3} unknown valid", "{r5} invalid valid"],
+      changes: [
+        "198.51.101.0/24 AS64503 unknown invalid",
+        "198.51.100.0/24 AS64502 unknown valid",
+        "2001:db8:7::/48 AS64510 invalid valid",
+      ],
     }
 
     set_clock("2099-01-31T23:59:59Z")
@@ -1302,7 +1322,7 @@ test "an impact is refused for the first reason that applies" {
   with_proposal(() => {
     expect refusal_of("impact q a b") == "bad_arguments"
     expect refusal_of("impact q nonsense") == "bad_token"
-    expect field(ask(concat(["impact q ", [0xff]])), "error") == "bad_token"
+    expect refusal_of(concat(["impact q ", [0xff]])) == "bad_token"
 
     scenarios.remove_file("next.json")
     expect refusal_of("impact q a b") == "bad_arguments"
@@ -1337,7 +1357,8 @@ test "an impact goes by the last good routes file" {
     scenarios.write_file("routes.json", `{"routes":[{"prefix":"198.51.101.0/24","asn":64503}]}`)
     scenarios.wait(3s)
     expect field(ask("status q"), "routesState") == "ok"
-    expect impact() == Page { counts: [1, 1, 0, 0], changes: ["{r4} unknown invalid"] }
+    expect impact()
+      == Page { counts: [1, 1, 0, 0], changes: ["198.51.101.0/24 AS64503 unknown invalid"] }
   })
 }
 
@@ -1349,7 +1370,7 @@ const wide_assertion = `
 
 fn with_many_changes(scenario: fn()) {
   neighbors = List.filled_by(256, n => `{"prefix":"10.0.` + "{255 - n}" + `.0/24","asn":64505}`)
-  with_routes(impact_roas, announced.replace("]", ",{neighbors.join(",")}]"), () => {
+  with_routes(two_origin_roas, announced.replace("]", ",{neighbors.join(",")}]"), () => {
     scenarios.write_file("next.json", wide_assertion)
     scenario()
   })
@@ -1363,7 +1384,7 @@ fn token_of(page: Page) -> Text { page.next else panic("more changes follow") }
 
 // Loads an export that has these entries too.
 fn also_authorize(entries: Str) {
-  scenarios.write_file("roas.json", impact_roas.replace("]", ",{entries}]"))
+  scenarios.write_file("roas.json", two_origin_roas.replace("]", ",{entries}]"))
   scenarios.wait(3s)
 }
 
@@ -1421,7 +1442,7 @@ test "a token is refused if only a verdict on the last page differs, and is good
 test "editing only a comment spoils no token, and an impact shows no comment" {
   neighbors = List.filled_by(256, n => `{"prefix":"10.0.` + "{n}" + `.0/24","asn":64505}`)
   draft = wide_assertion.replace(`"id"`, `"comment":"draft","id"`)
-  with_routes(impact_roas, `{"routes":[` + neighbors.join(",") + "]\}", () => {
+  with_routes(two_origin_roas, `{"routes":[` + neighbors.join(",") + "]\}", () => {
     scenarios.write_file("local.json", filter_file.replace(`"id"`, `"comment":"old","id"`))
     scenarios.write_file("next.json", draft)
     scenarios.wait(3s)
@@ -1468,8 +1489,8 @@ test "an impact waits a second for its turn, and one whose file hangs is refused
     scenarios.set_disk_fault(:stalled("next.json"))
     expect ask("impact q", "first") == ""
     expect ask_briefly("impact q nonsense") == ""
-    expect field(write_bytes("client", "", 1s).bytes().utf8_lossy(), "error") == "busy"
-    expect field(write_bytes("first", "", 5s).bytes().utf8_lossy(), "error") == "bad_pending_file"
+    expect field(await_reply("client", 1s), "error") == "busy"
+    expect field(await_reply("first", 5s), "error") == "bad_pending_file"
 
     scenarios.set_disk_fault(:ok)
     expect_proposal_impact()
@@ -1487,11 +1508,15 @@ test "no flood of impacts keeps a check waiting, even with previews, or crowds a
     expect ask("check q 192.0.2.0/24 64501", "checker").contains(`"verdict":"valid"`)
 
     scenarios.set_disk_fault(:ok)
-    expect field(write_bytes("client", "", 1s).bytes().utf8_lossy(), "pending.verdict") == "invalid"
+    expect field(await_reply("client", 1s), "pending.verdict") == "invalid"
     scenarios.wait(2s)
     expect_proposal_impact()
   })
 }
+
+// The routes that NOC-41 filters and NOC-42 asserts.
+const noc_41_route = "192.0.2.0/24 AS64501"
+const noc_42_route = "2001:db8:7::/48 AS64510"
 
 const noc_42_comment = "until the customer's ROA is published"
 
@@ -1514,15 +1539,16 @@ fn noc_42_answer(more: Str) -> Text {
 }
 
 test "an assertion's comment follows its id and expiry, and an export's is ignored" {
-  published = impact_roas.replace(":48\}", each(":48\}", `:48,"comment":"signed"}`))
+  published = two_origin_roas.replace(":48\}", each(":48\}", `:48,"comment":"signed"}`))
   with_files(published, noc_42_file(comment_member(noc_42_comment)), () => {
-    expect answer(r5) == noc_42_answer(`,"comment":"until the customer's ROA is published"`)
+    expect answer(noc_42_route)
+      == noc_42_answer(`,"comment":"until the customer's ROA is published"`)
   })
 }
 
 test "a comment that's missing, null or empty isn't shown" {
-  with_files(impact_roas, noc_42_file(each("", `,"comment":null`, `,"comment":""`)), () => {
-    expect answer(r5) == noc_42_answer("")
+  with_files(two_origin_roas, noc_42_file(each("", `,"comment":null`, `,"comment":""`)), () => {
+    expect answer(noc_42_route) == noc_42_answer("")
   })
 }
 
@@ -1541,13 +1567,14 @@ test "a filter's comment is shown, whether or not its record decides" {
     {"id":"NOC-43","prefix":"2001:db8::/32","expires":"2099-01-01T00:00:00Z",
      "comment":"signed by mistake"}]}
     `
-  with_files(impact_roas, local, () => {
-    expect verdict(r2) == "invalid" and field(answer(r2), "deciding.asn") == "AS64500"
-    expect filters_named(r2)
+  with_files(two_origin_roas, local, () => {
+    expect verdict(noc_41_route) == "invalid"
+      and field(answer(noc_41_route), "deciding.asn") == "AS64500"
+    expect filters_named(noc_41_route)
       == [`{"id":"NOC-41","expires":"2099-01-01T00:00:00.000Z","comment":"contract ended"}`]
 
-    expect verdict(r6) == "unknown"
-    expect member(member(answer(r6), "deciding"), "filteredBy")
+    expect verdict("2001:db8::/32 AS64500") == "unknown"
+    expect member(member(answer("2001:db8::/32 AS64500"), "deciding"), "filteredBy")
       == `{"id":"NOC-43","expires":"2099-01-01T00:00:00.000Z","comment":"signed by mistake"}`
   })
 }
@@ -1560,7 +1587,7 @@ test "a comment is the named filter's own, though another has its id" {
     {"id":"NOC-41","prefix":"192.0.2.0/24","expires":"2098-01-01T00:00:00Z","comment":"first try"},
     {"id":"NOC-41","prefix":"192.0.2.0/24","expires":"2099-01-01T00:00:00Z"}]}
     `
-  with_files(impact_roas, local.replace("\}]", written + "\}]"), () => {
+  with_files(two_origin_roas, local.replace("\}]", written + "\}]"), () => {
     expect verdict("192.0.2.0/24 64500") == "unknown"
     named = `{"id":"NOC-41","expires":"2099-01-01T00:00:00.000Z"` + shown + "\}"
     expect filters_named("192.0.2.0/24 64500") == [named, named]
@@ -1569,24 +1596,24 @@ test "a comment is the named filter's own, though another has its id" {
 
 test "each half of a preview has its own file's comment, and an edit to one alone is picked up" {
   installed = comment_member(noc_42_comment)
-  with_files(impact_roas, noc_42_file(installed), () => {
+  with_files(two_origin_roas, noc_42_file(installed), () => {
     (march, april) = (comment_member("ROA due in March"), comment_member("ROA due in April"))
     for proposed in [march, april] {
       scenarios.write_file("next.json", noc_42_file(proposed))
-      reply = ask("preview q {r5}")
+      reply = ask("preview q {noc_42_route}")
       expect member(reply, "current") == noc_42_answer(installed)
       expect member(reply, "pending") == noc_42_answer(proposed)
     }
 
     scenarios.write_file("local.json", noc_42_file(april))
     scenarios.wait(3s)
-    expect answer(r5) == noc_42_answer(april)
+    expect answer(noc_42_route) == noc_42_answer(april)
   })
 }
 
 test "quotes, line breaks and accents in a comment come through, on one line" {
-  with_files(impact_roas, noc_42_file(`,"comment":"Zoë said \"wait\"\nsee noc\\42"`), () => {
-    reply = ask("check q {r5}")
+  with_files(two_origin_roas, noc_42_file(`,"comment":"Zoë said \"wait\"\nsee noc\\42"`), () => {
+    reply = ask("check q {noc_42_route}")
     expect reply.find('\n') == reply.size - 1
     expect field(reply, "current.deciding.assertedBy.comment") == "Zoë said \"wait\"\nsee noc\\42"
   })
@@ -1594,9 +1621,9 @@ test "quotes, line breaks and accents in a comment come through, on one line" {
 
 test "a comment that's too long for a datagram spoils neither its file nor the reply" {
   comment = each("x", "é", "\n").repeat(5000)
-  with_files(impact_roas, noc_42_file(comment_member(comment)), () => {
+  with_files(two_origin_roas, noc_42_file(comment_member(comment)), () => {
     scenarios.write_file("next.json", noc_42_file(comment_member(comment)))
-    (checked, previewed) = (ask("check q {r5}"), ask("preview q {r5}"))
+    (checked, previewed) = (ask("check q {noc_42_route}"), ask("preview q {noc_42_route}"))
     for (reply, side) in [(checked, "current"), (previewed, "current"), (previewed, "pending")] {
       expect reply.size <= 1232 and field(reply, "{side}.verdict") == "valid"
       expect member(member(reply, side), "omitted") == "0"
@@ -1634,12 +1661,12 @@ fn overwrite_unseen(name: Str, contents: Str) {
 }
 
 test "exceptions that change but keep their size, time and inode are noticed, good or damaged" {
-  with_files(impact_roas, noc_41_file(), () => {
+  with_files(two_origin_roas, noc_41_file(), () => {
     scenarios.wait(3s)
     changed = noc_41_file().replace("64501", "64500")
     overwrite_unseen("local.json", changed)
     scenarios.wait(1m)
-    expect verdict("192.0.2.0/24 64500") == "invalid" and verdict(r2) == "valid"
+    expect verdict("192.0.2.0/24 64500") == "invalid" and verdict(noc_41_route) == "valid"
 
     (status, since) = (ask("status q"), checkpoint())
     scenarios.wait(2m)
@@ -1648,21 +1675,21 @@ test "exceptions that change but keep their size, time and inode are noticed, go
     overwrite_unseen("local.json", "x" + changed[1..])
     scenarios.wait(1m)
     expect states() == ("ok", "failed")
-    expect verdict("192.0.2.0/24 64500") == "invalid" and verdict(r2) == "valid"
+    expect verdict("192.0.2.0/24 64500") == "invalid" and verdict(noc_41_route) == "valid"
   })
 }
 
 test "an export that changes but keeps its size, time and inode is noticed" {
-  with_files(impact_roas, `{}`, () => {
+  with_files(two_origin_roas, `{}`, () => {
     scenarios.wait(3s)
-    overwrite_unseen("roas.json", impact_roas.replace("64501", "64502"))
+    overwrite_unseen("roas.json", two_origin_roas.replace("64501", "64502"))
     scenarios.wait(1m)
     expect verdict("192.0.2.0/24 64502") == "valid"
   })
 }
 
 test "a routes file that changes but keeps its size, time and inode is noticed" {
-  with_routes(impact_roas, example_routes, () => {
+  with_routes(two_origin_roas, example_routes, () => {
     scenarios.write_file("next.json", noc_41_file())
     scenarios.wait(3s)
     expect member(ask("impact q"), "toInvalid") == "1"
@@ -1678,7 +1705,7 @@ type Digit = u8 where it <= 3
 
 fn edition(target: Target, digit: Digit) -> Text {
   match target {
-    :export => roas.replace("AS64500", "AS{digit}")
+    :export => one_origin_roas.replace("AS64500", "AS{digit}")
     :local => assertion_until("2100-01-01T00:00:00Z").replace("64503", "{digit}")
     :routing => `{"routes":[{"prefix":"10.0.0.0/8","asn":` + "{digit}\}]\}"
     :proposal => wide_assertion.replace("/16", "/8")
@@ -1830,8 +1857,8 @@ fn other_filter(reply: Str, side: Str, omitted: Int = 0) -> (Text, Text) {
 
 test "the filter that made a route invalid is named, however long its comment is" {
   (size, shown) = each((877, xs(877)), (878, xs(874) + "…"), (5000, xs(874) + "…"))
-  with_files(impact_roas, noc_41_file(comment_member(xs(size))), () => {
-    reply = ask("check q {r2}")
+  with_files(two_origin_roas, noc_41_file(comment_member(xs(size))), () => {
+    reply = ask("check q {noc_41_route}")
     expect field(reply, "current.verdict") == "invalid" and reply.size == 1232
     expect other_filter(reply, "current") == ("NOC-41", shown)
   })
@@ -1839,33 +1866,34 @@ test "the filter that made a route invalid is named, however long its comment is
 
 test "a preview names that filter too, in one half or in both" {
   file = noc_41_file(comment_member(xs(1000)))
-  with_files(impact_roas, `{}`, () => {
+  with_files(two_origin_roas, `{}`, () => {
     scenarios.write_file("next.json", file)
-    expect preview(r2) == ("valid", "invalid")
-    expect other_filter(ask("preview q {r2}"), "current") == ("", "")
-    expect other_filter(ask("preview q {r2}"), "pending") == ("NOC-41", xs(651) + "…")
+    expect preview(noc_41_route) == ("valid", "invalid")
+    expect other_filter(ask("preview q {noc_41_route}"), "current") == ("", "")
+    expect other_filter(ask("preview q {noc_41_route}"), "pending") == ("NOC-41", xs(651) + "…")
 
     scenarios.write_file("local.json", file)
     scenarios.wait(3s)
     for side in ["current", "pending"] {
-      expect other_filter(ask("preview q {r2}"), side) == ("NOC-41", xs(283) + "…")
+      expect other_filter(ask("preview q {noc_41_route}"), side) == ("NOC-41", xs(283) + "…")
     }
   })
 }
 
 test "a deciding record's comment is cut to leave room for the first of the others" {
-  with_files(impact_roas, noc_42_file(comment_member(xs(1000))), () => {
-    expect answer(r5) == noc_42_answer(comment_member(xs(869) + "…"))
+  with_files(two_origin_roas, noc_42_file(comment_member(xs(1000))), () => {
+    expect answer(noc_42_route) == noc_42_answer(comment_member(xs(869) + "…"))
   })
 }
 
 test "no comment is cut for the sake of a later record" {
-  published = impact_roas.replace("]", `,{"prefix":"192.0.2.0/24","asn":64502,"maxLength":24}]`)
+  published = two_origin_roas.replace("]", `,{"prefix":"192.0.2.0/24","asn":64502,"maxLength":24}]`)
   noc_44 = `{"id":"NOC-44","prefix":"192.0.2.0/24","asn":64502,"expires":"2099-01-01T00:00:00Z"`
     + comment_member(xs(1000))
   local = noc_41_file(comment_member("contract ended")).replace("]", ",{noc_44}\}]")
   with_files(published, local, () => {
-    expect verdict(r2) == "invalid"
-    expect other_filter(ask("check q {r2}"), "current", omitted: 1) == ("NOC-41", "contract ended")
+    expect verdict(noc_41_route) == "invalid"
+    expect other_filter(ask("check q {noc_41_route}"), "current", omitted: 1)
+      == ("NOC-41", "contract ended")
   })
 }

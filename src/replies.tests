@@ -3,6 +3,10 @@ import time
 import ./samples
 import ./writing
 
+const longest_prefix = "ffff:ffff:ffff:ffff:ffff:ffff:ffff:ffff/128"
+const longest_id: Id = "i".repeat(ids.max_size)
+const longest_moment = Moment.checked_from_micros(-(1 << 59)) else panic("it's in range")
+
 fn evidence(origin: u32, finding: Finding) -> Evidence {
   Evidence {
     authorization: samples.authorization("10.0.0.0/8", origin, 8),
@@ -31,8 +35,7 @@ test "a reply has as many other records as fit, and counts the rest" {
 }
 
 test "the longest possible preview still has both verdicts and both deciding records" {
-  id: Id = "i".repeat(ids.max_size)
-  prefix = "ffff:ffff:ffff:ffff:ffff:ffff:ffff:ffff/128"
+  (id, prefix) = (longest_id, longest_prefix)
   origin = u32.max_value()
 
   // These are the ends of an Expiry's range.
@@ -265,14 +268,11 @@ test "they're also shown when they only just fit, and otherwise the deciding rec
   }
 }
 
-const longest_id: Id = "i".repeat(ids.max_size)
-const longest_moment = Moment.checked_from_micros(-(1 << 59)) else panic("it's in range")
-
 // No reply that has only its deciding records, with comments cut short, is longer than this.
 // Each other field has the longest value of its type, even where the server never sends one, such
 // as a negative count.
 fn longest_bare_reply() -> VerdictReply {
-  prefix = samples.block("ffff:ffff:ffff:ffff:ffff:ffff:ffff:ffff/128")
+  prefix = samples.block(longest_prefix)
   asn = Asn { number: u32.max_value() }
   citation = Citation { id: longest_id, expires: longest_moment, comment: cut_mark }
   deciding = Record {
@@ -345,7 +345,7 @@ test "no character of an id takes more than a byte in a reply" {
 }
 
 test "a refusal fits, whatever it quotes" {
-  expect refusal("i".repeat(ids.max_size), :bad_pending_file("\0".repeat(5000))).size <= 1232
+  expect refusal(longest_id, :bad_pending_file("\0".repeat(5000))).size <= 1232
 }
 
 test "each refusal has the error that README.md gives it" {
@@ -367,8 +367,6 @@ test "each refusal has the error that README.md gives it" {
     "bad_pending_file", "busy", "bad_arguments", "no_routes_file", "busy", "bad_token",
   ]
 }
-
-const longest_prefix = "ffff:ffff:ffff:ffff:ffff:ffff:ffff:ffff/128"
 
 test "the pages have each change once, in order, and each has as many as fit" {
   count = each(0..30)
