@@ -475,9 +475,10 @@ test "whatever happens to the routes file, checks, previews and the other reload
   with_routes(() => {
     scenarios.write_file("next.json", filter_file)
     before = ask("preview q 192.0.2.0/24 64510")
-    (version, hang): (Version, Hang?) =
-      each((:good, none), (:good, :endless), (:cut_short, none), (:removed, none))
-    Change { target: :routing, version, hang }.make()
+    (version, hangs): (Version, Bool) =
+      each((:good, false), (:good, true), (:cut_short, false), (:removed, false))
+    Target.routing.replace_with(version)
+    if hangs { Target.routing.hang_disk() }
     scenarios.wait(11s)
     expect ask("preview q 192.0.2.0/24 64510") == before
 
@@ -546,6 +547,9 @@ table Target | file: Str     | good: Str       | state_member: Str? {
   proposal   | "next.json"   | filter_file     | none
 }
 
+// The pending file is read for each request instead.
+const reloaded = [Target.export, Target.local, Target.routing]
+
 fn expect_states(expected: Map<Target, Str>) {
   reply = ask("status q")
   for target, state in expected {
@@ -564,23 +568,27 @@ table Hang | length: Duration | is_stall: Bool {
 
 data Change { target: Target, version: Version, sends_sighup: Bool = false, hang: Hang? = none }
 
-fn Change.make(self) {
-  name = @target.file
+fn Target.replace_with(self, version: Version) {
   scenarios.main_host().run_function(() => {
-    io.remove_tree("./{name}") catch _ { panic("the disk works") }
+    io.remove_tree("./{@file}") catch _ { panic("the disk works") }
   })
 
-  match @version {
-    :good => scenarios.write_file(name, @target.good)
-    :cut_short => scenarios.write_file(name, @target.good.trim_suffix("\}"))
-    :empty => scenarios.write_file(name, "")
+  match version {
+    :good => scenarios.write_file(@file, @good)
+    :cut_short => scenarios.write_file(@file, @good.trim_suffix("\}"))
+    :empty => scenarios.write_file(@file, "")
     :removed => {}
-    :folder => scenarios.write_file("{name}/inside", "")
+    :folder => scenarios.write_file("{@file}/inside", "")
   }
-
-  if @hang is not none { scenarios.set_disk_fault(:stalled(name), optional: true) }
-  if @sends_sighup { reload_config([]) }
 }
+
+// Each use of the file waits until `mend_disk`. The test fails if the server never runs into that,
+// unless it's `optional`.
+fn Target.hang_disk(self, optional: Bool = false) {
+  scenarios.set_disk_fault(:stalled(@file), optional)
+}
+
+fn mend_disk() { scenarios.set_disk_fault(:ok) }
 
 // A simulated disk can only hang at a file that's there.
 type PossibleChange = Change where it.hang is none or it.version is not :removed
@@ -593,18 +601,20 @@ fn expect_states_after(changes: [Change]) {
   var expected = Map.of(Target.all, target => (target, "ok"[..]))
   for change in changes {
     since = checkpoint()
-    change.make()
+    change.target.replace_with(change.version)
+    if change.hang is not none { change.target.hang_disk(optional: true) }
+    if change.sends_sighup { reload_config([]) }
     if change.hang is some(hang) {
       if hang.is_stall { expected[change.target] = "stalled" }
       scenarios.wait(hang.length)
       expect_states(expected)
-      scenarios.set_disk_fault(:ok)
+      mend_disk()
     }
 
     expected[change.target] = if change.version is :good { "ok" } else { "failed" }
     scenarios.wait(3s)
     expect_states(expected)
-    for target in [Target.export, Target.local, Target.routing] {
+    for target in reloaded {
       was_stalled = target == change.target and change.hang is some(hang) and hang.is_stall
       expect count_stalls(since, target.file) == Int(was_stalled)
     }
@@ -644,11 +654,11 @@ const first_files: List<(Str, [u8])> = [
 
 test "an export that's spoiled while the server is still starting has failed" {
   scenarios.run(main, autostart: false, files: first_files, () => {
-    scenarios.set_disk_fault(:stalled("local.json"))
+    Target.local.hang_disk()
     _ = scenarios.start_command(routed_arguments)
     scenarios.wait(1s)
-    Change { target: :export, version: each(Version.all[1..]) }.make()
-    scenarios.set_disk_fault(:ok)
+    Target.export.replace_with(each(Version.all[1..]))
+    mend_disk()
     scenarios.wait(3s)
     expect states() == ("failed", "ok")
     expect verdict("192.0.2.0/24 64500") == "valid"
@@ -765,7 +775,7 @@ test "a pending file that can't be read fails the preview, though it was good be
 test "a preview of a file on a hung disk is refused, and checks are answered meanwhile" {
   with_server(() => {
     scenarios.write_file("next.json", assertion_file)
-    scenarios.set_disk_fault(:stalled("next.json"))
+    Target.proposal.hang_disk()
     expect ask("preview q 192.0.2.0/24 64510", "previewer") == ""
     expect ask("check q 192.0.2.0/24 64500").contains(`"verdict":"valid"`)
 
@@ -774,32 +784,33 @@ test "a preview of a file on a hung disk is refused, and checks are answered mea
   })
 }
 
-const file_names = ["roas.json", "local.json", "next.json"]
-
-// Hangs one file, and has the server reach for it in each way that it can.
-fn hang(name: Str) {
-  scenarios.write_file("next.json", assertion_file)
-  scenarios.wait(3s)
-  scenarios.set_disk_fault(:stalled(name))
-  _ = ask("preview q 192.0.2.0/24 64510", "previewer")
-  if each(false, true) { reload_config([]) }
-  scenarios.wait(each(2s, 2m))
+// The disk of each of the server's files hangs in turn, and the server has reached for the file in
+// each way that it can.
+fn with_each_file_hung(scenario: fn(Target)) {
+  with_server(() => {
+    hung = each(Target.export, Target.local, Target.proposal)
+    scenarios.write_file("next.json", assertion_file)
+    scenarios.wait(3s)
+    hung.hang_disk()
+    _ = ask("preview q 192.0.2.0/24 64510", "previewer")
+    if each(false, true) { reload_config([]) }
+    scenarios.wait(each(2s, 2m))
+    scenario(hung)
+  })
 }
 
 test "whichever file hangs, checks are answered, and the other files are still reloaded" {
-  with_server(() => {
-    name = file_names[each(0..3)]
-    hang(name)
+  with_each_file_hung(hung => {
     expect verdict("192.0.2.0/24 64500") == "valid"
 
-    if name != "roas.json" {
+    if hung != :export {
       scenarios.write_file("roas.json", one_origin_roas.replace("AS64500", "AS7"))
     }
 
-    if name != "local.json" { scenarios.write_file("local.json", assertion_file) }
+    if hung != :local { scenarios.write_file("local.json", assertion_file) }
     scenarios.wait(3s)
-    expect (verdict("192.0.2.0/24 7") == "valid") == (name != "roas.json")
-    expect (verdict("192.0.2.0/24 64510") == "valid") == (name != "local.json")
+    expect (verdict("192.0.2.0/24 7") == "valid") == (hung != :export)
+    expect (verdict("192.0.2.0/24 64510") == "valid") == (hung != :local)
   })
 }
 
@@ -812,13 +823,13 @@ test "an export whose disk hangs is stalled, is logged once, and loads when the 
     scenarios.wait(3s)
     since = checkpoint()
     scenarios.write_file("roas.json", dated_roas)
-    scenarios.set_disk_fault(:stalled("roas.json"))
+    Target.export.hang_disk()
     scenarios.wait(12s)
     expect states() == ("stalled", "ok")
     expect verdict("2001:db8:7::/48 64500") == "valid"
 
     scenarios.wait(8s)
-    scenarios.set_disk_fault(:ok)
+    mend_disk()
     scenarios.wait(3s)
     expect states() == ("ok", "ok")
     expect verdict("2001:db8:7::/48 64500") == "unknown"
@@ -828,15 +839,15 @@ test "an export whose disk hangs is stalled, is logged once, and loads when the 
 
 test "a hang before the server is listening is logged once too, and only of the file that hangs" {
   scenarios.run(main, autostart: false, files: first_files, () => {
-    name = each("roas.json", "local.json", "routes.json")
-    scenarios.set_disk_fault(:stalled(name))
+    hung = each(reloaded)
+    hung.hang_disk()
     process = scenarios.start_command(routed_arguments)
     scenarios.wait(each(11s, 29s))  // Only a simulated read gives up after 30 seconds.
-    scenarios.set_disk_fault(:ok)
+    mend_disk()
     scenarios.wait(3s)
     expect_states(Map.of(Target.all, target => (target, "ok"[..])))
     stalls = process.stderr().lines().filter(line => line.contains("stalled"))
-    expect stalls.size == 1 and stalls[0].contains(name)
+    expect stalls.size == 1 and stalls[0].contains(hung.file)
   })
 }
 
@@ -855,9 +866,8 @@ test "files on one hung disk are each stalled, as every client that asks is told
 }
 
 test "a file that hung is used again once its disk comes back" {
-  with_server(() => {
-    hang(file_names[each(0..3)])
-    scenarios.set_disk_fault(:ok)
+  with_each_file_hung(_ => {
+    mend_disk()
     scenarios.write_file("roas.json", one_origin_roas.replace("AS64500", "AS7"))
     scenarios.write_file("local.json", assertion_file)
     scenarios.write_file("next.json", filter_file)
@@ -868,8 +878,7 @@ test "a file that hung is used again once its disk comes back" {
 }
 
 test "whichever file hangs, SIGTERM stops the server" {
-  with_server(() => {
-    hang(file_names[each(0..3)])
+  with_each_file_hung(_ => {
     since = checkpoint()
     send_sigterm()
     expect since.exit_codes() == [0]
@@ -878,7 +887,7 @@ test "whichever file hangs, SIGTERM stops the server" {
 
 test "SIGTERM stops a server that's still waiting for its first files" {
   scenarios.run(main, autostart: false, files: first_files, () => {
-    scenarios.set_disk_fault(:stalled(each("roas.json", "local.json", "routes.json")))
+    each(reloaded).hang_disk()
     process = scenarios.start_command(routed_arguments)
     scenarios.wait(1s)
     process.signal(:term)
@@ -907,7 +916,7 @@ fn ask_briefly(request: Str) -> Text {
 test "a check is answered while many previews wait for their turn" {
   with_server(() => {
     scenarios.write_file("next.json", assertion_file)
-    scenarios.set_disk_fault(:stalled("next.json"))
+    Target.proposal.hang_disk()
     flood("preview q 192.0.2.0/24 64510", 10_000)
     expect ask_briefly("check q 192.0.2.0/24 64500").contains(`"verdict":"valid"`)
   })
@@ -917,13 +926,13 @@ test "no flood of requests keeps a check or a status waiting, or previews once i
   set_time_limit(120s)
   with_server(() => {
     scenarios.write_file("next.json", assertion_file)
-    scenarios.set_disk_fault(:stalled("next.json"), optional: true)
+    Target.proposal.hang_disk(optional: true)
     request = each("preview q ::/0 1", "preview q", "check q ::/0 1", "status q", "hello")
     flood(request, each(500, 5_000, 20_000))
     expect ask_briefly("check q 192.0.2.0/24 64500").contains(`"verdict":"valid"`)
     expect ask_briefly("status q").contains(`"authorizations":2,`)
 
-    scenarios.set_disk_fault(:ok)
+    mend_disk()
     scenarios.wait(2s)
     expect preview("192.0.2.0/24 64510") == ("invalid", "valid")
   })
@@ -934,12 +943,12 @@ test "4,096 previews may wait together and be served, and only those after them 
   sim.set_max_delay(0ms)  // At 2 ms for each read, the last would wait over its second.
   with_server(() => {
     scenarios.write_file("next.json", assertion_file)
-    scenarios.set_disk_fault(:stalled("next.json"))
+    Target.proposal.hang_disk()
     flood("preview q ::/0 1", 4095)
     expect ask_briefly("preview last 192.0.2.0/24 64510") == ""
     expect refusal_of("preview extra 192.0.2.0/24 64510", "latecomer") == "busy"
 
-    scenarios.set_disk_fault(:ok)
+    mend_disk()
     reply = await_reply("client", 1s)
     expect field(reply, "id") == "last" and field(reply, "pending.verdict") == "valid"
   })
@@ -1486,13 +1495,13 @@ test "impacts that race with each other and with a reload each see one whole ver
 
 test "an impact waits a second for its turn, and one whose file hangs is refused as a preview is" {
   with_proposal(() => {
-    scenarios.set_disk_fault(:stalled("next.json"))
+    Target.proposal.hang_disk()
     expect ask("impact q", "first") == ""
     expect ask_briefly("impact q nonsense") == ""
     expect field(await_reply("client", 1s), "error") == "busy"
     expect field(await_reply("first", 5s), "error") == "bad_pending_file"
 
-    scenarios.set_disk_fault(:ok)
+    mend_disk()
     expect_proposal_impact()
   })
 }
@@ -1500,14 +1509,14 @@ test "an impact waits a second for its turn, and one whose file hangs is refused
 test "no flood of impacts keeps a check waiting, even with previews, or crowds a preview out" {
   set_time_limit(120s)
   with_proposal(() => {
-    scenarios.set_disk_fault(:stalled("next.json"))
+    Target.proposal.hang_disk()
     flood("impact q", each(500, 15_000))
     expect ask_briefly("preview last 192.0.2.0/24 64501") == ""
 
     flood("preview q ::/0 1", 5_000)
     expect ask("check q 192.0.2.0/24 64501", "checker").contains(`"verdict":"valid"`)
 
-    scenarios.set_disk_fault(:ok)
+    mend_disk()
     expect field(await_reply("client", 1s), "pending.verdict") == "invalid"
     scenarios.wait(2s)
     expect_proposal_impact()
@@ -1720,8 +1729,6 @@ fn origin_in_use(target: Target) -> Text {
     :routing | :proposal => impact().changes[0].words().list()[1]
   }
 }
-
-const reloaded = [Target.export, Target.local, Target.routing]
 
 fn with_editions(scenario: fn()) {
   files = Target.all.map(target => (target.file, edition(target, 0)))
