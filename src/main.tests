@@ -4,33 +4,25 @@ import json
 import sim
 import tasks
 import time
-import server/scenarios { checkpoint, reload_config, send_sigterm, udp_connect_to, write_bytes }
+import server/scenarios { checkpoint, reload_config, send_sigterm }
 import ./plain { Announcement, Grant, Listing, Local, Outcome, Prefix, Record, Terms }
 import ./samples
+import ./scenes/client {
+  Page, answer, ask, ask_briefly, await_reply, counts, field, follow, impact, member, page_in,
+  preview, refusal_of, states, verdict,
+}
+import ./scenes/fixtures {
+  announced, assertion_file, assertion_until, dated_roas, dated_roas_with, filter_file, noc_41_file,
+  noc_41_route, one_origin_roas, two_origin_roas, undated_entry, wide_assertion,
+}
+import ./scenes/machine { Target, Version, mend_disk, move_clock_to, reloaded, set_clock }
 import ./worlds { Hour, ListingDraw, LocalDraw, Origin, Place, World }
 import ./writing { Style }
 
 with scenarios
 
-// Only AS64500 may announce 192.0.2.0/24, and only AS64501 2001:db8::/32.
-const one_origin_roas = `
-  {"roas":[
-  {"prefix":"192.0.2.0/24","asn":"AS64500","maxLength":24},
-  {"prefix":"2001:db8::/32","asn":64501,"maxLength":48}]}
-  `
-
 const arguments =
   "--listen 127.0.0.1:8090 --authorizations roas.json --exceptions local.json --pending next.json"
-
-// Lets AS64510 announce 192.0.2.0/24.
-const assertion_file = `
-  {"assertions":[{"id":"NOC-1","prefix":"192.0.2.0/24","asn":64510,"maxLength":24,
-    "expires":"2100-01-01T00:00:00Z"}]}
-  `
-
-// Removes the authorization for 192.0.2.0/24.
-const filter_file =
-  `{"filters":[{"id":"NOC-2","prefix":"192.0.0.0/8","expires":"2100-01-01T00:00:00Z"}]}`
 
 fn with_server(local: Str = `{}`, scenario: fn()) { with_files(one_origin_roas, local, scenario) }
 
@@ -43,19 +35,6 @@ fn with_files(published: Str, local: Str, scenario: fn()) {
   )
 }
 
-// The last is the second again.
-const announced = `
-  {"routes":[
-  {"prefix":"192.0.2.0/24","asn":64500},
-  {"prefix":"192.0.2.0/24","asn":64501},
-  {"prefix":"198.51.100.0/24","asn":64502},
-  {"prefix":"198.51.101.0/24","asn":64503},
-  {"prefix":"2001:db8:7::/48","asn":64510},
-  {"prefix":"2001:db8::/32","asn":64500},
-  {"prefix":"203.0.113.0/24","asn":64504},
-  {"prefix":"192.0.2.0/24","asn":"AS64501"}]}
-  `
-
 const routed_arguments = arguments + " --routes routes.json"
 
 fn with_routes(published: Str = one_origin_roas, table: Str = announced, scenario: fn()) {
@@ -65,45 +44,6 @@ fn with_routes(published: Str = one_origin_roas, table: Str = announced, scenari
     files: [("roas.json", published), ("local.json", `{}`), ("routes.json", table)],
     scenario,
   )
-}
-
-fn set_clock(text: Str) {
-  move_clock_to(time.parse(text) else panic("a test's time is well formed"))
-}
-
-// A scene's clock moves by whole milliseconds, and mustn't stop short.
-fn move_clock_to(moment: Moment) { scenarios.move_clock(moment - Clock.now().round_down(1ms)) }
-
-// Returns the reply, which is empty if there was none.
-fn ask(request: [u8], client: Str = "client") -> Text {
-  udp_connect_to(client, 8090)
-  write_bytes(client, request, 1s).bytes().utf8_lossy()
-}
-
-// Returns the reply to a request that this client sent earlier, which is empty if none comes in
-// time.
-fn await_reply(client: Str, timeout: Duration) -> Text {
-  write_bytes(client, "", timeout).bytes().utf8_lossy()
-}
-
-// Returns the text at a path such as "current.deciding.prefix".
-fn field(reply: Str, path: Str) -> Text {
-  document = json.parse(reply) catch _ { panic("the reply isn't JSON") }
-  var node = document.root()
-  for name in path.split('.') { node = node.at(name) }
-  node.as_text() else "no {path} in {reply}"
-}
-
-fn refusal_of(request: [u8], client: Str = "client") -> Text {
-  field(ask(request, client), "error")
-}
-
-fn verdict(route: Str) -> Text { field(ask("check q {route}"), "current.verdict") }
-
-// Returns the current verdict and the pending one.
-fn preview(route: Str) -> (Text, Text) {
-  reply = ask("preview q {route}")
-  (field(reply, "current.verdict"), field(reply, "pending.verdict"))
 }
 
 test "a route is valid, invalid or unknown" {
@@ -172,31 +112,12 @@ test "an exception expires while the server runs, with no reload" {
   })
 }
 
-// The first and third expired in 2023, and the second lasts until 2100.
-const dated_roas = `
-  {"roas":[
-  {"prefix":"192.0.2.0/24","asn":64500,"maxLength":24,"expires":1700000000},
-  {"prefix":"198.51.100.0/22","asn":64501,"maxLength":22,"expires":4102444800},
-  {"prefix":"198.51.100.0/24","asn":64502,"maxLength":24,"expires":1700000000}]}
-  `
-
-const undated_entry = `{"prefix":"2001:db8::/32","asn":64500,"maxLength":48}`
-
-fn dated_roas_with(entries: [Text]) -> Text { dated_roas.replace("]", ",{entries.join(",")}]") }
-
 fn with_dated_server(published: Str = dated_roas_with([undated_entry]), scenario: fn()) {
   with_files(published, `{}`, () => {
     set_clock("2027-01-01T00:00:00Z")
     scenario()
   })
 }
-
-// Returns the JSON of one of a reply's members.
-fn member(reply: Str, name: Str) -> Text {
-  json.parse(reply).at(name).json() catch _ { "no {name} in {reply}" }
-}
-
-fn answer(route: Str) -> Text { member(ask("check q {route}"), "current") }
 
 const bare_unknown = `{"verdict":"unknown","others":[],"omitted":0}`
 
@@ -212,12 +133,6 @@ fn expect_dated_answers() {
     == `{"verdict":"valid","deciding":`
       + `{"prefix":"2001:db8::/32","asn":"AS64500","maxLength":48,"finding":"matches"},`
       + `"others":[],"omitted":0}`
-}
-
-// Returns how many authorizations there are, and how many of them have expired.
-fn counts() -> (Text, Text) {
-  reply = ask("status q")
-  (member(reply, "authorizations"), member(reply, "authorizationsExpired"))
 }
 
 test "an expired authorization neither decides nor is evidence, but status counts it" {
@@ -308,13 +223,6 @@ test "the server doesn't start on an export with no entries" {
   scenarios.run(main, autostart: false, files: files, () => {
     expect scenarios.start_command(arguments).wait_for_exit(1s) == 2
   })
-}
-
-fn assertion_until(expiry: Str) -> Text {
-  assertion_file
-    .replace("192.0.2.0/24", "203.0.113.0/24")
-    .replace("64510", "64503")
-    .replace("2100-01-01T00:00:00Z", expiry)
 }
 
 test "an expiry after the year 9999 in UTC spoils a pending file, and one just before is shown" {
@@ -491,12 +399,6 @@ test "whatever happens to the routes file, checks, previews and the other reload
   })
 }
 
-// Returns the state of the export, and that of the exceptions.
-fn states() -> (Text, Text) {
-  reply = ask("status q")
-  (field(reply, "authorizationsState"), field(reply, "exceptionsState"))
-}
-
 // The file keeps its size and time.
 fn rename(from: Path, to: Path) {
   scenarios.main_host().run_function(() => {
@@ -540,24 +442,12 @@ test "the exceptions stay failed when a new export loads, until they're good the
   })
 }
 
-table Target | file: Str     | good: Str       | state_member: Str? {
-  export     | "roas.json"   | one_origin_roas | "authorizationsState"
-  local      | "local.json"  | assertion_file  | "exceptionsState"
-  routing    | "routes.json" | announced       | "routesState"
-  proposal   | "next.json"   | filter_file     | none
-}
-
-// The pending file is read for each request instead.
-const reloaded = [Target.export, Target.local, Target.routing]
-
 fn expect_states(expected: Map<Target, Str>) {
   reply = ask("status q")
   for target, state in expected {
     if target.state_member is some(name) { expect field(reply, name) == state }
   }
 }
-
-type Version = good | cut_short | empty | removed | folder
 
 // How long the file's disk hangs right after a change.
 table Hang | length: Duration | is_stall: Bool {
@@ -567,28 +457,6 @@ table Hang | length: Duration | is_stall: Bool {
 }
 
 data Change { target: Target, version: Version, sends_sighup: Bool = false, hang: Hang? = none }
-
-fn Target.replace_with(self, version: Version) {
-  scenarios.main_host().run_function(() => {
-    io.remove_tree("./{@file}") catch _ { panic("the disk works") }
-  })
-
-  match version {
-    :good => scenarios.write_file(@file, @good)
-    :cut_short => scenarios.write_file(@file, @good.trim_suffix("\}"))
-    :empty => scenarios.write_file(@file, "")
-    :removed => {}
-    :folder => scenarios.write_file("{@file}/inside", "")
-  }
-}
-
-// Each use of the file waits until `mend_disk`. The test fails if the server never runs into that,
-// unless it's `optional`.
-fn Target.hang_disk(self, optional: Bool = false) {
-  scenarios.set_disk_fault(:stalled(@file), optional)
-}
-
-fn mend_disk() { scenarios.set_disk_fault(:ok) }
 
 // A simulated disk can only hang at a file that's there.
 type PossibleChange = Change where it.hang is none or it.version is not :removed
@@ -907,12 +775,6 @@ fn flood(request: Str, count: Size) {
   })
 }
 
-// Like `ask`, but the reply is empty unless it comes long before a preview would give up its place.
-fn ask_briefly(request: Str) -> Text {
-  udp_connect_to("client", 8090)
-  write_bytes("client", request, 200ms).bytes().utf8_lossy()
-}
-
 test "a check is answered while many previews wait for their turn" {
   with_server(() => {
     scenarios.write_file("next.json", assertion_file)
@@ -1194,15 +1056,6 @@ fn terms_in(node: json.Node) -> Terms {
   Terms { id: node.at("id").text(), expires, comment }
 }
 
-// The export in example/. AS64500 and AS64501 may both announce 192.0.2.0/24, and only AS64500
-// 2001:db8::/32.
-const two_origin_roas = `
-  {"roas":[
-  {"prefix":"192.0.2.0/24","asn":64500,"maxLength":24},
-  {"prefix":"192.0.2.0/24","asn":64501,"maxLength":24},
-  {"prefix":"2001:db8::/32","asn":64500,"maxLength":48}]}
-  `
-
 const proposal = `
   {"filters":[{"id":"f","prefix":"192.0.2.0/24","asn":64501,"expires":"2099-02-01T00:00:00Z"}],
    "assertions":[
@@ -1215,36 +1068,6 @@ fn with_proposal(scenario: fn()) {
     scenarios.write_file("next.json", proposal)
     scenario()
   })
-}
-
-// `counts` has routes, toInvalid, toUnknown and toValid. Each change is its four members' texts.
-data Page { counts: List<Int>, changes: List<Text>, next: Text? = none }
-
-fn page_in(reply: Str) -> Page {
-  expect reply.size <= 1232
-  page = json.parse(reply)
-  Page {
-    counts: ["routes", "toInvalid", "toUnknown", "toValid"].map(name => page.at(name).int()),
-    changes: page.at("changes").items().map(change => {
-      ["prefix", "asn", "current", "pending"].map(name => change.at(name).text()).join(" ")
-    }),
-    next: page.at("next").opt_text(),
-  }
-}
-
-fn impact(token: Str = "") -> Page { page_in(ask("impact q {token}")) }
-
-// Returns the changes on this page and on all that follow it, which have to have the same counts.
-fn follow(first: Page, id: Str = "q") -> List<Text> {
-  var changes = first.changes, next = first.next
-  while next is some(token) {
-    page = page_in(ask("impact {id} {token}"))
-    expect page.counts == first.counts and not page.changes.is_empty()
-    changes.append(page.changes)
-    next = page.next
-  }
-
-  changes
 }
 
 fn expect_proposal_impact() {
@@ -1370,12 +1193,6 @@ test "an impact goes by the last good routes file" {
       == Page { counts: [1, 1, 0, 0], changes: ["198.51.101.0/24 AS64503 unknown invalid"] }
   })
 }
-
-// Turns every route inside 10.0.0.0/16 that has no authorization from unknown to invalid.
-const wide_assertion = `
-  {"assertions":[{"id":"a","prefix":"10.0.0.0/16","asn":64506,"maxLength":16,
-    "expires":"2099-01-01T00:00:00Z"}]}
-  `
 
 fn with_many_changes(scenario: fn()) {
   neighbors = List.filled_by(256, n => `{"prefix":"10.0.` + "{255 - n}" + `.0/24","asn":64505}`)
@@ -1523,8 +1340,7 @@ test "no flood of impacts keeps a check waiting, even with previews, or crowds a
   })
 }
 
-// The routes that NOC-41 filters and NOC-42 asserts.
-const noc_41_route = "192.0.2.0/24 AS64501"
+// The route that NOC-42 asserts.
 const noc_42_route = "2001:db8:7::/48 AS64510"
 
 const noc_42_comment = "until the customer's ROA is published"
@@ -1650,13 +1466,6 @@ const example_routes = `
   {"prefix":"192.0.2.0/24","asn":64501},
   {"prefix":"2001:db8:7::/48","asn":64510}]}
   `
-
-// `more` has any other members, each after a comma.
-fn noc_41_file(more: Str = "") -> Text {
-  `{"filters":[{"id":"NOC-41","prefix":"192.0.2.0/24","asn":64501,"expires":"2099-01-01T00:00:00Z"`
-    + more
-    + "\}]\}"
-}
 
 fn stat_of(path: Path) -> io.Stat? {
   scenarios.main_host().run_function(() => io.stat(path) catch _ { panic("the disk works") })
