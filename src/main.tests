@@ -24,24 +24,34 @@ with scenarios
 const arguments =
   "--listen 127.0.0.1:8090 --authorizations roas.json --exceptions local.json --pending next.json"
 
-fn with_server(local: Str = `{}`, scenario: fn()) { with_files(one_origin_roas, local, scenario) }
-
-fn with_files(published: Str, local: Str, scenario: fn()) {
-  scenarios.run(
-    main,
-    settings: arguments.words().list(),
-    files: [("roas.json", published), ("local.json", local)],
-    scenario,
-  )
-}
-
 const routed_arguments = arguments + " --routes routes.json"
 
+const first_files: List<(Str, [u8])> = [
+  ("roas.json", one_origin_roas),
+  ("local.json", `{}`),
+  ("routes.json", announced),
+]
+
+// The scenario starts the server itself.
+fn before_start(files: [(Str, [u8])] = first_files, scenario: fn()) {
+  scenarios.run(main, autostart: false, files: files, scenario)
+}
+
+// In this and those below, the scenario begins once the server is listening.
+fn with_options(options: Str, files: [(Str, [u8])] = first_files, scenario: fn()) {
+  scenarios.run(main, settings: options.words().list(), files: files, scenario)
+}
+
+fn with_files(published: Str, local: Str, scenario: fn()) {
+  with_options(arguments, [("roas.json", published), ("local.json", local)], scenario)
+}
+
+fn with_server(local: Str = `{}`, scenario: fn()) { with_files(one_origin_roas, local, scenario) }
+
 fn with_routes(published: Str = one_origin_roas, table: Str = announced, scenario: fn()) {
-  scenarios.run(
-    main,
-    settings: routed_arguments.words().list(),
-    files: [("roas.json", published), ("local.json", `{}`), ("routes.json", table)],
+  with_options(
+    routed_arguments,
+    [("roas.json", published), ("local.json", `{}`), ("routes.json", table)],
     scenario,
   )
 }
@@ -188,7 +198,7 @@ test "each entry expires on its own while the server runs, though another repeat
 }
 
 test "the server doesn't start on an expiry that isn't a whole number of seconds in range" {
-  scenarios.run(main, autostart: false, files: [("local.json", `{}`)], () => {
+  before_start([("local.json", `{}`)], () => {
     expiry = each(`"2099-01-01T00:00:00Z"`, "4102444800000", "1.5", "-1", "null")
     scenarios.write_file(
       "roas.json",
@@ -220,7 +230,7 @@ test "an export with no entries doesn't replace a good one" {
 
 test "the server doesn't start on an export with no entries" {
   files: [(Str, [u8])] = [("roas.json", `{"roas":[]}`), ("local.json", `{}`)]
-  scenarios.run(main, autostart: false, files: files, () => {
+  before_start(files, () => {
     expect scenarios.start_command(arguments).wait_for_exit(1s) == 2
   })
 }
@@ -366,17 +376,12 @@ test "without a routes file, status says nothing of routes" {
 }
 
 test "the server doesn't start on a routes file that's missing, damaged or has no routes" {
-  scenarios.run(
-    main,
-    autostart: false,
-    files: [("roas.json", one_origin_roas), ("local.json", `{}`)],
-    () => {
-      expect scenarios.run_command(routed_arguments).exit_code == 2
-      scenarios.write_file("routes.json", each(`{"routes":[]}`, announced.replace(".0/", ".1/")))
-      result = scenarios.run_command(routed_arguments)
-      expect result.exit_code == 2 and result.stderr.contains("routes.json")
-    },
-  )
+  before_start([("roas.json", one_origin_roas), ("local.json", `{}`)], () => {
+    expect scenarios.run_command(routed_arguments).exit_code == 2
+    scenarios.write_file("routes.json", each(`{"routes":[]}`, announced.replace(".0/", ".1/")))
+    result = scenarios.run_command(routed_arguments)
+    expect result.exit_code == 2 and result.stderr.contains("routes.json")
+  })
 }
 
 test "whatever happens to the routes file, checks, previews and the other reloads go on" {
@@ -514,14 +519,8 @@ test "a file that keeps changing has failed, though each version is good" {
   })
 }
 
-const first_files: List<(Str, [u8])> = [
-  ("roas.json", one_origin_roas),
-  ("local.json", `{}`),
-  ("routes.json", announced),
-]
-
 test "an export that's spoiled while the server is still starting has failed" {
-  scenarios.run(main, autostart: false, files: first_files, () => {
+  before_start(() => {
     Target.local.hang_disk()
     _ = scenarios.start_command(routed_arguments)
     scenarios.wait(1s)
@@ -706,7 +705,7 @@ test "an export whose disk hangs is stalled, is logged once, and loads when the 
 }
 
 test "a hang before the server is listening is logged once too, and only of the file that hangs" {
-  scenarios.run(main, autostart: false, files: first_files, () => {
+  before_start(() => {
     hung = each(reloaded)
     hung.hang_disk()
     process = scenarios.start_command(routed_arguments)
@@ -722,7 +721,7 @@ test "a hang before the server is listening is logged once too, and only of the 
 test "files on one hung disk are each stalled, as every client that asks is told" {
   files: [(Str, [u8])] = [("disk/roas.json", one_origin_roas), ("disk/local.json", `{}`)]
   settings = arguments.replace("roas.json", "disk/roas.json").replace("local", "disk/local")
-  scenarios.run(main, settings: settings.words().list(), files: files, () => {
+  with_options(settings, files, () => {
     scenarios.wait(3s)
     since = checkpoint()
     scenarios.set_disk_fault(:stalled("disk"))
@@ -754,7 +753,7 @@ test "whichever file hangs, SIGTERM stops the server" {
 }
 
 test "SIGTERM stops a server that's still waiting for its first files" {
-  scenarios.run(main, autostart: false, files: first_files, () => {
+  before_start(() => {
     each(reloaded).hang_disk()
     process = scenarios.start_command(routed_arguments)
     scenarios.wait(1s)
@@ -822,8 +821,8 @@ test "files that no option names aren't used" {
     ("local.json", assertion_file),
     ("next.json", assertion_file),
   ]
-  settings = ["--listen", "127.0.0.1:8090", "--authorizations", "roas.json"]
-  scenarios.run(main, settings: settings, files: files, () => {
+  settings = "--listen 127.0.0.1:8090 --authorizations roas.json"
+  with_options(settings, files, () => {
     expect verdict("192.0.2.0/24 64510") == "invalid"
     expect refusal_of("preview q 192.0.2.0/24 64510") == "no_pending_file"
 
@@ -842,7 +841,7 @@ test "a bad option exits with 2, and a port that's taken with 1" {
 }
 
 test "the server doesn't start with a file that's missing or damaged" {
-  scenarios.run(main, autostart: false, () => {
+  before_start([], () => {
     expect scenarios.run_command(arguments).exit_code == 2
     scenarios.write_file("roas.json", one_origin_roas.replace(":24", ":23"))
     result = scenarios.run_command(arguments)
@@ -858,8 +857,8 @@ test "the server doesn't start with a file that's missing or damaged" {
 
 test "a sender outside the allowed networks gets no reply" {
   (allowed, is_answered) = each(("0.0.0.0/0", true), ("203.0.113.0/24", false))
-  settings = ["--listen", "0.0.0.0:8090", "--authorizations", "roas.json", "--allow", allowed]
-  scenarios.run(main, settings: settings, files: [("roas.json", one_origin_roas)], () => {
+  settings = "--listen 0.0.0.0:8090 --authorizations roas.json --allow {allowed}"
+  with_options(settings, [("roas.json", one_origin_roas)], () => {
     expect verdict("192.0.2.0/24 64500") == "valid"
     expect scenarios.main_host().address() == "10.0.0.1"
     got_reply = scenarios.host("stranger").run_function(() => {
@@ -1169,7 +1168,7 @@ test "an impact is refused for the first reason that applies" {
 test "an impact needs --routes, and then --pending" {
   (options, refusal) = each(("", "no_routes_file"), ("--routes routes.json", "no_pending_file"))
   settings = "--listen 127.0.0.1:8090 --authorizations roas.json {options}"
-  scenarios.run(main, settings: settings.words().list(), files: first_files, () => {
+  with_options(settings, () => {
     expect refusal_of("impact q a b") == "bad_arguments"
     expect refusal_of("impact q") == refusal and refusal_of("impact q nonsense") == refusal
     expect ask("status q").contains("routes") == (options != "")
@@ -1541,12 +1540,7 @@ fn origin_in_use(target: Target) -> Text {
 
 fn with_editions(scenario: fn()) {
   files = Target.all.map(target => (target.file, edition(target, 0)))
-  scenarios.run(
-    main,
-    settings: routed_arguments.words().list(),
-    files: files.map(((name, text)) => (name, text.bytes)),
-    scenario,
-  )
+  with_options(routed_arguments, files.map(((name, text)) => (name, text.bytes)), scenario)
 }
 
 table Pause | length: Duration {
