@@ -11,6 +11,7 @@ import ./scenes/client {
   Page, answer, ask, ask_briefly, await_reply, counts, field, follow, impact, member, page_in,
   preview, refusal_of, states, verdict,
 }
+import ./scenes/expiry { expect_dated_answers, with_dated_server }
 import ./scenes/fixtures {
   announced, assertion_file, assertion_until, dated_roas, dated_roas_with, filter_file, noc_41_file,
   noc_41_route, one_origin_roas, two_origin_roas, undated_entry, wide_assertion,
@@ -21,7 +22,7 @@ import ./writing { Style }
 
 with scenarios
 
-const arguments =
+pub const arguments =
   "--listen 127.0.0.1:8090 --authorizations roas.json --exceptions local.json --pending next.json"
 
 const routed_arguments = arguments + " --routes routes.json"
@@ -42,159 +43,20 @@ fn with_options(options: Str, files: [(Str, [u8])] = first_files, scenario: fn()
   scenarios.run(main, settings: options.words().list(), files: files, scenario)
 }
 
-fn with_files(published: Str, local: Str, scenario: fn()) {
+pub fn with_files(published: Str, local: Str, scenario: fn()) {
   with_options(arguments, [("roas.json", published), ("local.json", local)], scenario)
 }
 
-fn with_server(local: Str = `{}`, scenario: fn()) { with_files(one_origin_roas, local, scenario) }
+pub fn with_server(local: Str = `{}`, scenario: fn()) {
+  with_files(one_origin_roas, local, scenario)
+}
 
-fn with_routes(published: Str = one_origin_roas, table: Str = announced, scenario: fn()) {
+pub fn with_routes(published: Str = one_origin_roas, table: Str = announced, scenario: fn()) {
   with_options(
     routed_arguments,
     [("roas.json", published), ("local.json", `{}`), ("routes.json", table)],
     scenario,
   )
-}
-
-test "a route is valid, invalid or unknown" {
-  with_server(() => {
-    expect verdict("192.0.2.0/24 AS64500") == "valid"
-    expect verdict("192.0.2.0/25 AS64500") == "invalid"
-    expect verdict("198.51.100.0/24 AS64500") == "unknown"
-    expect verdict("2001:db8:1::/48 64501") == "valid"
-    expect verdict("2001:db8:1::/48 64500") == "invalid"
-    expect verdict("2001:db9::/32 64501") == "unknown"
-  })
-}
-
-test "a reply repeats the id and the route" {
-  with_server(() => {
-    reply = ask("check  tool-7.a\t2001:0DB8::/32 64501\r\n")
-    expect field(reply, "id") == "tool-7.a"
-    expect field(reply, "prefix") == "2001:db8::/32"
-    expect field(reply, "asn") == "AS64501"
-  })
-}
-
-test "a verdict comes with the record that decided it" {
-  with_server(() => {
-    expect ask("check q 192.0.2.128/25 64500")
-      == `{"id":"q","prefix":"192.0.2.128/25","asn":"AS64500","current":{"verdict":"invalid","deciding":`
-        + `{"prefix":"192.0.2.0/24","asn":"AS64500","maxLength":24,"finding":"too_long"},`
-        + `"others":[],"omitted":0}}`
-        + "\n"
-  })
-}
-
-test "a malformed query gets an error, and no verdict" {
-  with_server(() => {
-    expect ask("check q 192.0.2.0/24 4294967296")
-      == `{"id":"q","error":"bad_asn","message":"expected an AS number from 0 to 4294967295"}`
-        + "\n"
-    expect refusal_of("check q 192.0.2.1/24 1") == "bad_prefix"
-    expect refusal_of(concat(["check q ", [0xff], " 1"])) == "bad_prefix"
-    expect refusal_of("check q 192.0.2.0/24") == "bad_arguments"
-    expect refusal_of("check q 192.0.2.0/24 1 2") == "bad_arguments"
-  })
-}
-
-test "what isn't a request gets no reply, and that includes the server's own replies" {
-  with_server(() => {
-    expect ask("hello there") == ""
-    expect ask([0, 1, 0xff]) == ""
-    expect ask("check q 192.0.2.0/24 1".pad_end(1233)) == ""
-    expect ask(ask("check q 192.0.2.0/24 1")) == ""
-    expect ask(ask("check q")) == ""
-    expect verdict("192.0.2.0/24 64500") == "valid"
-  })
-}
-
-test "an exception expires while the server runs, with no reload" {
-  with_server(assertion_file, () => {
-    set_clock("2099-12-31T23:59:58Z")
-    reply = ask("check q 192.0.2.0/24 64510")
-    expect field(reply, "current.verdict") == "valid"
-    expect field(reply, "current.deciding.assertedBy.id") == "NOC-1"
-    expect field(reply, "current.deciding.assertedBy.expires") == "2100-01-01T00:00:00.000Z"
-
-    scenarios.wait(2s)
-    expect verdict("192.0.2.0/24 64510") == "invalid"
-  })
-}
-
-fn with_dated_server(published: Str = dated_roas_with([undated_entry]), scenario: fn()) {
-  with_files(published, `{}`, () => {
-    set_clock("2027-01-01T00:00:00Z")
-    scenario()
-  })
-}
-
-const bare_unknown = `{"verdict":"unknown","others":[],"omitted":0}`
-
-const other_origin =
-  `{"prefix":"198.51.100.0/22","asn":"AS64501","maxLength":22,"finding":"other_origin"}`
-
-fn expect_dated_answers() {
-  expect answer("192.0.2.0/24 64500") == bare_unknown
-  expect answer("192.0.2.0/24 64999") == bare_unknown
-  expect answer("198.51.100.0/24 64502")
-    == `{"verdict":"invalid","deciding":` + other_origin + `,"others":[],"omitted":0}`
-  expect answer("2001:db8:7::/48 64500")
-    == `{"verdict":"valid","deciding":`
-      + `{"prefix":"2001:db8::/32","asn":"AS64500","maxLength":48,"finding":"matches"},`
-      + `"others":[],"omitted":0}`
-}
-
-test "an expired authorization neither decides nor is evidence, but status counts it" {
-  with_dated_server(() => {
-    expect_dated_answers()
-    expect counts() == ("4", "2")
-  })
-}
-
-test "an expired authorization is in neither half of a preview, filtered or not" {
-  proposed = `
-    {"filters":[{"id":"f","prefix":"192.0.2.0/24","expires":"2099-01-01T00:00:00Z"}],
-     "assertions":[{"id":"a","prefix":"198.51.100.0/24","asn":64502,"maxLength":24,
-       "expires":"2099-01-01T00:00:00Z"}]}
-    `
-  with_dated_server(() => {
-    scenarios.write_file("next.json", proposed)
-    filtered = ask("preview q 192.0.2.0/24 64500")
-    expect member(filtered, "current") == bare_unknown
-    expect member(filtered, "pending") == bare_unknown
-
-    asserted = ask("preview q 198.51.100.0/24 64502")
-    expect field(asserted, "current.verdict") == "invalid"
-    expect field(asserted, "pending.verdict") == "valid"
-    expect field(asserted, "pending.deciding.assertedBy.id") == "a"
-    expect member(member(asserted, "pending"), "others") == "[{other_origin}]"
-    expect member(member(asserted, "pending"), "omitted") == "0"
-  })
-}
-
-test "each entry expires on its own while the server runs, though another repeats it" {
-  first = 2_000_000_000
-  entries = each([first, first + 3], [first + 3, first]).map(seconds => {
-    `{"prefix":"203.0.113.0/24","asn":64503,"maxLength":24,"expires":` + "{seconds}\}"
-  })
-
-  record = `{"prefix":"203.0.113.0/24","asn":"AS64503","maxLength":24,"finding":"matches"}`
-  valid = `{"verdict":"valid","deciding":` + record
-  with_dated_server(dated_roas_with([undated_entry] + entries), () => {
-    scenarios.wait(3s)
-    loaded = field(ask("status q"), "authorizationsLoaded")
-    for (offset, expired, expected) in [
-      (-100ms, "2", valid + `,"others":[` + record + `],"omitted":0}`),
-      (0s, "3", valid + `,"others":[],"omitted":0}`),
-      (3s, "4", bare_unknown),
-    ] {
-      move_clock_to(Moment.from_seconds(first) + offset)
-      expect answer("203.0.113.0/24 64503") == expected
-      expect counts() == ("6", expired)
-      expect field(ask("status q"), "authorizationsLoaded") == loaded
-    }
-  })
 }
 
 test "the server doesn't start on an expiry that isn't a whole number of seconds in range" {
@@ -205,14 +67,6 @@ test "the server doesn't start on an expiry that isn't a whole number of seconds
       dated_roas_with([undated_entry]).replace("4102444800", expiry),
     )
     expect scenarios.start_command(arguments).wait_for_exit(1s) == 2
-  })
-}
-
-test "an export may last until the end of 9999, or have expired altogether" {
-  (expiry, expired, expected) = each(("253402300799", "2", "valid"), ("0", "3", "unknown"))
-  with_dated_server(dated_roas.replace("4102444800", expiry), () => {
-    expect verdict("198.51.100.0/22 64501") == expected
-    expect counts() == ("3", expired)
   })
 }
 
@@ -232,49 +86,6 @@ test "the server doesn't start on an export with no entries" {
   files: [(Str, [u8])] = [("roas.json", `{"roas":[]}`), ("local.json", `{}`)]
   before_start(files, () => {
     expect scenarios.start_command(arguments).wait_for_exit(1s) == 2
-  })
-}
-
-test "an expiry after the year 9999 in UTC spoils a pending file, and one just before is shown" {
-  with_dated_server(() => {
-    scenarios.write_file("next.json", assertion_until("9999-12-31T23:59:59-05:00"))
-    expect refusal_of("preview q 203.0.113.0/24 64503") == "bad_pending_file"
-    scenarios.wait(3s)
-    expect states() == ("ok", "ok")
-
-    scenarios.write_file("next.json", assertion_until("9999-12-31T23:59:59Z"))
-    reply = ask("preview q 203.0.113.0/24 64503")
-    expect field(reply, "pending.verdict") == "valid"
-    expect field(reply, "pending.deciding.assertedBy.expires") == "9999-12-31T23:59:59.000Z"
-  })
-}
-
-test "an expiry after the year 9999 in UTC spoils the installed exceptions" {
-  with_dated_server(() => {
-    reload_config([("local.json", assertion_until("9999-12-31T23:59:59-05:00"))])
-    scenarios.wait(3s)
-    expect states() == ("ok", "failed")
-    expect verdict("203.0.113.0/24 64503") == "unknown"
-    expect scenarios.run_command(arguments).exit_code == 2
-  })
-}
-
-test "the longest request is answered when its exceptions expire at the very end of 9999" {
-  id = "i".repeat(64)
-  prefix = "ffff:ffff:ffff:ffff:ffff:ffff:ffff:ffff/128"
-  file = assertion_file
-    .replace("NOC-1", id)
-    .replace("192.0.2.0/24", prefix)
-    .replace(`64510,"maxLength":24`, `4294967294,"maxLength":128`)
-    .replace("2100-01-01T00:00:00Z", "9999-12-31T00:00:59.999999-23:59")
-  with_server(file, () => {
-    scenarios.write_file("next.json", file)
-    reply = ask("preview {id} {prefix} 4294967295")
-    expect reply.size <= 1232
-    for answer in ["current", "pending"] {
-      expect field(reply, "{answer}.verdict") == "invalid"
-      expect field(reply, "{answer}.deciding.assertedBy.expires") == "9999-12-31T23:59:59.999999Z"
-    }
   })
 }
 
@@ -339,40 +150,6 @@ test "clients that ask together during a reload each get their own answer" {
     expect replies.map(reply => field(reply, "id")) == ["q0", "q1", "q2"]
     expect replies.map(reply => field(reply, "current.verdict")) == ["valid", "invalid", "invalid"]
   })
-}
-
-test "status says how much is loaded, and when it was" {
-  with_server(() => {
-    scenarios.wait(3s)
-    set_clock("2090-01-01T00:00:00Z")
-    scenarios.write_file("local.json", assertion_file)
-    scenarios.wait(3s)
-    reply = ask("status q")
-    expect reply.contains(`"authorizations":2,`) and reply.contains(`"filters":0,"assertions":1,`)
-    expect field(reply, "authorizationsLoaded") < "2090"
-    expect field(reply, "exceptionsLoaded").starts_with("2090-01-01T00:00:0")
-    expect refusal_of("status q now") == "bad_arguments"
-  })
-}
-
-test "status counts the distinct routes, and says when they were loaded" {
-  with_routes(() => {
-    scenarios.wait(3s)
-    before = ask("status q")
-    expect member(before, "routes") == "7" and field(before, "routesState") == "ok"
-
-    set_clock("2090-01-01T00:00:00Z")
-    scenarios.write_file("routes.json", announced.replace("AS64501", "as0"))
-    scenarios.wait(3s)
-    reply = ask("status q")
-    expect member(reply, "routes") == "8"
-    expect field(reply, "routesLoaded").starts_with("2090-01-01T00:00:0")
-    expect field(reply, "authorizationsLoaded") == field(before, "authorizationsLoaded")
-  })
-}
-
-test "without a routes file, status says nothing of routes" {
-  with_server(() => { expect not ask("status q").contains("routes") })
 }
 
 test "the server doesn't start on a routes file that's missing, damaged or has no routes" {
@@ -581,15 +358,6 @@ test "a preview uses the pending file as it is now, or says why it can't" {
     expect verdict("192.0.2.0/24 64500") == "valid"
     scenarios.remove_file("next.json")
     expect refusal_of("preview q 192.0.2.0/24 64510") == "no_pending_file"
-  })
-}
-
-test "pending exceptions expire too" {
-  with_server(() => {
-    scenarios.write_file("next.json", assertion_file)
-    expect preview("192.0.2.0/24 64510") == ("invalid", "valid")
-    set_clock("2100-01-01T00:00:00Z")
-    expect preview("192.0.2.0/24 64510") == ("invalid", "invalid")
   })
 }
 
