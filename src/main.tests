@@ -11,12 +11,13 @@ import ./scenes/client {
   Page, answer, ask, ask_briefly, await_reply, counts, field, follow, impact, member, page_in,
   preview, refusal_of, states, verdict,
 }
-import ./scenes/expiry { expect_dated_answers, with_dated_server }
+import ./scenes/expiry { with_dated_server }
+import ./scenes/file_states { count_stalls, expect_states }
 import ./scenes/fixtures {
   announced, assertion_file, assertion_until, dated_roas, dated_roas_with, filter_file, noc_41_file,
   noc_41_route, one_origin_roas, two_origin_roas, undated_entry, wide_assertion,
 }
-import ./scenes/machine { Target, Version, mend_disk, move_clock_to, reloaded, set_clock }
+import ./scenes/machine { Target, mend_disk, move_clock_to, reloaded, set_clock }
 import ./worlds { Hour, ListingDraw, LocalDraw, Origin, Place, World }
 import ./writing { Style }
 
@@ -25,7 +26,7 @@ with scenarios
 pub const arguments =
   "--listen 127.0.0.1:8090 --authorizations roas.json --exceptions local.json --pending next.json"
 
-const routed_arguments = arguments + " --routes routes.json"
+pub const routed_arguments = arguments + " --routes routes.json"
 
 const first_files: List<(Str, [u8])> = [
   ("roas.json", one_origin_roas),
@@ -34,7 +35,7 @@ const first_files: List<(Str, [u8])> = [
 ]
 
 // The scenario starts the server itself.
-fn before_start(files: [(Str, [u8])] = first_files, scenario: fn()) {
+pub fn before_start(files: [(Str, [u8])] = first_files, scenario: fn()) {
   scenarios.run(main, autostart: false, files: files, scenario)
 }
 
@@ -70,85 +71,10 @@ test "the server doesn't start on an expiry that isn't a whole number of seconds
   })
 }
 
-test "an export with no entries doesn't replace a good one" {
-  with_dated_server(() => {
-    scenarios.wait(3s)
-    since = checkpoint()
-    reload_config([("roas.json", `{"roas":[]}`)])
-    scenarios.wait(3s)
-    expect counts() == ("4", "2")
-    expect_dated_answers()
-    expect since.was_logged(`"roas.json": it has no authorizations`)
-  })
-}
-
 test "the server doesn't start on an export with no entries" {
   files: [(Str, [u8])] = [("roas.json", `{"roas":[]}`), ("local.json", `{}`)]
   before_start(files, () => {
     expect scenarios.start_command(arguments).wait_for_exit(1s) == 2
-  })
-}
-
-test "a changed file is picked up, with or without SIGHUP" {
-  with_server(() => {
-    reload_config([("local.json", assertion_file)])
-    scenarios.wait(100ms)
-    expect verdict("192.0.2.0/24 64510") == "valid"
-
-    scenarios.write_file("roas.json", one_origin_roas.replace("AS64500", "AS7"))
-    scenarios.wait(3s)
-    expect verdict("192.0.2.0/24 7") == "valid"
-    expect verdict("192.0.2.0/24 64500") == "invalid"
-  })
-}
-
-test "the last good files stay in use if they're damaged or removed" {
-  with_server(assertion_file, () => {
-    scenarios.wait(3s)
-    before = ask("status q")
-    since = checkpoint()
-    (name, state) = each(("roas.json", "authorizationsState"), ("local.json", "exceptionsState"))
-    match each(0..3) {
-      0 => scenarios.remove_file(name)
-      1 => scenarios.write_file(name, "")
-      else =>
-        scenarios.write_file(name, one_origin_roas.replace("AS64500", "AS7").replace(":48", ":8"))
-    }
-
-    scenarios.wait(5s)
-    expect since.was_logged(name)
-    expect ask("status q") == before.replace("{state}\":\"ok", "{state}\":\"failed")
-    expect verdict("192.0.2.0/24 64500") == "valid"
-    expect verdict("192.0.2.0/24 64510") == "valid"
-    expect verdict("192.0.2.0/24 7") == "invalid"
-  })
-}
-
-test "a damaged exceptions file holds up neither expiry nor new authorizations" {
-  with_server(assertion_file, () => {
-    reload_config([
-      ("local.json", "oops"),
-      ("roas.json", one_origin_roas.replace("AS64500", "AS7")),
-    ])
-    set_clock("2100-01-01T00:00:00Z")
-    scenarios.wait(100ms)
-    expect verdict("192.0.2.0/24 7") == "valid"
-    expect verdict("192.0.2.0/24 64510") == "invalid"
-  })
-}
-
-test "clients that ask together during a reload each get their own answer" {
-  with_server(() => {
-    (replies, _) = simulate(
-      only: [],
-      () => tasks.all(
-        () => tasks.map_index(3, i => ask("check q{i} 192.0.2.0/24 {64500 + i}", "client-{i}")),
-        () => reload_config([("roas.json", one_origin_roas.replace(":24", ":25"))]),
-      ),
-    )
-
-    expect replies.map(reply => field(reply, "id")) == ["q0", "q1", "q2"]
-    expect replies.map(reply => field(reply, "current.verdict")) == ["valid", "invalid", "invalid"]
   })
 }
 
@@ -158,168 +84,6 @@ test "the server doesn't start on a routes file that's missing, damaged or has n
     scenarios.write_file("routes.json", each(`{"routes":[]}`, announced.replace(".0/", ".1/")))
     result = scenarios.run_command(routed_arguments)
     expect result.exit_code == 2 and result.stderr.contains("routes.json")
-  })
-}
-
-test "whatever happens to the routes file, checks, previews and the other reloads go on" {
-  with_routes(() => {
-    scenarios.write_file("next.json", filter_file)
-    before = ask("preview q 192.0.2.0/24 64510")
-    (version, hangs): (Version, Bool) =
-      each((:good, false), (:good, true), (:cut_short, false), (:removed, false))
-    Target.routing.replace_with(version)
-    if hangs { Target.routing.hang_disk() }
-    scenarios.wait(11s)
-    expect ask("preview q 192.0.2.0/24 64510") == before
-
-    reload_config([
-      ("roas.json", one_origin_roas.replace("AS64500", "AS7")),
-      ("local.json", assertion_file),
-    ])
-    scenarios.wait(100ms)
-    expect verdict("192.0.2.0/24 7") == "valid" and verdict("192.0.2.0/24 64510") == "valid"
-  })
-}
-
-// The file keeps its size and time.
-fn rename(from: Path, to: Path) {
-  scenarios.main_host().run_function(() => {
-    io.rename(from, to) catch _ { panic("the file is there") }
-  })
-}
-
-test "an export is failed from a bad reload until the same good one is renamed back" {
-  with_dated_server(() => {
-    scenarios.wait(3s)
-    expect states() == ("ok", "ok")
-
-    scenarios.write_file("staged.json", `{"roas":[]}`)
-    rename("roas.json", "first.json")
-    rename("staged.json", "roas.json")
-    scenarios.wait(each(3s, 5m))
-    expect states() == ("failed", "ok")
-    expect counts() == ("4", "2")
-    expect_dated_answers()
-
-    rename("first.json", "roas.json")
-    scenarios.wait(3s)
-    expect states() == ("ok", "ok")
-  })
-}
-
-test "the exceptions stay failed when a new export loads, until they're good themselves" {
-  with_dated_server(() => {
-    scenarios.write_file("local.json", "\{")
-    scenarios.wait(3s)
-    expect states() == ("ok", "failed")
-
-    scenarios.write_file("roas.json", dated_roas)
-    scenarios.wait(3s)
-    expect counts() == ("3", "2")
-    expect states() == ("ok", "failed")
-
-    scenarios.write_file("local.json", `{}`)
-    scenarios.wait(3s)
-    expect states() == ("ok", "ok")
-  })
-}
-
-fn expect_states(expected: Map<Target, Str>) {
-  reply = ask("status q")
-  for target, state in expected {
-    if target.state_member is some(name) { expect field(reply, name) == state }
-  }
-}
-
-// How long the file's disk hangs right after a change.
-table Hang | length: Duration | is_stall: Bool {
-  brief    | 4900ms           | false
-  long     | 11s              | true
-  endless  | 5m               | true
-}
-
-data Change { target: Target, version: Version, sends_sighup: Bool = false, hang: Hang? = none }
-
-// A simulated disk can only hang at a file that's there.
-type PossibleChange = Change where it.hang is none or it.version is not :removed
-
-type Changes = List<PossibleChange> where it.size <= 6
-
-// Makes each change in turn. A file is stalled just while a long hang lasts, and otherwise failed
-// just when its latest version isn't good.
-fn expect_states_after(changes: [Change]) {
-  var expected = Map.of(Target.all, target => (target, "ok"[..]))
-  for change in changes {
-    since = checkpoint()
-    change.target.replace_with(change.version)
-    if change.hang is not none { change.target.hang_disk(optional: true) }
-    if change.sends_sighup { reload_config([]) }
-    if change.hang is some(hang) {
-      if hang.is_stall { expected[change.target] = "stalled" }
-      scenarios.wait(hang.length)
-      expect_states(expected)
-      mend_disk()
-    }
-
-    expected[change.target] = if change.version is :good { "ok" } else { "failed" }
-    scenarios.wait(3s)
-    expect_states(expected)
-    for target in reloaded {
-      was_stalled = target == change.target and change.hang is some(hang) and hang.is_stall
-      expect count_stalls(since, target.file) == Int(was_stalled)
-    }
-  }
-}
-
-test "each file's state follows its latest version, whatever came before" (changes: Changes) {
-  with_routes(() => expect_states_after(changes))
-}
-
-test "each hang of each file is seen for what it is, whether or not the file had failed" {
-  target = each(Target.all)
-  first = Change { target, version: each(Version.good, Version.cut_short) }
-  hung = Change { target, version: :good, sends_sighup: each(false, true), hang: each(Hang.all) }
-  with_routes(() => expect_states_after([first, hung, hung]))
-}
-
-test "a file that keeps changing has failed, though each version is good" {
-  with_server(() => {
-    scenarios.wait(3s)
-    for padding in 1..20 {
-      scenarios.write_file("roas.json", one_origin_roas + " ".repeat(padding))
-      scenarios.wait(400ms)
-    }
-
-    expect states() == ("failed", "ok")
-    scenarios.wait(3s)
-    expect states() == ("ok", "ok")
-  })
-}
-
-test "an export that's spoiled while the server is still starting has failed" {
-  before_start(() => {
-    Target.local.hang_disk()
-    _ = scenarios.start_command(routed_arguments)
-    scenarios.wait(1s)
-    Target.export.replace_with(each(Version.all[1..]))
-    mend_disk()
-    scenarios.wait(3s)
-    expect states() == ("failed", "ok")
-    expect verdict("192.0.2.0/24 64500") == "valid"
-    expect_states_after([Change { target: :export, version: :good }])
-  })
-}
-
-test "each way to fail is seen and can be mended, even just after the start" {
-  change = Change {
-    target: each(Target.all),
-    version: each(Version.all),
-    sends_sighup: each(false, true),
-  }
-
-  with_routes(() => {
-    scenarios.wait(each(0s, 3s))
-    expect_states_after([change, Change { ..change, version: :good }])
   })
 }
 
@@ -447,10 +211,6 @@ test "whichever file hangs, checks are answered, and the other files are still r
     expect (verdict("192.0.2.0/24 7") == "valid") == (hung != :export)
     expect (verdict("192.0.2.0/24 64510") == "valid") == (hung != :local)
   })
-}
-
-fn count_stalls(since: scenarios.Checkpoint, name: Str) -> Int {
-  since.log_lines().count(line => line.contains("stalled") and line.contains(name))
 }
 
 test "an export whose disk hangs is stalled, is logged once, and loads when the disk answers" {
