@@ -7,14 +7,15 @@ import server/scenarios { checkpoint, reload_config, send_sigterm }
 import ./plain { Announcement, Grant, Listing, Local, Outcome, Prefix, Record, Terms }
 import ./samples
 import ./scenes/client {
-  Page, answer, ask, ask_briefly, await_reply, counts, field, follow, impact, member, page_in,
-  preview, refusal_of, states, verdict,
+  Page, answer, ask, ask_briefly, await_reply, counts, field, follow, impact, member, preview,
+  refusal_of, states, verdict,
 }
 import ./scenes/fixtures {
-  announced, assertion_file, dated_roas_with, filter_file, noc_41_file, noc_41_route,
-  one_origin_roas, two_origin_roas, undated_entry, wide_assertion,
+  announced, assertion_file, dated_roas_with, noc_41_file, noc_41_route, one_origin_roas,
+  two_origin_roas, undated_entry,
 }
-import ./scenes/machine { Target, mend_disk, move_clock_to, set_clock }
+import ./scenes/impacts { expect_proposal_impact, with_proposal }
+import ./scenes/machine { Target, mend_disk }
 import ./worlds { Hour, ListingDraw, LocalDraw, Origin, Place, World }
 import ./writing { Style }
 
@@ -81,90 +82,6 @@ test "the server doesn't start on a routes file that's missing, damaged or has n
     scenarios.write_file("routes.json", each(`{"routes":[]}`, announced.replace(".0/", ".1/")))
     result = scenarios.run_command(routed_arguments)
     expect result.exit_code == 2 and result.stderr.contains("routes.json")
-  })
-}
-
-test "a preview changes no real verdict, and foretells the answer once the file is installed" {
-  with_server(assertion_file, () => {
-    before = ask("check q 192.0.2.0/24 64510")
-    scenarios.write_file("next.json", filter_file)
-    expect preview("192.0.2.0/24 64510") == ("valid", "unknown")
-    foretold = member(ask("preview q 192.0.2.0/24 64510"), "pending")
-    expect field(foretold, "deciding.filteredBy.id") == "NOC-2"
-
-    scenarios.wait(5s)
-    expect ask("check q 192.0.2.0/24 64510") == before
-
-    reload_config([("local.json", filter_file)])
-    scenarios.wait(100ms)
-    expect ask("check q 192.0.2.0/24 64510").contains(`"current":` + foretold)
-  })
-}
-
-test "a preview uses the pending file as it is now, or says why it can't" {
-  with_server(() => {
-    expect refusal_of("preview q 192.0.2.0/24 64510") == "no_pending_file"
-    scenarios.write_file("next.json", assertion_file)
-    expect preview("192.0.2.0/24 64510") == ("invalid", "valid")
-    scenarios.write_file("next.json", assertion_file.replace("64510", "64511"))
-    expect preview("192.0.2.0/24 64510") == ("invalid", "invalid")
-
-    scenarios.write_file("next.json", assertion_file.replace(":24", ":23"))
-    for _ in 0..2 {
-      reply = ask("preview q 192.0.2.0/24 64510")
-      expect field(reply, "error") == "bad_pending_file"
-      expect field(reply, "message") == "the maxLength of 192.0.2.0/24 must be 24 to 32"
-    }
-
-    expect verdict("192.0.2.0/24 64500") == "valid"
-    scenarios.remove_file("next.json")
-    expect refusal_of("preview q 192.0.2.0/24 64510") == "no_pending_file"
-  })
-}
-
-test "previews and checks that arrive together don't disturb each other" {
-  with_server(() => {
-    scenarios.write_file("next.json", assertion_file)
-    verbs = ["preview", "check", "preview"]
-    replies = simulate(
-      only: [],
-      () => tasks.map_index(3, i => ask("{verbs[i]} q 192.0.2.0/24 64510", "client-{i}")),
-    )
-    for reply in replies { expect field(reply, "current.verdict") == "invalid" }
-    expect field(replies[0], "pending.verdict") == "valid" and replies[2] == replies[0]
-    expect not replies[1].contains("pending")
-  })
-}
-
-test "previews that race with both files being replaced see the old one or the new" {
-  with_server(assertion_file, () => {
-    scenarios.write_file("next.json", assertion_file)
-    (replies, _) = simulate(
-      only: [],
-      () => tasks.all(
-        () => tasks.map_index(3, i => ask("preview q 192.0.2.0/24 64510", "client-{i}")),
-        () => reload_config([("local.json", filter_file), ("next.json", filter_file)]),
-      ),
-    )
-
-    // With the assertion it's valid, and with the filter it's unknown. With neither it's invalid.
-    for reply in replies {
-      expect field(reply, "current.verdict") is "valid" | "unknown"
-      expect field(reply, "pending.verdict") is "valid" | "unknown"
-    }
-
-    scenarios.wait(100ms)
-    expect preview("192.0.2.0/24 64510") == ("unknown", "unknown")
-  })
-}
-
-test "a pending file that can't be read fails the preview, though it was good before" {
-  with_server(() => {
-    scenarios.write_file("next.json", assertion_file)
-    expect preview("192.0.2.0/24 64510") == ("invalid", "valid")
-    scenarios.remove_file("next.json")
-    scenarios.write_file("next.json/now-a-folder", "")
-    expect refusal_of("preview q 192.0.2.0/24 64510") == "bad_pending_file"
   })
 }
 
@@ -470,260 +387,6 @@ fn terms_in(node: json.Node) -> Terms {
   expires = time.parse(node.at("expires").text()) else panic("it's a time")
   comment = node.get("comment").map(member => member.text(min: 1)) else ""
   Terms { id: node.at("id").text(), expires, comment }
-}
-
-const proposal = `
-  {"filters":[{"id":"f","prefix":"192.0.2.0/24","asn":64501,"expires":"2099-02-01T00:00:00Z"}],
-   "assertions":[
-  {"id":"a","prefix":"198.51.100.0/22","asn":64502,"maxLength":24,"expires":"2099-03-01T00:00:00Z"},
-  {"id":"b","prefix":"2001:db8:7::/48","asn":64510,"maxLength":48,"expires":"2099-03-01T00:00:00Z"}]}
-  `
-
-fn with_proposal(scenario: fn()) {
-  with_routes(two_origin_roas, announced, () => {
-    scenarios.write_file("next.json", proposal)
-    scenario()
-  })
-}
-
-fn expect_proposal_impact() {
-  expect impact() == Page {
-    counts: [7, 2, 0, 2],
-    changes: [
-      "192.0.2.0/24 AS64501 valid invalid",
-      "198.51.101.0/24 AS64503 unknown invalid",
-      "198.51.100.0/24 AS64502 unknown valid",
-      "2001:db8:7::/48 AS64510 invalid valid",
-    ],
-  }
-}
-
-test "an impact lists the changes worst first, and changes no real verdict" {
-  with_proposal(() => {
-    expect_proposal_impact()
-    expect ask("impact q").starts_with(
-      `{"id":"q","routes":7,"toInvalid":2,"toUnknown":0,"toValid":2,"changes":[`
-        + `{"prefix":"192.0.2.0/24","asn":"AS64501","current":"valid","pending":"invalid"},`
-    )
-
-    status = ask("status q")
-    expect member(status, "routes") == "7" and field(status, "routesState") == "ok"
-    expect verdict("192.0.2.0/24 64501") == "valid"
-  })
-}
-
-test "an installed file has no impact, and dropping it would undo its changes" {
-  with_proposal(() => {
-    expect_proposal_impact()
-    scenarios.write_file("local.json", proposal)
-    scenarios.wait(3s)
-    expect ask("impact q")
-      == `{"id":"q","routes":7,"toInvalid":0,"toUnknown":0,"toValid":0,"changes":[]}` + "\n"
-
-    scenarios.write_file("next.json", `{}`)
-    expect impact() == Page {
-      counts: [7, 1, 2, 1],
-      changes: [
-        "2001:db8:7::/48 AS64510 valid invalid",
-        "198.51.100.0/24 AS64502 valid unknown",
-        "198.51.101.0/24 AS64503 invalid unknown",
-        "192.0.2.0/24 AS64501 invalid valid",
-      ],
-    }
-  })
-}
-
-test "a filter only changes routes whose authorizations it removes" {
-  with_proposal(() => {
-    scenarios.write_file("next.json", filter_file.replace("192.0.0.0/8", "2001:db8:7::/48"))
-    expect impact() == Page { counts: [7, 0, 0, 0], changes: [] }
-
-    scenarios.write_file("next.json", filter_file.replace("192.0.0.0/8", "::/0"))
-    expect impact() == Page {
-      counts: [7, 0, 2, 0],
-      changes: ["2001:db8::/32 AS64500 valid unknown", "2001:db8:7::/48 AS64510 invalid unknown"],
-    }
-  })
-}
-
-test "an impact follows the pending filter's expiry, with no file touched" {
-  with_proposal(() => {
-    set_clock("2099-01-31T23:59:59.900Z")
-    expect_proposal_impact()
-
-    set_clock("2099-02-01T00:00:00Z")
-    expect impact() == Page {
-      counts: [7, 1, 0, 2],
-      changes: [
-        "198.51.101.0/24 AS64503 unknown invalid",
-        "198.51.100.0/24 AS64502 unknown valid",
-        "2001:db8:7::/48 AS64510 invalid valid",
-      ],
-    }
-
-    set_clock("2099-01-31T23:59:59Z")
-    expect_proposal_impact()
-  })
-}
-
-test "an impact is refused for the first reason that applies" {
-  with_proposal(() => {
-    expect refusal_of("impact q a b") == "bad_arguments"
-    expect refusal_of("impact q nonsense") == "bad_token"
-    expect refusal_of(concat(["impact q ", [0xff]])) == "bad_token"
-
-    scenarios.remove_file("next.json")
-    expect refusal_of("impact q a b") == "bad_arguments"
-    expect refusal_of("impact q nonsense") == "no_pending_file"
-
-    scenarios.write_file("next.json", "\{")
-    expect refusal_of("impact q") == "bad_pending_file"
-    expect refusal_of("impact q nonsense") == "bad_pending_file"
-  })
-}
-
-test "an impact needs --routes, and then --pending" {
-  (options, refusal) = each(("", "no_routes_file"), ("--routes routes.json", "no_pending_file"))
-  settings = "--listen 127.0.0.1:8090 --authorizations roas.json {options}"
-  with_options(settings, () => {
-    expect refusal_of("impact q a b") == "bad_arguments"
-    expect refusal_of("impact q") == refusal and refusal_of("impact q nonsense") == refusal
-    expect ask("status q").contains("routes") == (options != "")
-  })
-}
-
-test "an impact goes by the last good routes file" {
-  with_proposal(() => {
-    scenarios.write_file(
-      "routes.json",
-      announced.replace("]", `,{"prefix":"192.0.2.1/24","asn":1}]`),
-    )
-    scenarios.wait(3s)
-    expect field(ask("status q"), "routesState") == "failed" and states() == ("ok", "ok")
-    expect_proposal_impact()
-
-    scenarios.write_file("routes.json", `{"routes":[{"prefix":"198.51.101.0/24","asn":64503}]}`)
-    scenarios.wait(3s)
-    expect field(ask("status q"), "routesState") == "ok"
-    expect impact()
-      == Page { counts: [1, 1, 0, 0], changes: ["198.51.101.0/24 AS64503 unknown invalid"] }
-  })
-}
-
-fn with_many_changes(scenario: fn()) {
-  neighbors = List.filled_by(256, n => `{"prefix":"10.0.` + "{255 - n}" + `.0/24","asn":64505}`)
-  with_routes(two_origin_roas, announced.replace("]", ",{neighbors.join(",")}]"), () => {
-    scenarios.write_file("next.json", wide_assertion)
-    scenario()
-  })
-}
-
-fn many_changes() -> List<Text> {
-  List.filled_by(256, n => "10.0.{n}.0/24 AS64505 unknown invalid")
-}
-
-fn token_of(page: Page) -> Text { page.next else panic("more changes follow") }
-
-// Loads an export that has these entries too.
-fn also_authorize(entries: Str) {
-  scenarios.write_file("roas.json", two_origin_roas.replace("]", ",{entries}]"))
-  scenarios.wait(3s)
-}
-
-test "the pages have every change once, in order, under any id and however often they're asked for" {
-  with_many_changes(() => {
-    first = impact()
-    expect first.counts == [263, 256, 0, 0] and follow(first) == many_changes()
-    expect ask("impact q {token_of(first)}") == ask("impact q {token_of(first)}")
-    expect follow(first, "i".repeat(64)) == many_changes()
-  })
-}
-
-test "a token outlasts a reload that leaves the list the same, and no other" {
-  with_many_changes(() => {
-    token = token_of(impact())
-    second = impact(token)
-    harmless = `{"prefix":"203.0.113.0/24","asn":64504,"maxLength":24}`
-    also_authorize(harmless)
-    expect verdict("203.0.113.0/24 64504") == "valid" and impact(token) == second
-
-    also_authorize(harmless + `,{"prefix":"10.0.0.0/24","asn":64505,"maxLength":24}`)
-    expect refusal_of("impact q {token}") == "bad_token"
-    first = impact()
-    expect first.counts == [263, 255, 0, 0] and follow(first) == many_changes()[1..]
-  })
-}
-
-test "a token outlasts an expiry that leaves the list the same, and no other" {
-  with_many_changes(() => {
-    entry = `{"prefix":"10.0.255.0/24","asn":64505,"maxLength":24,"expires":`
-    also_authorize(entry + "4000000000\}," + entry + "4000000060\}")
-    first = impact()
-
-    move_clock_to(Moment.from_seconds(4_000_000_000))
-    expect follow(first) == many_changes()[..255]
-
-    move_clock_to(Moment.from_seconds(4_000_000_060))
-    expect refusal_of("impact q {token_of(first)}") == "bad_token"
-    expect follow(impact()) == many_changes()
-  })
-}
-
-test "a token is refused if only a verdict on the last page differs, and is good if that's undone" {
-  with_many_changes(() => {
-    first = impact()
-    assertion = `{"id":"b","prefix":"10.0.255.0/24","asn":64505,"maxLength":24,"expires":"2099-01-01T00:00:00Z"}`
-    scenarios.write_file("next.json", wide_assertion.replace("]", ",{assertion}]"))
-    expect refusal_of("impact q {token_of(first)}") == "bad_token"
-
-    scenarios.write_file("next.json", wide_assertion.replace(`"a"`, `"renamed"`))
-    expect follow(first) == many_changes()
-  })
-}
-
-test "editing only a comment spoils no token, and an impact shows no comment" {
-  neighbors = List.filled_by(256, n => `{"prefix":"10.0.` + "{n}" + `.0/24","asn":64505}`)
-  draft = wide_assertion.replace(`"id"`, `"comment":"draft","id"`)
-  with_routes(two_origin_roas, `{"routes":[` + neighbors.join(",") + "]\}", () => {
-    scenarios.write_file("local.json", filter_file.replace(`"id"`, `"comment":"old","id"`))
-    scenarios.write_file("next.json", draft)
-    scenarios.wait(3s)
-    first = ask("impact q")
-    request = "impact q {field(first, "next")}"
-    second = ask(request)
-    expect member(first, "toInvalid") == "256" and follow(page_in(first)) == many_changes()
-    for reply in [first, second, ask("status q")] {
-      expect not reply.contains("comment") and not reply.contains("draft")
-    }
-
-    scenarios.write_file("next.json", draft.replace("draft", "approved"))
-    expect ask(request) == second
-
-    scenarios.write_file("local.json", filter_file.replace(`"id"`, `"comment":"new","id"`))
-    scenarios.wait(3s)
-    expect ask(request) == second and ask("impact q") == first
-  })
-}
-
-test "impacts that race with each other and with a reload each see one whole version" {
-  with_proposal(() => {
-    before = impact()
-    (replies, _) = simulate(
-      only: [],
-      () => tasks.all(
-        () => tasks.map_index(3, i => ask("impact q{i}", "client-{i}")),
-        () => reload_config([("local.json", proposal)]),
-      ),
-    )
-
-    after = Page { counts: [7, 0, 0, 0], changes: [] }
-    for i, reply in replies {
-      expect field(reply, "id") == "q{i}" and [before, after].has(page_in(reply))
-    }
-
-    scenarios.wait(100ms)
-    expect impact() == after
-  })
 }
 
 test "an impact waits a second for its turn, and one whose file hangs is refused as a preview is" {
