@@ -38,10 +38,15 @@ pub fn with_server(local: Str = `{}`, scenario: fn()) {
   with_files(one_origin_roas, local, scenario)
 }
 
-pub fn with_routes(published: Str = one_origin_roas, table: Str = announced, scenario: fn()) {
+pub fn with_routes(
+  published: Str = one_origin_roas,
+  table: Str = announced,
+  local: Str = `{}`,
+  scenario: fn(),
+) {
   with_options(
     routed_arguments,
-    [("roas.json", published), ("local.json", `{}`), ("routes.json", table)],
+    [("roas.json", published), ("local.json", local), ("routes.json", table)],
     scenario,
   )
 }

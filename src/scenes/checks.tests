@@ -1,7 +1,8 @@
-// Checks, and datagrams that aren't requests.
+// Checks, malformed requests, and datagrams that aren't requests at all.
 import server/scenarios
-import /src/main { with_server }
+import /src/main { with_files, with_server }
 import ./client { ask, field, refusal_of, verdict }
+import ./fixtures { two_origin_roas }
 
 with scenarios
 
@@ -44,6 +45,23 @@ test "a malformed query gets an error, and no verdict" {
     expect refusal_of(concat(["check q ", [0xff], " 1"])) == "bad_prefix"
     expect refusal_of("check q 192.0.2.0/24") == "bad_arguments"
     expect refusal_of("check q 192.0.2.0/24 1 2") == "bad_arguments"
+  })
+}
+
+test "each refusal's message says what's wrong" {
+  usage = "check and preview take ID PREFIX ASN, and status takes ID"
+  with_files(two_origin_roas, `{}`, () => {
+    for (request, message) in [
+      ("check q", usage),
+      ("preview q 192.0.2.0/24", usage),
+      ("status q x", usage),
+      ("impact q a b", "impact takes ID, or ID TOKEN"),
+      ("check q 192.0.2.1/24 1", "expected ADDRESS/LENGTH, with no bits set past the length"),
+      ("preview q 192.0.2.0/24 1", "there is no pending file"),
+      ("impact q", "the server was started without --routes"),
+    ] {
+      expect field(ask(request), "message") == message
+    }
   })
 }
 

@@ -9,9 +9,9 @@ pub fn ask(request: [u8], client: Str = "client") -> Text {
 }
 
 // Like `ask`, but the reply is empty unless it comes long before a preview would give up its place.
-pub fn ask_briefly(request: Str) -> Text {
-  udp_connect_to("client", 8090)
-  write_bytes("client", request, 200ms).bytes().utf8_lossy()
+pub fn ask_briefly(request: Str, client: Str = "client") -> Text {
+  udp_connect_to(client, 8090)
+  write_bytes(client, request, 200ms).bytes().utf8_lossy()
 }
 
 // Returns the reply to a request that this client sent earlier, which is empty if none comes in
@@ -36,6 +36,9 @@ pub fn member(reply: Str, name: Str) -> Text {
 pub fn refusal_of(request: [u8], client: Str = "client") -> Text {
   field(ask(request, client), "error")
 }
+
+// Returns a refusal's error and its message.
+pub fn reason_in(reply: Str) -> (Text, Text) { (field(reply, "error"), field(reply, "message")) }
 
 pub fn verdict(route: Str) -> Text { field(ask("check q {route}"), "current.verdict") }
 

@@ -73,3 +73,11 @@ pub const announced = `
   {"prefix":"203.0.113.0/24","asn":64504},
   {"prefix":"192.0.2.0/24","asn":"AS64501"}]}
   `
+
+// The routing table in example/.
+pub const example_routes = `
+  {"routes":[
+  {"prefix":"192.0.2.0/24","asn":64500},
+  {"prefix":"192.0.2.0/24","asn":64501},
+  {"prefix":"2001:db8:7::/48","asn":64510}]}
+  `

@@ -1,11 +1,16 @@
 // What goes on while a file's disk hangs, and once it answers again.
 import tasks
 import server/scenarios { checkpoint, reload_config, send_sigterm }
-import /src/main { arguments, before_start, routed_arguments, with_options, with_server }
+import /src/main {
+  arguments, before_start, routed_arguments, with_options, with_routes, with_server,
+}
 import ./client { ask, preview, states, verdict }
 import ./expiry { with_dated_server }
 import ./file_states { count_stalls, expect_states }
-import ./fixtures { assertion_file, dated_roas, filter_file, one_origin_roas }
+import ./fixtures {
+  assertion_file, dated_roas, example_routes, filter_file, noc_41_file, noc_41_route,
+  one_origin_roas, two_origin_roas,
+}
 import ./machine { Target, mend_disk, reloaded }
 
 with scenarios
@@ -76,6 +81,25 @@ test "an export whose disk hangs is stalled, is logged once, and loads when the 
     expect states() == ("ok", "ok")
     expect verdict("2001:db8:7::/48 64500") == "unknown"
     expect count_stalls(since, "roas.json") == 1
+  })
+}
+
+test "a hang of a file that nobody has touched is logged, and leaves the status as it was" {
+  with_routes(two_origin_roas, example_routes, local: noc_41_file(), () => {
+    scenarios.wait(3s)
+    (status, since) = (ask("status q"), checkpoint())
+    Target.local.hang_disk()
+    expect scenarios.becomes_true(10s, () => states() == ("ok", "stalled"))
+    expect verdict(noc_41_route) == "invalid"
+
+    scenarios.wait(5s)
+    mend_disk()
+    scenarios.wait(3s)
+    expect ask("status q") == status
+    lines = since.log_lines()
+    expect lines.size == 1
+    expect lines[0].starts_with("--exceptions: ")
+      and lines[0].ends_with(": stalled, waiting for its disk")
   })
 }
 

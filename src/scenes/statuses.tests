@@ -2,7 +2,7 @@
 import server/scenarios
 import /src/main { with_routes, with_server }
 import ./client { ask, field, member, refusal_of }
-import ./fixtures { announced, assertion_file }
+import ./fixtures { announced, assertion_file, example_routes, two_origin_roas }
 import ./machine { set_clock }
 
 with scenarios
@@ -39,4 +39,16 @@ test "status counts the distinct routes, and says when they were loaded" {
 
 test "without a routes file, status says nothing of routes" {
   with_server(() => { expect not ask("status q").contains("routes") })
+}
+
+test "a status has its members in a fixed order" {
+  with_routes(two_origin_roas, example_routes, () => {
+    // No value has a comma in it.
+    names = ask("status q").split(',').map(part => copy part.split('"').list()[1])
+    expect names == [
+      "id", "authorizations", "authorizationsExpired", "authorizationsLoaded",
+      "authorizationsState", "filters", "assertions", "exceptionsLoaded", "exceptionsState",
+      "routes", "routesLoaded", "routesState",
+    ]
+  })
 }

@@ -1,8 +1,10 @@
 // Impacts of several pages, and how long their tokens stay good.
-import server/scenarios
-import /src/main { with_routes }
-import ./client { Page, ask, field, follow, impact, member, page_in, refusal_of, verdict }
-import ./fixtures { announced, filter_file, two_origin_roas, wide_assertion }
+import server/scenarios { send_sigterm }
+import /src/main { routed_arguments, with_routes }
+import ./client {
+  Page, ask, field, follow, impact, member, page_in, reason_in, refusal_of, verdict,
+}
+import ./fixtures { announced, example_routes, filter_file, two_origin_roas, wide_assertion }
 import ./machine { move_clock_to }
 
 with scenarios
@@ -78,10 +80,35 @@ test "a token is refused if only a verdict on the last page differs, and is good
   })
 }
 
+// A routing table of just so many /24s, from 10.0.0.0/24 on.
+fn neighbors_file(count: Size) -> Text {
+  routes = List.filled_by(count, n => `{"prefix":"10.0.` + "{n}" + `.0/24","asn":64505}`)
+  `{"routes":[` + routes.join(",") + "]\}"
+}
+
+test "a token outlasts a restart, even as the first request" {
+  with_routes(two_origin_roas, neighbors_file(20), () => {
+    scenarios.write_file("next.json", wide_assertion)
+    token = "13.7278c331fa2da98e35afd9f74b7d459c"
+    expect impact() == Page { counts: [20, 20, 0, 0], changes: many_changes()[..13], next: token }
+
+    send_sigterm()
+    scenarios.start(routed_arguments.words().map(word => copy word))
+    expect impact(token) == Page { counts: [20, 20, 0, 0], changes: many_changes()[13..20] }
+  })
+}
+
+test "a word that isn't a token is told to start again" {
+  with_routes(two_origin_roas, example_routes, () => {
+    scenarios.write_file("next.json", `{}`)
+    expect reason_in(ask("impact q x"))
+      == ("bad_token", "the token isn't for the changes as they are now, so start again")
+  })
+}
+
 test "editing only a comment spoils no token, and an impact shows no comment" {
-  neighbors = List.filled_by(256, n => `{"prefix":"10.0.` + "{n}" + `.0/24","asn":64505}`)
   draft = wide_assertion.replace(`"id"`, `"comment":"draft","id"`)
-  with_routes(two_origin_roas, `{"routes":[` + neighbors.join(",") + "]\}", () => {
+  with_routes(two_origin_roas, neighbors_file(256), () => {
     scenarios.write_file("local.json", filter_file.replace(`"id"`, `"comment":"old","id"`))
     scenarios.write_file("next.json", draft)
     scenarios.wait(3s)

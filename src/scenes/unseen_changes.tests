@@ -5,7 +5,8 @@ import /src/main { routed_arguments, with_files, with_options, with_routes }
 import ./client { answer, ask, field, impact, member, states, verdict }
 import ./file_states { expect_states }
 import ./fixtures {
-  assertion_until, noc_41_file, noc_41_route, one_origin_roas, two_origin_roas, wide_assertion,
+  assertion_until, example_routes, noc_41_file, noc_41_route, one_origin_roas, two_origin_roas,
+  wide_assertion,
 }
 import ./machine { Target, reloaded }
 
@@ -49,13 +50,6 @@ test "an export that changes but keeps its size, time and inode is noticed" {
     expect verdict("192.0.2.0/24 64502") == "valid"
   })
 }
-
-const example_routes = `
-  {"routes":[
-  {"prefix":"192.0.2.0/24","asn":64500},
-  {"prefix":"192.0.2.0/24","asn":64501},
-  {"prefix":"2001:db8:7::/48","asn":64510}]}
-  `
 
 test "a routes file that changes but keeps its size, time and inode is noticed" {
   with_routes(two_origin_roas, example_routes, () => {

@@ -2,9 +2,9 @@
 import sim
 import tasks
 import server/scenarios
-import /src/main { with_server }
-import ./client { ask, ask_briefly, await_reply, field, preview, refusal_of }
-import ./fixtures { assertion_file }
+import /src/main { with_routes, with_server }
+import ./client { ask, ask_briefly, await_reply, field, preview, reason_in, refusal_of }
+import ./fixtures { assertion_file, example_routes, two_origin_roas }
 import ./impacts { expect_proposal_impact, with_proposal }
 import ./machine { Target, mend_disk }
 
@@ -33,6 +33,42 @@ test "an impact waits a second for its turn, and one whose file hangs is refused
     mend_disk()
     expect_proposal_impact()
   })
+}
+
+const busy_with_previews = "too many previews are waiting, so try again"
+
+// Sends the requests 0.2 seconds apart while the pending file hangs. The first gets its turn, and
+// the others are each `busy` after a second, with these messages.
+fn expect_line(requests: [Str; 3], second_message: Str, third_message: Str) {
+  with_routes(two_origin_roas, example_routes, () => {
+    scenarios.write_file("next.json", `{}`)
+    Target.proposal.hang_disk()
+    for at, request in requests { expect ask_briefly(request, "client-{at}") == "" }
+
+    expect await_reply("client-1", 500ms) == ""
+    expect reason_in(await_reply("client-1", 200ms)) == ("busy", second_message)
+    expect reason_in(await_reply("client-2", 300ms)) == ("busy", third_message)
+
+    expect await_reply("client-0", 3300ms) == ""
+    expect reason_in(await_reply("client-0", 400ms))
+      == ("bad_pending_file", "it took too long to read")
+  })
+}
+
+test "an impact whose turn has come waits in the previews' line" {
+  expect_line(
+    ["preview a 192.0.2.0/24 1", "preview b 192.0.2.0/24 1", "impact c"],
+    busy_with_previews,
+    busy_with_previews,
+  )
+}
+
+test "an impact that's reading the file holds up both lines" {
+  expect_line(
+    ["impact a", "impact b", "preview c 192.0.2.0/24 1"],
+    "other impacts are being answered, so try again",
+    busy_with_previews,
+  )
 }
 
 // Sends this many copies of a request from one socket, without waiting for any reply.
