@@ -5,7 +5,8 @@ import json
 import socket
 import time
 
-from traffic import ask, connect, exception, expect_prompt, install, send_checks, serving
+from harness import exception, install_text, ipv4, serving_example
+from traffic import expect_prompt, send_checks
 
 SIZE = 1_000_000
 ROUTE = "192.0.2.0/24 64500"
@@ -14,37 +15,37 @@ versions = itertools.count(1)
 
 
 def install_anew(name, text):
-    install(name, text + " " * next(versions))
+    install_text(name, text + " " * next(versions))
 
 
 def during(request, text, is_right):
     """The request is the first for a new version of the pending file, and is asked alone."""
     def work():
-        reply = ask(port, request)
+        reply = server.ask(request)
         assert is_right(reply), reply
         time.sleep(0.3)  # The old version may be freed after the reply is sent.
 
     install_anew("next.json", text)
-    return send_checks(port, ROUTE, "valid", work)
+    return send_checks(server, ROUTE, "valid", work)
 
 
 def during_flood(request, each_second):
     def work():
-        with connect(port) as flooder:
+        with server.connect() as flooder:
             for _ in range(300):
                 for _ in range(each_second // 100):
                     flooder.send(request.encode())
                 time.sleep(0.01)
         time.sleep(1.5)  # By the end of this, the flood has been answered or refused.
 
-    return send_checks(port, ROUTE, "valid", work)
+    return send_checks(server, ROUTE, "valid", work)
 
 
 def during_flood_of_new_file():
     """If these piled up while the file was parsed, checks would wait behind all their refusals."""
     install_anew("next.json", many_filters)
     outcome = during_flood(f"preview q {ROUTE}", 8_000)
-    while ask(port, f"preview q {ROUTE}").get("error") == "busy":
+    while server.ask(f"preview q {ROUTE}").get("error") == "busy":
         pass
     return outcome
 
@@ -53,7 +54,7 @@ def during_install(text):
     """The file takes the place of the installed exceptions, which are then freed."""
     def has_loaded():
         try:
-            return ask(port, "status q", timeout=1)["exceptionsLoaded"] != before
+            return server.ask("status q", timeout=1)["exceptionsLoaded"] != before
         except socket.timeout:
             return False  # Then checks were lost or kept waiting too, and they're counted.
 
@@ -64,9 +65,9 @@ def during_install(text):
             time.sleep(0.1)
         time.sleep(0.3)
 
-    before = ask(port, "status q")["exceptionsLoaded"]
+    before = server.ask("status q")["exceptionsLoaded"]
     install_anew("local.json", text)
-    return send_checks(port, ROUTE, "valid", work)
+    return send_checks(server, ROUTE, "valid", work)
 
 
 def has_no_changes(reply):
@@ -78,8 +79,7 @@ def is_still_valid(reply):
 
 
 many_filters = json.dumps({"filters": [
-    exception(f"{1 + (n >> 16)}.{n >> 8 & 255}.{n & 255}.0/24", comment="contract ended")
-    for n in range(SIZE)
+    exception(ipv4(n), comment="contract ended") for n in range(SIZE)
 ]})
 
 # Each is large in another way, and the first two bear on the route that's previewed.
@@ -91,10 +91,10 @@ other_files = [
     ("damage", many_filters[:-1], lambda reply: reply.get("error") == "bad_pending_file"),
 ]
 
-with serving() as port:
+with serving_example() as server:
     expect_prompt("first impact", lambda: during("impact q", many_filters, has_no_changes))
     expect_prompt("first preview", lambda: during(f"preview q {ROUTE}", many_filters, is_still_valid))
-    assert has_no_changes(ask(port, "impact q"))
+    assert has_no_changes(server.ask("impact q"))
     expect_prompt("later impacts", lambda: during_flood("impact q", 100))
     expect_prompt("flood of a new file", during_flood_of_new_file)
 

@@ -1,10 +1,9 @@
 #!/usr/bin/env python3
 """Changes the built server's files on a real disk, keeping each one's size, time and inode."""
-import json
 import os
 import time
 
-from traffic import ask, exception, install, serving
+from harness import exception, install, serving_example
 
 
 def overwrite(name, old, new):
@@ -17,15 +16,15 @@ def overwrite(name, old, new):
 
 
 def verdict(route):
-    return ask(port, f"check q {route}")["current"]["verdict"]
+    return server.ask(f"check q {route}")["current"]["verdict"]
 
 
 def answers():
-    return verdict("192.0.2.0/24 64500"), verdict("2001:db8::/48 64500"), ask(port, "impact q")["toValid"]
+    return verdict("192.0.2.0/24 64500"), verdict("2001:db8::/48 64500"), server.ask("impact q")["toValid"]
 
 
-install("next.json", json.dumps({}))
-with serving([exception("192.0.2.0/24", asn=64501)]) as port:
+install("next.json", {})
+with serving_example([exception("192.0.2.0/24", asn=64501)]) as server:
     time.sleep(2)  # The first look at each file reads it in any case.
     assert answers() == ("valid", "valid", 1)
 

@@ -4,13 +4,14 @@ import ipaddress
 import random
 import time
 
-from traffic import ask, exception, expect_prompt, send_checks, serving
+from harness import exception, serving_example
+from traffic import expect_prompt, send_checks
 
 EXPIRED = "2020-01-01T00:00:00Z"
 
 
 def expect_prompt_checks(name, route, verdict, seconds):
-    expect_prompt(name, lambda: send_checks(port, route, verdict, lambda: time.sleep(seconds)))
+    expect_prompt(name, lambda: send_checks(server, route, verdict, lambda: time.sleep(seconds)))
 
 
 def whole_origins(**more):
@@ -21,12 +22,12 @@ def whole_origins(**more):
 
 
 for name, filters in [("live", whole_origins()), ("expired", whole_origins(expires=EXPIRED))]:
-    with serving(filters) as port:
+    with serving_example(filters) as server:
         expect_prompt_checks(f"{name}, uncovered", "198.51.100.0/24 1", "unknown", 4)
         expect_prompt_checks(f"{name}, valid", "192.0.2.0/24 64500", "valid", 4)
 
-with serving(whole_origins() + [exception("0.0.0.0/0", asn=64501, id="NOC-45")]) as port:
-    answer = ask(port, "check q 192.0.2.0/24 64501")["current"]
+with serving_example(whole_origins() + [exception("0.0.0.0/0", asn=64501, id="NOC-45")]) as server:
+    answer = server.ask("check q 192.0.2.0/24 64501")["current"]
     assert answer["verdict"] == "invalid", answer
     assert answer["others"][0]["filteredBy"]["id"] == "NOC-45", answer
 
@@ -52,6 +53,6 @@ routes = {
     "198.51.100.1/32 1": "unknown",
 }
 rng = random.Random(1)
-with serving([each for route in routes for each in drawn_crowd(rng, route)]) as port:
+with serving_example([each for route in routes for each in drawn_crowd(rng, route)]) as server:
     for route, verdict in routes.items():
         expect_prompt_checks(f"drawn, {route}", route, verdict, 1)
