@@ -1,13 +1,10 @@
 #!/usr/bin/env python3
 """Runs the built server on a million authorizations, which is about all that the RPKI holds."""
-import ipaddress
-import json
-import os
 import random
-import socket
 import statistics
-import subprocess
 import time
+
+from harness import install, ipv4, roa, serving
 
 IPV4_COUNT = 750_000
 IPV6_COUNT = 200_000
@@ -18,16 +15,8 @@ FLOOD_SIZE = 100  # status requests that are ahead of a check
 CROWDED = "203.0.113.0/24"
 
 
-def ipv4(n, length=24):
-    return f"{ipaddress.IPv4Address((1 << 24) + (n << 8))}/{length}"
-
-
 def ipv6(n, length=48):
     return f"2a00:{n >> 16:x}:{n & 0xffff:x}::/{length}"
-
-
-def roa(prefix, asn, max_length):
-    return {"prefix": prefix, "asn": asn, "maxLength": max_length}
 
 
 def dated(n):
@@ -36,21 +25,8 @@ def dated(n):
     return {**roa(ipv4(n), n + 1, 24), "expires": earliest + n * 7919 % IPV4_COUNT}
 
 
-def install(name, contents):
-    with open("staged", "w") as file:
-        file.write(json.dumps(contents))
-    os.replace("staged", name)
-
-
-def ask(request):
-    client.send(request.encode())
-    reply = client.recv(65536)
-    assert len(reply) <= 1232, request
-    return json.loads(reply)
-
-
 def expect_verdict(prefix, asn, verdict):
-    reply = ask(f"check q {prefix} {asn}")
+    reply = client.ask(f"check q {prefix} {asn}")
     assert reply["current"]["verdict"] == verdict, reply
     return reply["current"]
 
@@ -84,13 +60,13 @@ def check_previews():
         "assertions": [{**terms, **roa(ipv4(n), 0, 24)} for n in range(0, 2 * EXCEPTION_COUNT, 2)],
     })
     for n in range(EXCEPTION_COUNT):
-        reply = ask(f"preview q {ipv4(n)} {n + 1}")
+        reply = client.ask(f"preview q {ipv4(n)} {n + 1}")
         assert reply["current"]["verdict"] == "valid", reply
         assert reply["pending"]["verdict"] == ("unknown" if n % 2 else "invalid"), reply
 
 
 def check_largest_request():
-    reply = ask(f"preview {'q' * 64} {CROWDED} 1".ljust(1232))
+    reply = client.ask(f"preview {'q' * 64} {CROWDED} 1".ljust(1232))
     assert reply["current"]["verdict"] == "valid", reply
     assert reply["pending"]["verdict"] == "invalid", reply
 
@@ -104,14 +80,14 @@ def time_checks_behind(request):
             client.send(request.encode())
         client.send(f"check last {ipv4(0)} 1".encode())
         for _ in range(FLOOD_SIZE + 1):
-            if json.loads(client.recv(65536))["id"] == "last":
+            if client.receive()["id"] == "last":
                 times.append(time.monotonic() - began)
     return statistics.median(times)
 
 
 def check_status_flood():
     """A status costs about what a check does, and far less than going through the entries."""
-    reply = ask("status q")
+    reply = client.ask("status q")
     assert (reply["authorizations"], reply["authorizationsExpired"]) == (len(roas), EXPIRED_COUNT)
     behind_checks = time_checks_behind(f"check q {ipv4(1)} 2")
     behind_statuses = time_checks_behind("status q")
@@ -122,7 +98,7 @@ def check_reload():
     """Queries go on throughout, and see the old authorizations until they see the new."""
     install("roas.json", {"roas": roas + [roa("198.51.100.0/24", 7, 24)]})
     deadline = time.monotonic() + 120
-    while ask("status q")["authorizations"] == len(roas):
+    while client.ask("status q")["authorizations"] == len(roas):
         assert time.monotonic() < deadline, "the file wasn't reloaded"
         expect_verdict(ipv6(IPV6_COUNT - 1), IPV6_COUNT, "valid")
     expect_verdict("198.51.100.0/24", 7, "valid")
@@ -134,15 +110,7 @@ roas = (
     + [roa(CROWDED, n + 1, 24) for n in range(CROWD_SIZE)]
 )
 install("roas.json", {"roas": roas})
-options = ["--listen", "127.0.0.1:0", "--authorizations", "roas.json", "--pending", "next.json"]
-server = subprocess.Popen([os.environ["PROGRAM"], *options], stdout=subprocess.PIPE, text=True)
-try:
-    ready = server.stdout.readline()
-    assert ready.startswith("listening on 127.0.0.1:"), ready
-    client = socket.socket(socket.AF_INET, socket.SOCK_DGRAM)
-    client.settimeout(30)
-    client.connect(("127.0.0.1", int(ready.rpartition(":")[2])))
-
+with serving("--pending") as server, server.connect() as client:
     # Neither of these gets a reply, or the first check would read it in place of its own.
     client.send(b"")
     client.send(b"status q".ljust(8000))
@@ -155,7 +123,4 @@ try:
         check()
         print(f"{check.__name__}: {time.monotonic() - began:.2f} s")
 
-    server.terminate()
-    assert server.wait(30) == 0
-finally:
-    server.kill()
+    server.stop()

@@ -1,11 +1,9 @@
 #!/usr/bin/env python3
 """Times impacts on a million routes, a million authorizations and 2,000 exceptions."""
-import json
-import os
 import select
-import socket
-import subprocess
 import time
+
+from harness import FILES, exception, install, ipv4, roa, serving
 
 IPV4_COUNT = 750_000
 IPV6_COUNT = 200_000
@@ -21,10 +19,6 @@ MIN_CHECKS = 5  # Dozens are answered during a first page. If they waited for it
 START = int(time.time())
 
 
-def ipv4(n):
-    return f"{1 + (n >> 16)}.{n >> 8 & 255}.{n & 255}.0/24"
-
-
 def ipv6(n):
     return f"2a00:{n >> 16:x}:{n & 0xffff:x}::"
 
@@ -33,36 +27,8 @@ def route(prefix, asn):
     return {"prefix": prefix, "asn": asn}
 
 
-def roa(prefix, asn, max_length, **more):
-    return {**route(prefix, asn), "maxLength": max_length, **more}
-
-
-def exception(expires=4_000_000_000, **members):
-    return {"id": "e", "expires": time.strftime("%FT%TZ", time.gmtime(expires)), **members}
-
-
-def install(name, contents):
-    with open("staged", "w") as file:
-        file.write(json.dumps(contents))
-    os.replace("staged", name)
-
-
-def connect():
-    connection = socket.socket(socket.AF_INET, socket.SOCK_DGRAM)
-    connection.settimeout(MAX_FIRST_PAGE)
-    connection.connect(("127.0.0.1", port))
-    return connection
-
-
-def receive(connection):
-    reply = connection.recv(65536)
-    assert len(reply) <= 1232, reply
-    return json.loads(reply)
-
-
-def ask(request):
-    client.send(request.encode())
-    return receive(client)
+def rfc3339(seconds):
+    return time.strftime("%FT%TZ", time.gmtime(seconds))
 
 
 def counts(page):
@@ -71,9 +37,9 @@ def counts(page):
 
 def check_filtering_everything():
     """Checks are answered at once meanwhile, though more impacts keep coming."""
-    everything = [exception(prefix="0.0.0.0/0"), exception(prefix="::/0")]
+    everything = [exception("0.0.0.0/0"), exception("::/0")]
     install("next.json", {"filters": kept_filters + everything})
-    with connect() as asker, connect() as flooder:
+    with server.connect() as asker, server.connect() as flooder:
         began = time.monotonic()
         checks = 0
         asker.send(b"impact q")
@@ -81,9 +47,9 @@ def check_filtering_everything():
             assert time.monotonic() - began < MAX_FIRST_PAGE
             for _ in range(20):
                 flooder.send(b"impact q")
-            assert ask(f"check q {ipv4(0)} 1")["current"]["verdict"] == "valid"
+            assert client.ask(f"check q {ipv4(0)} 1")["current"]["verdict"] == "valid"
             checks += 1
-        page = receive(asker)
+        page = asker.receive()
 
     assert checks >= MIN_CHECKS, checks
     assert counts(page) == [SIZE, 0, SIZE, 0], page
@@ -94,9 +60,9 @@ def check_paging():
     """Authorizations and filters expire every second, and none of that changes the list."""
     # By the end of this, the flood has been answered or refused.
     time.sleep(2)
-    install("next.json", {"filters": kept_filters + [exception(prefix="0.0.0.0/0", asn=1)]})
+    install("next.json", {"filters": kept_filters + [exception("0.0.0.0/0", asn=1)]})
     began = time.monotonic()
-    page = ask("impact q")
+    page = client.ask("impact q")
     changes = []
     while True:
         assert counts(page) == [SIZE, 0, CHANGE_COUNT, 0], page
@@ -105,11 +71,11 @@ def check_paging():
         if "next" not in page:
             break
         time.sleep(0.005)  # as over a network, so that several seconds pass
-        page = ask(f"impact q {page['next']}")
+        page = client.ask(f"impact q {page['next']}")
 
     assert [change["prefix"] for change in changes] == [ipv4(n) for n in range(CHANGE_COUNT)]
     for change in changes[::100]:
-        reply = ask(f"preview q {change['prefix']} {change['asn']}")
+        reply = client.ask(f"preview q {change['prefix']} {change['asn']}")
         assert [reply[side]["verdict"] for side in ["current", "pending"]] == ["valid", "unknown"]
 
 
@@ -133,23 +99,15 @@ install("roas.json", {"roas": (
 
 
 # Each covers every IPv4 route. The first ones each remove an entry that no route needs.
-kept_filters = [exception(START + n, prefix="0.0.0.0/0", asn=SIZE + n) for n in range(2_000)]
+kept_filters = [
+    exception("0.0.0.0/0", asn=SIZE + n, expires=rfc3339(START + n)) for n in range(2_000)
+]
 install("local.json", {"filters": kept_filters})
 
-options = [
-    "--listen", "127.0.0.1:0", "--authorizations", "roas.json", "--exceptions", "local.json",
-    "--pending", "next.json", "--routes", "routes.json",
-]
-server = subprocess.Popen([os.environ["PROGRAM"], *options], stdout=subprocess.PIPE, text=True)
-try:
-    port = int(server.stdout.readline().rpartition(":")[2])
-    client = connect()
+with serving(*FILES) as server, server.connect(MAX_FIRST_PAGE) as client:
     for check in [check_filtering_everything, check_paging]:
         began = time.monotonic()
         check()
         print(f"{check.__name__}: {time.monotonic() - began:.2f} s")
 
-    server.terminate()
-    assert server.wait(30) == 0
-finally:
-    server.kill()
+    server.stop()

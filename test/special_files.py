@@ -1,20 +1,13 @@
 #!/usr/bin/env python3
 """Points the built server's --pending at what a simulated disk can't hold, such as a named pipe."""
-import json
 import os
 import socket
-import subprocess
 
-
-def install(name, contents):
-    with open("staged", "w") as file:
-        json.dump(contents, file)
-    os.replace("staged", name)
+from harness import install, roa, serving
 
 
 def preview():
-    client.send(b"preview q 192.0.2.0/24 1")
-    return json.loads(client.recv(65536))
+    return server.ask("preview q 192.0.2.0/24 1", timeout=30)
 
 
 def make_socket(name):
@@ -39,14 +32,8 @@ def expect_refusal_of(make):
     os.remove("next.json")
 
 
-install("roas.json", {"roas": [{"prefix": "2001:db8::/32", "asn": 1, "maxLength": 32}]})
-options = ["--listen", "127.0.0.1:0", "--authorizations", "roas.json", "--pending", "next.json"]
-server = subprocess.Popen([os.environ["PROGRAM"], *options], stdout=subprocess.PIPE, text=True)
-try:
-    client = socket.socket(socket.AF_INET, socket.SOCK_DGRAM)
-    client.settimeout(30)
-    client.connect(("127.0.0.1", int(server.stdout.readline().rpartition(":")[2])))
-
+install("roas.json", {"roas": [roa("2001:db8::/32", 1, 32)]})
+with serving("--pending") as server:
     for make in [os.mkfifo, make_socket, os.mkdir]:
         expect_refusal_of(make)
         make(make.__name__)
@@ -58,5 +45,3 @@ try:
     install("proposal.json", {})
     os.symlink("proposal.json", "next.json")
     assert preview()["pending"]["verdict"] == "unknown"
-finally:
-    server.kill()

@@ -20,7 +20,8 @@ def verdict(route):
 
 
 def answers():
-    return verdict("192.0.2.0/24 64500"), verdict("2001:db8::/48 64500"), server.ask("impact q")["toValid"]
+    verdicts = verdict("192.0.2.0/24 64500"), verdict("2001:db8::/48 64500")
+    return *verdicts, server.ask("impact q")["toValid"]
 
 
 install("next.json", {})
