@@ -37,11 +37,8 @@ pub fn Ledger.count_requests(self, source: Source) -> Int { @files[Int(source)].
 // Reads a file that's about to be parsed, and notes what it held for later audits.
 pub fn read_to_load(source: Source, path: Path) -> List<u8> {
   Audits.set_last_loaded(source, none)
-  health.begin_wait(source, :loader)
-  stat = io.stat(path) catch _ { none }
-  bytes = io.read(path)
-  health.end_wait(source, :loader)
-
+  (stat, bytes) =
+    health.on_disk(source, :loader, () => (io.stat(path) catch _ { none }, io.read(path)))
   Audits.set_last_loaded(source, digest_of(bytes).map(digest => Reading { stat, digest }))
   bytes
 }
@@ -59,29 +56,18 @@ pub fn watch(source: Source, path: Path) {
 
 fn has_missed_change(source: Source, path: Path) -> Bool {
   loaded = Audits.last_loaded(source)
-  stat = waiting(source, () => io.stat(path)) else return false
+  stat = health.on_disk(source, :auditor, () => io.stat(path)) else return false
 
   // A pipe can only be read once, and `on_reload` can see that a file was emptied.
   if stat.kind is not :file or stat.size == 0 { return false }
 
-  digest = digest_of(waiting(source, () => io.read(path))) else return false
+  digest = digest_of(health.on_disk(source, :auditor, () => io.read(path))) else return false
   if digest == loaded?.digest { return false }
 
   // A file that's still being written mustn't be loaded early, nor one that was seen loaded twice.
   tasks.sleep(settling_time) is :woke
-    and waiting(source, () => io.stat(path)) == stat
+    and health.on_disk(source, :auditor, () => io.stat(path)) == stat
     and Audits.last_loaded(source) == loaded
-}
-
-fn waiting<T: Owned>(source: Source, use_disk: fn() -> T fails io.Error) -> T {
-  health.begin_wait(source, :auditor)
-  outcome = use_disk() catch e {
-    health.end_wait(source, :auditor)
-    fail e
-  }
-
-  health.end_wait(source, :auditor)
-  outcome
 }
 
 // Returns none if it's canceled.

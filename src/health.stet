@@ -64,11 +64,35 @@ pub fn Board.notice_stall(edit self, source: Source, now: MonotonicTime) -> Bool
   file.is_stalled() and not was_stalled
 }
 
-pub fn begin_wait(source: Source, reader: Reader) {
+// The reader counts as waiting for the file's disk while `work` runs, so that a long run is a
+// stall.
+pub fn on_disk<T: Owned, E>(source: Source, reader: Reader, work: fn() -> T fails E) -> T fails E {
+  begin_wait(source, reader)
+  ending_with(() => end_wait(source, reader), work)
+}
+
+// Inside `on_disk`, runs work that may take long without being a stall. A new wait begins after it.
+pub fn off_disk<T: Owned, E>(source: Source, reader: Reader, work: fn() -> T fails E) -> T fails E {
+  end_wait(source, reader)
+  ending_with(() => begin_wait(source, reader), work)
+}
+
+fn begin_wait(source: Source, reader: Reader) {
   Health.set_disk(source, reader, :waiting(Clock.monotonic()))
 }
 
-pub fn end_wait(source: Source, reader: Reader) { Health.set_disk(source, reader, :idle) }
+fn end_wait(source: Source, reader: Reader) { Health.set_disk(source, reader, :idle) }
+
+// Calls `finish` after `work`, even if that fails.
+fn ending_with<T: Owned, E>(finish: fn(), work: fn() -> T fails E) -> T fails E {
+  outcome = work() catch e {
+    finish()
+    fail e
+  }
+
+  finish()
+  outcome
+}
 
 // Follows `settings.on_reload` by the ports that it calls, since it has no hooks of its own.
 pub data Observer { source: Source }
@@ -88,10 +112,8 @@ pub Observer is Log {
 // an audit asks for is passed off as one more SIGHUP.
 pub Observer is Reload {
   fn wait(self, seen: Int) -> Reload.wait {
-    end_wait(@source, :loader)
     extra = Audits.count_requests(@source)
-    outcome = Reload.wait(seen - extra)
-    begin_wait(@source, :loader)
+    outcome = off_disk(@source, :loader, () => Reload.wait(seen - extra))
     if outcome is :again(count) { :again(count + extra) } else { outcome }
   }
 }

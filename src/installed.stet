@@ -180,9 +180,8 @@ fn keep_loaded<T: Owned>(
   reload: concurrent fn(Path) -> T fails settings.Invalid | io.Error,
   install: concurrent fn(take T),
 ) {
-  cores.without_blocking(() => {
-    health.begin_wait(source, :loader)
-
+  // `on_reload` looks at the file whenever it isn't resting or having it loaded.
+  cores.without_blocking(() => health.on_disk(source, :loader, () => {
     // `on_reload` leaves alone a file that's empty when it begins, but this one loaded before that.
     if was_emptied(path) {
       Log.line("{source.option}: {path.display()}: it's empty, so the last good version stays")
@@ -197,15 +196,11 @@ fn keep_loaded<T: Owned>(
         check_interval,
         is_asked => {
           earlier = at_start.take()
-
-          // `on_reload` looks at the file again after each read, to see that it didn't change.
-          loaded = reload(path) catch e {
+          loaded = health.off_disk(source, :loader, () => reload(path)) catch e {
             Health.set_failed(source, true)
-            health.begin_wait(source, :loader)
             fail e
           }
 
-          health.begin_wait(source, :loader)
           is_untouched = earlier is not none and earlier == Audits.last_loaded(source)
           if is_untouched and not is_asked { none } else { some(loaded) }
         },
@@ -215,7 +210,7 @@ fn keep_loaded<T: Owned>(
         },
       )
     }
-  }) catch cores.Interrupted(_) {}
+  })) catch cores.Interrupted(_) {}
 }
 
 fn was_emptied(path: Path) -> Bool {
