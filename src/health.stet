@@ -1,7 +1,8 @@
-// Whether each installed file is loading, as `status` reports it.
-import net { Reload }
-import system { LogRecord }
-import ./audits { Audits }
+// Whether each installed file is ok, failed or stalled, for `status` and the log. The tasks that
+// read the files say how they're doing here, and nothing here makes them do anything.
+import tasks
+
+const check_interval = 1s
 
 // A longer wait for a file's disk is a stall.
 const max_wait = 5s
@@ -94,26 +95,13 @@ fn ending_with<T: Owned, E>(finish: fn(), work: fn() -> T fails E) -> T fails E 
   outcome
 }
 
-// Follows `settings.on_reload` by the ports that it calls, since it has no hooks of its own.
-pub data Observer { source: Source }
-
-// It fails some reloads without asking for the file to be read, as when the file is newly empty or
-// keeps changing, and only its log says so.
-pub Observer is Log {
-  forward line, is_enabled
-
-  fn record(self, record: LogRecord) {
-    if record.level is some(:error) { Health.set_failed(@source, true) }
-    Log.record(record)
-  }
-}
-
-// It rests by waiting for SIGHUP, and looks at the file whenever that wait ends. Each reload that
-// an audit asks for is passed off as one more SIGHUP.
-pub Observer is Reload {
-  fn wait(self, seen: Int) -> Reload.wait {
-    extra = Audits.count_requests(@source)
-    outcome = off_disk(@source, :loader, () => Reload.wait(seen - extra))
-    if outcome is :again(count) { :again(count + extra) } else { outcome }
+// Notices and logs each stall, until it's canceled. The task that's waiting for the disk can't.
+pub fn report_stalls(paths: [(Source, Path)]) {
+  while tasks.sleep(check_interval) is :woke {
+    for (source, path) in paths {
+      if Health.notice_stall(source, Clock.monotonic()) {
+        Log.line("{source.option}: {path.display()}: stalled, waiting for its disk")
+      }
+    }
   }
 }

@@ -11,7 +11,9 @@ import server/mailbox
 import ./audits { Audits }
 import ./health { Health }
 import ./installed { Installed }
+import ./loading { Files }
 import ./proposals { ReferralPlace, Referrals }
+import ./reloading
 import ./server
 
 data Options {
@@ -26,7 +28,7 @@ data Options {
 Options is cli.Cli { allow as "--allow" }
 
 // Nothing but a reload changes what real verdicts come from.
-claim never uses Installed except [Installed.snapshot, installed.Files.watch]
+claim never uses Installed except [Installed.snapshot, reloading.watch]
 
 // The server's claims about its replies cover all that's sent.
 claim never uses Udp except [net.listen_udp, server.serve]
@@ -40,18 +42,18 @@ fn until_stopped<R, E>(work: fn() -> R fails E) -> R fails E {
 fn main() -> u8 {
   options = cli.read<Options>("verdicts") catch e { return cli.report(e) }
   _serving = serving.begin()
-  files = installed.Files {
+  files = Files {
     authorizations: options.authorizations.path(),
     exceptions: options.exceptions?.path(),
     routes: options.routes?.path(),
   }
 
   with Health = health.Board(), Audits = audits.Ledger() {
-    tasks.cancel_when(() => run(options, files), () => files.report_stalls())
+    tasks.cancel_when(() => run(options, files), () => health.report_stalls(files.paths()))
   }
 }
 
-fn run(options: Options, files: installed.Files) -> u8 {
+fn run(options: Options, files: Files) -> u8 {
   snapshot = until_stopped(() => cores.without_blocking(() => files.load())) catch e {
     return if e is cores.Interrupted(_) { 0 } else { io.report(2, "verdicts: {e}") }
   }
@@ -76,10 +78,10 @@ fn run(options: Options, files: installed.Files) -> u8 {
 }
 
 // Core 0 is the caller's, and is left for checks. Nor does a large pending file hold up a reload.
-fn work_on_files(files: installed.Files, pending_file: Path?) {
+fn work_on_files(files: Files, pending_file: Path?) {
   cores.each(3, core => match core {
     1 => proposals.serve(pending_file)
-    2 => files.watch()
+    2 => reloading.watch(files)
     else => {}
   })
 }
