@@ -1,6 +1,7 @@
 // The authorizations and exceptions that real verdicts come from, and the routing table.
 import ./exceptions { Exceptions }
 import ./exports { Export }
+import ./fingerprints { Fingerprint }
 import ./impacts { Impact }
 import ./routes { Route }
 import ./tables { Table }
@@ -8,7 +9,7 @@ import ./verdicts { Judgment }
 
 pub locked port Installed = Snapshot { snapshot, set_published, set_local, set_table }
 
-pub data Loaded<T: Owned> { contents: Frozen<T>, at: Moment }
+pub data Loaded<T: Owned> { contents: Frozen<T>, at: Moment, fingerprint: Fingerprint? = none }
 
 // Each request takes one of these, which copies no records, and a reload doesn't disturb it.
 pub data Snapshot {

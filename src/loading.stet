@@ -2,9 +2,9 @@
 import cores
 import io
 import settings
-import ./audits
 import ./exceptions { Exceptions }
 import ./exports { Export }
+import ./fingerprints { Fingerprint }
 import ./formats { BadFile }
 import ./health { Source }
 import ./installed { Loaded, Snapshot }
@@ -53,44 +53,66 @@ pub fn Files.load(self) -> Snapshot {
   }
 
   Snapshot {
-    published: load_published(@authorizations),
+    published: read_file(:authorizations, @authorizations).to_published(),
     local: match @exceptions {
-      some(path) => load_local(path)
+      some(path) => read_file(:exceptions, path).to_local()
       none => Loaded { contents: Frozen.of(Exceptions()), at: Clock.now() }
     },
-    table: @routes.map(path => load_table(path)),
+    table: @routes.map(path => read_file(:routes, path).to_table()),
   }
 }
 
-pub fn load_published(path: Path) -> Loaded<Export> {
-  claim if succeeds { holds_authorizations(path, result.contents.value) }
-
-  load(:authorizations, path, bytes => Export.of(formats.parse_authorizations(bytes)))
+// A file's contents, which haven't been parsed yet.
+pub type Reading {
+  source: Source,
+  path: Path,
+  bytes: List<u8>,
+  pub readonly fingerprint: Fingerprint?,  // none if the read was canceled
 }
 
-pub fn load_local(path: Path) -> Loaded<Exceptions> {
-  claim if succeeds { formats.was_read_from(path, result.contents.value) }
+pub fn read_file(source: Source, path: Path) -> Reading {
+  claim if succeeds { result.is_from(path) }
 
-  load(:exceptions, path, formats.parse_exceptions)
+  (stat, bytes) =
+    health.on_disk(source, :loader, () => (io.stat(path) catch _ { none }, io.read(path)))
+  fingerprint = fingerprints.digest_of(bytes).map(digest => Fingerprint { stat, digest })
+  Reading { source, path, bytes, fingerprint }
 }
 
-pub fn load_table(path: Path) -> Loaded<Table> {
-  claim if succeeds { holds_routes(path, result.contents.value) }
+pub spec fn Reading.is_from(self, path: Path) -> Bool {
+  any io.read(from, _) returned contents { from == path and contents == @bytes }
+}
 
-  load(:routes, path, bytes => Table.of(formats.parse_routes(bytes)))
+pub fn Reading.to_published(self) -> Loaded<Export> {
+  claim if succeeds {
+    formats.lists_authorizations(@bytes, result.contents.index.records)
+  }
+
+  @parse_by(bytes => Export.of(formats.parse_authorizations(bytes)))
+}
+
+pub fn Reading.to_local(self) -> Loaded<Exceptions> {
+  claim if succeeds { formats.loads_as(@bytes, result.contents.value) }
+
+  @parse_by(formats.parse_exceptions)
+}
+
+pub fn Reading.to_table(self) -> Loaded<Table> {
+  claim if succeeds {
+    any announced: List<Route> {
+      formats.lists_routes(@bytes, announced) and tables.has_just(result.contents.value, announced)
+    }
+  }
+
+  @parse_by(bytes => Table.of(formats.parse_routes(bytes)))
 }
 
 // Parses on another thread, so that the other files and SIGTERM aren't kept waiting.
-fn load<T: Copy + Owned>(
-  source: Source,
-  path: Path,
-  parse: pure fn([u8]) -> T fails BadFile,
-) -> Loaded<T> {
-  bytes = audits.read_to_load(source, path)
-  parsed = cores.compute(() => Frozen.of(parse(bytes))) catch e {
-    fail settings.invalid(source.option, "{path.display()}: {e.reason}")
+fn Reading.parse_by<T: Copy + Owned>(self, parse: pure fn([u8]) -> T fails BadFile) -> Loaded<T> {
+  parsed = cores.compute(() => Frozen.of(parse(@bytes))) catch e {
+    fail settings.invalid(@source.option, "{@path.display()}: {e.reason}")
   }
 
-  contents = parsed else fail settings.invalid(source.option, "loading was interrupted")
-  Loaded { contents, at: Clock.now() }
+  contents = parsed else fail settings.invalid(@source.option, "loading was interrupted")
+  Loaded { contents, at: Clock.now(), fingerprint: @fingerprint }
 }

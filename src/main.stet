@@ -8,7 +8,6 @@ import semaphore
 import serving
 import tasks
 import server/mailbox
-import ./audits { Audits }
 import ./health { Health }
 import ./installed { Installed }
 import ./loading { Files }
@@ -48,7 +47,7 @@ fn main() -> u8 {
     routes: options.routes?.path(),
   }
 
-  with Health = health.Board(), Audits = audits.Ledger() {
+  with Health = health.Board() {
     tasks.cancel_when(() => run(options, files), () => health.report_stalls(files.paths()))
   }
 }
