@@ -11,7 +11,8 @@ import server/mailbox
 import ./health { Health }
 import ./installed { Installed }
 import ./loading { Files }
-import ./proposals { ReferralPlace, Referrals }
+import ./previews_and_impacts
+import ./referrals { ReferralPlace, Referrals }
 import ./reloading
 import ./server
 
@@ -31,7 +32,7 @@ claim never uses Installed except [Installed.snapshot, reloading.watch]
 
 // The server's claims about its replies cover all that's sent.
 claim never uses Udp except [net.listen_udp, server.serve]
-claim never uses Referrals except [proposals.refer, proposals.serve]
+claim never uses Referrals except [referrals.refer, previews_and_impacts.serve]
 
 fn until_stopped<R, E>(work: fn() -> R fails E) -> R fails E {
   tasks.cancel_when(work, () => { _ = Signal.wait_for_term() })
@@ -67,7 +68,7 @@ fn run(options: Options, files: Files) -> u8 {
   config = server.Config { allowed: options.allow }
   with Installed = take snapshot,
       Referrals = mailbox.new(),
-      ReferralPlace = semaphore.Semaphore(proposals.max_referred) {
+      ReferralPlace = semaphore.Semaphore(referrals.max_referred) {
     (_, was_stopped) = tasks.race(
       () => until_stopped(() => work_on_files(files, options.pending?.path())),
       () => server.serve(socket, config),
@@ -79,7 +80,7 @@ fn run(options: Options, files: Files) -> u8 {
 // Core 0 is the caller's, and is left for checks. Nor does a large pending file hold up a reload.
 fn work_on_files(files: Files, pending_file: Path?) {
   cores.each(3, core => match core {
-    1 => proposals.serve(pending_file)
+    1 => previews_and_impacts.serve(pending_file)
     2 => reloading.watch(files)
     else => {}
   })

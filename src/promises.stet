@@ -6,12 +6,12 @@ import server/mailbox
 import ./exceptions { Exceptions }
 import ./formats
 import ./installed { Installed, Snapshot }
-import ./pending
-import ./proposals
+import ./kept_impacts { KeptImpact }
+import ./pending_files
+import ./referrals
 import ./replies
 import ./requests { Request }
 import ./routes { Route }
-import ./surveys { Survey }
 import ./verdicts { Judgment }
 
 // Whether the sender is in 127.0.0.0/8, at ::1, or in a network that's allowed.
@@ -43,19 +43,19 @@ pub spec fn may_be_refused(request: Request) -> Bool {
   is_malformed = every route: Route { not requests.names_route(request.arguments, route) }
   match request.verb {
     :check => is_malformed
-    :preview => is_malformed or pending.load failed _ or proposals.refer failed _
+    :preview => is_malformed or pending_files.load failed _ or referrals.refer failed _
     :impact => request.arguments.size > 1
-      or surveys.obtain failed _
-      or proposals.refer failed _
+      or kept_impacts.obtain failed _
+      or referrals.refer failed _
       or has_bad_token(request)
     :status => not request.arguments.is_empty()
   }
 }
 
 spec fn has_bad_token(request: Request) -> Bool {
-  request.arguments.size == 1 and any surveys.obtain(_) returned survey {
+  request.arguments.size == 1 and any kept_impacts.obtain(_) returned kept {
     every start: Size {
-      start >= survey.paged.impact.changes.size or survey.paged.token(start) != request.arguments[0]
+      start >= kept.paged.impact.changes.size or kept.paged.token(start) != request.arguments[0]
     }
   }
 }
@@ -75,12 +75,11 @@ pub spec fn is_answer_to(reply: [u8], request: Request, pending_file: Path?) -> 
 
 // The page starts at the first change, or where the request's token is for.
 spec fn has_changes(reply: [u8], request: Request, pending_file: Path?) -> Bool {
-  any survey: Survey {
-    survey.is_current(pending_file) and match request.arguments[..] {
-      [] => replies.is_page(reply, request.id, survey.paged, 0)
+  any kept: KeptImpact {
+    kept.is_current(pending_file) and match request.arguments[..] {
+      [] => replies.is_page(reply, request.id, kept.paged, 0)
       [token] => any start: Size {
-        survey.paged.token(start) == token
-          and replies.is_page(reply, request.id, survey.paged, start)
+        kept.paged.token(start) == token and replies.is_page(reply, request.id, kept.paged, start)
       }
       else => false
     }

@@ -5,14 +5,14 @@ import tasks
 import ./health { Health }
 import ./installed { Installed }
 import ./promises { is_answer_to, is_referred_reply, is_reply_to, is_welcome, may_be_refused }
-import ./proposals
+import ./referrals
 import ./replies
 import ./requests { Refusal, Request }
 
 const max_request_size = 1232
 
 // However many previews and impacts wait, thousands of workers are left for other requests.
-const max_workers = proposals.max_referred + 4096
+const max_workers = referrals.max_referred + 4096
 
 pub data Config { allowed: List<addr.Net> }
 
@@ -107,7 +107,7 @@ fn answer(request: Request) -> Text fails Refusal {
       route = request.route()
       replies.verdict(request.id, route, Installed.snapshot().judge(route, Clock.now()))
     }
-    :preview | :impact => proposals.refer(request)
+    :preview | :impact => referrals.refer(request)
     :status => {
       if not request.arguments.is_empty() { fail :bad_arguments }
 

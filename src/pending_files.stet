@@ -1,7 +1,7 @@
-// The pending file, which is a proposed replacement for the exceptions file.
+// Reads the pending file, which is a proposed replacement for the exceptions file.
 //
-// It's read for every preview, and a bad one is refused. Falling back on the last good version, as
-// for the installed files, would show an engineer the effect of a file that they no longer have.
+// It's read for every preview and impact, and a bad one is refused. Falling back on the last good
+// version, as for the installed files, would show the effect of a file that's no longer there.
 import cores
 import io
 import semaphore

@@ -1,4 +1,5 @@
-// Works out the impact of the pending file on the routing table, as the files and the time are now.
+// Works out the impact of the pending file on the routing table, as the files and the time are now,
+// and keeps it for as long as it's right.
 import cores
 import semaphore
 import tasks
@@ -7,7 +8,7 @@ import ./formats
 import ./impacts
 import ./installed { Installed, Snapshot }
 import ./pages { Paged }
-import ./pending
+import ./pending_files
 import ./requests { Refusal }
 import ./verdicts
 
@@ -17,14 +18,14 @@ pub const max_in_line = 4096
 const max_wait = 1s
 
 // Impacts take turns, so a flood of them takes one core, and one place among the previews.
-pub shared port SurveyTurn = semaphore.Semaphore
+pub shared port ImpactTurn = semaphore.Semaphore
 
 // An endless line would leave no room for previews.
-pub shared port SurveyLine = semaphore.Semaphore
+pub shared port ImpactLine = semaphore.Semaphore
 
 // An impact, and which files it's of. Holding the snapshot itself would keep an old export in
 // memory.
-pub type Survey {
+pub type KeptImpact {
   pub readonly paged: Paged,
   version: Int,
   basis: ProofOnly<Snapshot>,
@@ -38,7 +39,7 @@ pub type Survey {
     )
 
 // Whether it has the changes at this moment, for a snapshot that has this version.
-spec fn Survey.is_right(self, version: Int, proposed: Exceptions, now: Moment) -> Bool {
+spec fn KeptImpact.is_right(self, version: Int, proposed: Exceptions, now: Moment) -> Bool {
   opaque
   Snapshot { published, local, .. } = @basis
   @basis.version == version
@@ -52,7 +53,7 @@ spec fn Survey.is_right(self, version: Int, proposed: Exceptions, now: Moment) -
 
 // It's right for one version of what's installed, one read of the pending file and one reading of
 // the clock, which were all taken for this request.
-pub spec fn Survey.is_current(self, pending_file: Path?) -> Bool {
+pub spec fn KeptImpact.is_current(self, pending_file: Path?) -> Bool {
   pending_file is some(path)
     and any Installed.snapshot() returned snapshot {
       any Clock.now() returned now {
@@ -63,14 +64,14 @@ pub spec fn Survey.is_current(self, pending_file: Path?) -> Bool {
     }
 }
 
-fn Survey.of(snapshot: Snapshot, proposed: Frozen<Exceptions>, now: Moment) -> Survey {
+fn KeptImpact.of(snapshot: Snapshot, proposed: Frozen<Exceptions>, now: Moment) -> KeptImpact {
   claim result.is_right(snapshot.version, proposed.value, now)
 
   paged = Paged.of(snapshot.impact(proposed.value, now))
-  Survey { paged, version: snapshot.version, basis: proof_only(snapshot), proposed }
+  KeptImpact { paged, version: snapshot.version, basis: proof_only(snapshot), proposed }
 }
 
-fn Survey.holds_for(self, snapshot: Snapshot, proposed: Exceptions, now: Moment) -> Bool {
+fn KeptImpact.holds_for(self, snapshot: Snapshot, proposed: Exceptions, now: Moment) -> Bool {
   claim if result { @is_right(snapshot.version, proposed, now) } by {
     verdicts.same_exceptions_agree(@basis.published.contents.index, @proposed.value, proposed, now)
   }
@@ -79,51 +80,51 @@ fn Survey.holds_for(self, snapshot: Snapshot, proposed: Exceptions, now: Moment)
 }
 
 // Saves going through the whole table again for each page.
-pub shared port LastSurvey = SurveyCache { get, put }
+pub shared port LastImpact = ImpactCache { get, put }
 
-pub data SurveyCache { latest: Frozen<Survey>? = none }
+pub data ImpactCache { latest: Frozen<KeptImpact>? = none }
 
-pub fn SurveyCache.get(self) -> Frozen<Survey>? { @latest }
+pub fn ImpactCache.get(self) -> Frozen<KeptImpact>? { @latest }
 
-pub fn SurveyCache.put(edit self, take survey: Frozen<Survey>) { @latest = survey }
+pub fn ImpactCache.put(edit self, take kept: Frozen<KeptImpact>) { @latest = kept }
 
-pub fn obtain(pending_file: Path?) -> Frozen<Survey> fails Refusal {
+pub fn obtain(pending_file: Path?) -> Frozen<KeptImpact> fails Refusal {
   claim if succeeds { result.is_current(pending_file) }
 
   if Installed.snapshot().table is none { fail :no_routes_file }
 
-  semaphore.with_permit(SurveyLine, 0s, () => {
-    semaphore.with_permit(SurveyTurn, max_wait, () => recall_or_make(pending_file))
+  semaphore.with_permit(ImpactLine, 0s, () => {
+    semaphore.with_permit(ImpactTurn, max_wait, () => recall_or_make(pending_file))
   }) catch tasks.CancelReason(_) {
     fail :busy_with_impacts
   }
 }
 
-fn recall_or_make(pending_file: Path?) -> Frozen<Survey> fails Refusal {
+fn recall_or_make(pending_file: Path?) -> Frozen<KeptImpact> fails Refusal {
   claim if succeeds { result.is_current(pending_file) }
 
   // It may wait for the file, and must see whatever expires or is reloaded meanwhile.
-  claim before pending.load(_) { Clock.now never called and Installed.snapshot never called }
+  claim before pending_files.load(_) { Clock.now never called and Installed.snapshot never called }
 
-  proposed = pending.load(pending_file)
+  proposed = pending_files.load(pending_file)
   snapshot = Installed.snapshot()
   now = Clock.now()
-  survey = renew(LastSurvey.get(), snapshot, proposed, now)
-  LastSurvey.put(survey)
-  survey
+  kept = renew(LastImpact.get(), snapshot, proposed, now)
+  LastImpact.put(kept)
+  kept
 }
 
-// A new survey takes a second or so, and even comparing large files would keep previews waiting.
+// A new impact takes a second or so, and even comparing large files would keep previews waiting.
 fn renew(
-  latest: Frozen<Survey>?,
+  latest: Frozen<KeptImpact>?,
   snapshot: Snapshot,
   proposed: Frozen<Exceptions>,
   now: Moment,
-) -> Frozen<Survey> fails Refusal {
+) -> Frozen<KeptImpact> fails Refusal {
   claim if succeeds { result.is_right(snapshot.version, proposed.value, now) }
 
   cores.compute(() => {
     if latest is some(kept) and kept.holds_for(snapshot, proposed.value, now) { return kept }
-    Frozen.of(Survey.of(snapshot, proposed, now))
+    Frozen.of(KeptImpact.of(snapshot, proposed, now))
   }) else fail :busy_with_impacts
 }

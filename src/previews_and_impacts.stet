@@ -1,34 +1,13 @@
-// Answers previews and impacts, on a core that answers no checks.
-//
-// `cores.compute` wouldn't be enough. Its caller's core still frees what the work leaves behind,
-// and the last version of the file, which for a million filters takes a tenth of a second.
+// Answers previews and impacts, on a core that answers no checks. referrals.stet brings them here.
 import semaphore
 import server/mailbox
 import ./installed { Installed }
-import ./pending { LastParse, ParseCache, PlaceInLine, ReadingTurn }
+import ./kept_impacts { LastImpact, ImpactCache, ImpactLine, ImpactTurn }
+import ./pending_files { LastParse, ParseCache, PlaceInLine, ReadingTurn }
 import ./promises { is_answer_to, is_reply_to, may_be_refused }
+import ./referrals { Referrals }
 import ./replies
 import ./requests { Refusal, Request }
-import ./surveys { LastSurvey, SurveyCache, SurveyLine, SurveyTurn }
-
-// There's room for both lines to be full, and for thousands more on their way to being refused.
-pub const max_referred = pending.max_in_line + surveys.max_in_line + 4096
-
-pub locked port Referrals = mailbox.Mailbox<Request, Text>
-
-// Each one holds a worker until it's answered, and the other core may fall behind.
-pub shared port ReferralPlace = semaphore.Semaphore
-
-// Returns the reply that `serve` gives on its own core.
-pub fn refer(request: Request) -> Text fails Refusal {
-  proved require request.verb is :preview | :impact
-
-  semaphore.with_permit(ReferralPlace, 0s, () => {
-    mailbox.call(Referrals, request, is_read_only: true)
-  }) catch _ {
-    fail if request.verb is :impact { :busy_with_impacts } else { :busy }
-  }
-}
 
 // Runs until it's canceled.
 pub fn serve(pending_file: Path?) {
@@ -37,10 +16,10 @@ pub fn serve(pending_file: Path?) {
 
   with LastParse = ParseCache {},
       ReadingTurn = semaphore.Semaphore(1),
-      PlaceInLine = semaphore.Semaphore(pending.max_in_line),
-      LastSurvey = SurveyCache {},
-      SurveyTurn = semaphore.Semaphore(1),
-      SurveyLine = semaphore.Semaphore(surveys.max_in_line) {
+      PlaceInLine = semaphore.Semaphore(pending_files.max_in_line),
+      LastImpact = ImpactCache {},
+      ImpactTurn = semaphore.Semaphore(1),
+      ImpactLine = semaphore.Semaphore(kept_impacts.max_in_line) {
     mailbox.serve_each(Referrals, request => {
       claim is_reply_to(result, request, pending_file)
 
@@ -53,14 +32,14 @@ fn answer(request: Request, pending_file: Path?) -> Text fails Refusal {
   claim if succeeds { is_answer_to(result, request, pending_file) } else { may_be_refused(request) }
 
   // A preview may wait for the file, and must see whatever expires or is reloaded meanwhile.
-  claim before pending.load(_) {
+  claim before pending_files.load(_) {
     if request.verb is :preview { Clock.now never called and Installed.snapshot never called }
   }
 
   match request.verb {
     :preview => {
       route = request.route()
-      proposed = pending.load(pending_file)
+      proposed = pending_files.load(pending_file)
 
       // With one snapshot and one moment, the verdicts differ only by what the file changes.
       snapshot = Installed.snapshot()
@@ -74,13 +53,13 @@ fn answer(request: Request, pending_file: Path?) -> Text fails Refusal {
     }
     :impact => {
       if request.arguments.size > 1 { fail :several_tokens }
-      survey = surveys.obtain(pending_file)
+      kept = kept_impacts.obtain(pending_file)
       start = match request.arguments.first() {
-        some(token) => survey.paged.position(token) else fail :bad_token
+        some(token) => kept.paged.position(token) else fail :bad_token
         none => 0
       }
 
-      replies.page(request.id, survey.paged, start)
+      replies.page(request.id, kept.paged, start)
     }
     :check | :status => panic("only previews and impacts are referred")
   }
