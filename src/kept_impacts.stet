@@ -1,27 +1,19 @@
 // Works out the impact of the pending file on the routing table, as the files and the time are now,
 // and keeps it for as long as it's right.
 import cores
-import semaphore
-import tasks
+import ./caches { Latest }
 import ./exceptions { Exceptions }
 import ./formats
 import ./impacts
 import ./installed { Installed, Snapshot }
+import ./lines { Line }
 import ./pages { Paged }
 import ./pending_files
 import ./requests { Refusal }
 import ./verdicts
 
-// The most impacts that may be having their turn or waiting for it.
-pub const max_in_line = 4096
-
-const max_wait = 1s
-
 // Impacts take turns, so a flood of them takes one core, and one place among the previews.
-pub shared port ImpactTurn = semaphore.Semaphore
-
-// An endless line would leave no room for previews.
-pub shared port ImpactLine = semaphore.Semaphore
+pub shared port ImpactLine = Line
 
 // An impact, and which files it's of. Holding the snapshot itself would keep an old export in
 // memory.
@@ -80,24 +72,14 @@ fn KeptImpact.holds_for(self, snapshot: Snapshot, proposed: Exceptions, now: Mom
 }
 
 // Saves going through the whole table again for each page.
-pub shared port LastImpact = ImpactCache { get, put }
-
-pub data ImpactCache { latest: Frozen<KeptImpact>? = none }
-
-pub fn ImpactCache.get(self) -> Frozen<KeptImpact>? { @latest }
-
-pub fn ImpactCache.put(edit self, take kept: Frozen<KeptImpact>) { @latest = kept }
+pub shared port LastImpact = Latest<KeptImpact>
 
 pub fn obtain(pending_file: Path?) -> Frozen<KeptImpact> fails Refusal {
   claim if succeeds { result.is_current(pending_file) }
 
   if Installed.snapshot().table is none { fail :no_routes_file }
 
-  semaphore.with_permit(ImpactLine, 0s, () => {
-    semaphore.with_permit(ImpactTurn, max_wait, () => recall_or_make(pending_file))
-  }) catch tasks.CancelReason(_) {
-    fail :busy_with_impacts
-  }
+  lines.take_turn(ImpactLine, :busy_with_impacts, () => recall_or_make(pending_file))
 }
 
 fn recall_or_make(pending_file: Path?) -> Frozen<KeptImpact> fails Refusal {

@@ -4,23 +4,18 @@
 // version, as for the installed files, would show the effect of a file that's no longer there.
 import cores
 import io
-import semaphore
 import tasks
+import ./caches { Latest }
 import ./exceptions { Exceptions }
 import ./formats
+import ./lines { Line }
 import ./requests { Refusal }
 
-// The most previews that may be reading the file or waiting to.
-pub const max_in_line = 4096
-
-const max_wait = 1s
 const max_read_time = 5s
 
 // Previews take turns to read the file, or each one in a burst would hold its own copy in memory.
-pub shared port ReadingTurn = semaphore.Semaphore
-
-// An endless line would leave no room for impacts.
-pub shared port PlaceInLine = semaphore.Semaphore
+// An impact waits here too, when its turn among the impacts comes.
+pub shared port PreviewLine = Line
 
 type Outcome = good(Frozen<Exceptions>) | bad(reason: Text)
 
@@ -39,13 +34,7 @@ fn Parse.of(take source: List<u8>) -> Parse {
 }
 
 // Saves parsing the same bytes again, as when a tool previews a whole routing table.
-pub shared port LastParse = ParseCache { get, put }
-
-pub data ParseCache { latest: Frozen<Parse>? = none }
-
-pub fn ParseCache.get(self) -> Frozen<Parse>? { @latest }
-
-pub fn ParseCache.put(edit self, take parse: Frozen<Parse>) { @latest = parse }
+pub shared port LastParse = Latest<Parse>
 
 // The exceptions come from a read that this call made, and never from an earlier version.
 pub fn load(file: Path?) -> Frozen<Exceptions> fails Refusal {
@@ -61,11 +50,7 @@ pub fn load(file: Path?) -> Frozen<Exceptions> fails Refusal {
   }
 
   path = file else fail :no_pending_file
-  semaphore.with_permit(PlaceInLine, 0s, () => {
-    semaphore.with_permit(ReadingTurn, max_wait, () => read_and_parse(path))
-  }) catch tasks.CancelReason(_) {
-    fail :busy
-  }
+  lines.take_turn(PreviewLine, :busy, () => read_and_parse(path))
 }
 
 fn read_and_parse(path: Path) -> Frozen<Exceptions> fails Refusal {

@@ -1,6 +1,4 @@
 test "a preview doesn't read the file out of turn, or wait forever"
-    with LastParse = ParseCache {},
-      ReadingTurn = semaphore.Semaphore(1),
-      PlaceInLine = semaphore.Semaphore(1) {
-  semaphore.with_permit(ReadingTurn, () => { expect load("next.json") fails :busy })
+    with LastParse = caches.empty(), PreviewLine = Line() {
+  lines.take_turn(PreviewLine, :busy, () => { expect load("next.json") fails :busy })
 }

@@ -1,9 +1,10 @@
 // Answers previews and impacts, on a core that answers no checks. referrals.stet brings them here.
-import semaphore
 import server/mailbox
+import ./caches
 import ./installed { Installed }
-import ./kept_impacts { LastImpact, ImpactCache, ImpactLine, ImpactTurn }
-import ./pending_files { LastParse, ParseCache, PlaceInLine, ReadingTurn }
+import ./kept_impacts { ImpactLine, LastImpact }
+import ./lines { Line }
+import ./pending_files { LastParse, PreviewLine }
 import ./promises { is_answer_to, is_reply_to, may_be_refused }
 import ./referrals { Referrals }
 import ./replies
@@ -14,12 +15,10 @@ pub fn serve(pending_file: Path?) {
   // Not even a preview or an impact changes what real verdicts come from.
   claim never uses Installed except [Installed.snapshot]
 
-  with LastParse = ParseCache {},
-      ReadingTurn = semaphore.Semaphore(1),
-      PlaceInLine = semaphore.Semaphore(pending_files.max_in_line),
-      LastImpact = ImpactCache {},
-      ImpactTurn = semaphore.Semaphore(1),
-      ImpactLine = semaphore.Semaphore(kept_impacts.max_in_line) {
+  with PreviewLine = Line(),
+      LastParse = caches.empty(),
+      ImpactLine = Line(),
+      LastImpact = caches.empty() {
     mailbox.serve_each(Referrals, request => {
       claim is_reply_to(result, request, pending_file)
 

@@ -4,12 +4,11 @@
 // and the last version of the file, which for a million filters takes a tenth of a second.
 import semaphore
 import server/mailbox
-import ./kept_impacts
-import ./pending_files
+import ./lines
 import ./requests { Refusal, Request }
 
 // There's room for both lines to be full, and for thousands more on their way to being refused.
-pub const max_referred = pending_files.max_in_line + kept_impacts.max_in_line + 4096
+pub const max_referred = 2 * lines.max_length + 4096
 
 pub locked port Referrals = mailbox.Mailbox<Request, Text>
 
