@@ -45,12 +45,14 @@ pub fn load(file: Path?) -> Frozen<Exceptions> fails Refusal {
   // A good file that's read in time isn't called bad, as it might be if an earlier version was.
   claim every io.read(_, _) returned contents {
     every loaded: Exceptions {
-      if formats.lists_exceptions(contents, loaded) { succeeds or fails :slow_pending_file }
+      if formats.lists_exceptions(contents, loaded) {
+        succeeds or fails :slow_pending_file or fails :canceled_parse
+      }
     }
   }
 
   path = file else fail :no_pending_file
-  lines.take_turn(PreviewLine, :busy, () => read_and_parse(path))
+  lines.take_turn(PreviewLine, :busy_with_previews, () => read_and_parse(path))
 }
 
 fn read_and_parse(path: Path) -> Frozen<Exceptions> fails Refusal {
@@ -83,12 +85,12 @@ fn read_bytes(path: Path) -> List<u8> fails Refusal {
 }
 
 fn parse_or_recall(bytes: [u8]) -> Frozen<Parse> fails Refusal {
-  claim if succeeds { result.source == bytes } else { fails :slow_pending_file }
+  claim if succeeds { result.source == bytes } else { fails :canceled_parse }
 
   if LastParse.get() is some(latest) and latest.source == bytes { return latest }
 
   // Meanwhile, those who are waiting have to be refused on time, and not all at once afterward.
-  parse = cores.compute(() => Frozen.of(Parse.of(bytes))) else fail :slow_pending_file
+  parse = cores.compute(() => Frozen.of(Parse.of(bytes))) else fail :canceled_parse
   LastParse.put(parse)
   parse
 }

@@ -22,6 +22,6 @@ pub fn refer(request: Request) -> Text fails Refusal {
   semaphore.with_permit(ReferralPlace, 0s, () => {
     mailbox.call(Referrals, request, is_read_only: true)
   }) catch _ {
-    fail if request.verb is :impact { :busy_with_impacts } else { :busy }
+    fail if request.verb is :impact { :busy_with_impacts } else { :busy_with_previews }
   }
 }

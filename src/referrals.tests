@@ -2,7 +2,8 @@ import tasks
 
 test "once every place is taken, a request is refused without waiting for the other core"
     with Referrals = mailbox.new(), ReferralPlace = semaphore.Semaphore(1) {
-  (verb, refusal): (requests.Verb, Refusal) = each((:preview, :busy), (:impact, :busy_with_impacts))
+  (verb, refusal): (requests.Verb, Refusal) =
+    each((:preview, :busy_with_previews), (:impact, :busy_with_impacts))
   request = Request { verb, id: "q", arguments: [] }
   began = Clock.monotonic()
   tasks.cancel_when(

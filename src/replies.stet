@@ -299,8 +299,8 @@ pub fn refusal(id: Id, reason: Refusal) -> Text {
     :bad_asn => ("bad_asn", "expected an AS number from 0 to 4294967295")
     :no_pending_file => ("no_pending_file", "there is no pending file")
     :bad_pending_file(why) => ("bad_pending_file", why.first_bytes(max_message_size))
-    :slow_pending_file => ("bad_pending_file", "it took too long to read")
-    :busy => ("busy", "too many previews are waiting, so try again")
+    :slow_pending_file | :canceled_parse => ("bad_pending_file", "it took too long to read")
+    :busy_with_previews => ("busy", "too many previews are waiting, so try again")
     :several_tokens => ("bad_arguments", "impact takes ID, or ID TOKEN")
     :no_routes_file => ("no_routes_file", "the server was started without --routes")
     :busy_with_impacts => ("busy", "other impacts are being answered, so try again")

@@ -356,7 +356,8 @@ test "each refusal has the error that README.md gives it" {
     :no_pending_file,
     :bad_pending_file("why"),
     :slow_pending_file,
-    :busy,
+    :canceled_parse,
+    :busy_with_previews,
     :several_tokens,
     :no_routes_file,
     :busy_with_impacts,
@@ -364,7 +365,8 @@ test "each refusal has the error that README.md gives it" {
   ]
   expect reasons.map(reason => json.parse(refusal("q", reason)).at("error").text()) == [
     "bad_arguments", "bad_prefix", "bad_asn", "no_pending_file", "bad_pending_file",
-    "bad_pending_file", "busy", "bad_arguments", "no_routes_file", "busy", "bad_token",
+    "bad_pending_file", "bad_pending_file", "busy", "bad_arguments", "no_routes_file", "busy",
+    "bad_token",
   ]
 }
 

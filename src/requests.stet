@@ -6,6 +6,7 @@ pub type Verb = check | preview | impact | status
 
 pub data Request { verb: Verb, id: Id, arguments: List<List<u8>> }
 
+// Why a request can't be served. `replies.refusal` gives each its error and its message.
 pub type Refusal =
   | bad_arguments
   | bad_prefix
@@ -13,7 +14,8 @@ pub type Refusal =
   | no_pending_file
   | bad_pending_file(reason: Text)
   | slow_pending_file
-  | busy
+  | canceled_parse
+  | busy_with_previews
   | several_tokens
   | no_routes_file
   | busy_with_impacts
