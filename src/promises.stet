@@ -27,6 +27,17 @@ pub spec fn is_reply_to(reply: [u8], request: Request, pending_file: Path?) -> B
     or (may_be_refused(request) and replies.refuses(reply, request.id) and reply.size <= 1232)
 }
 
+// The core that takes requests is given no pending file, and without one no text is an answer to a
+// preview or an impact. So these two say that it answers only checks and statuses by itself, though
+// it may refuse a request that it couldn't refer.
+pub spec fn is_direct_answer(reply: [u8], request: Request) -> Bool {
+  is_answer_to(reply, request, pending_file: none)
+}
+
+pub spec fn is_direct_reply(reply: [u8], request: Request) -> Bool {
+  is_reply_to(reply, request, pending_file: none)
+}
+
 // Whether the other core gave this reply to this very request. Each of its replies meets
 // `is_reply_to`.
 pub spec fn is_referred_reply(reply: [u8], request: Request) -> Bool {

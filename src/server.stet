@@ -4,7 +4,9 @@ import net
 import tasks
 import ./health { Health }
 import ./installed { Installed }
-import ./promises { is_answer_to, is_referred_reply, is_reply_to, is_welcome, may_be_refused }
+import ./promises {
+  is_direct_answer, is_direct_reply, is_referred_reply, is_welcome, may_be_refused,
+}
 import ./referrals
 import ./replies
 import ./requests { Refusal, Request }
@@ -79,7 +81,7 @@ fn respond(socket: net.Socket, datagram: Datagram, config: Config) {
   claim before Udp.reply(_, _, reply) {
     any request: Request {
       requests.is_written_in(request, datagram.bytes)
-        and (is_reply_to(reply, request, none) or is_referred_reply(reply, request))
+        and (is_direct_reply(reply, request) or is_referred_reply(reply, request))
     }
   }
 
@@ -97,7 +99,7 @@ fn respond(socket: net.Socket, datagram: Datagram, config: Config) {
 
 fn answer(request: Request) -> Text fails Refusal {
   claim if succeeds {
-    is_answer_to(result, request, none) or is_referred_reply(result, request)
+    is_direct_answer(result, request) or is_referred_reply(result, request)
   } else {
     may_be_refused(request)
   }
