@@ -70,8 +70,8 @@ data ImpactReply {
 
 ImpactReply is Json { casing = :camel }
 
-// Whether an answer has the judgment's verdict and deciding record, and the first of the others,
-// and counts the rest.
+// Whether an answer has the judgment's verdict and deciding record, drops others only from the end,
+// and counts those that it drops. It may drop them all.
 spec fn is_faithful(answer: Answer, judgment: Judgment) -> Bool {
   answer.verdict == judgment.verdict
     and answer.omitted >= 0
@@ -137,17 +137,15 @@ pub fn verdict(id: Id, route: Route, current: Judgment, pending: Judgment? = non
   claim result.size <= 1232
   claim reports(result, id, route, current, pending)
 
-  // The first of the others may name the filter that made the route invalid, so it's worth cutting
-  // comments for. Later ones aren't.
-  count = max(current.others.size, pending?.others.size else 0)
-  first = min(count, 1)
-
   // A comment that's longer than a datagram can't fit, so it's never worth encoding all of it.
+  count = max(current.others.size, pending?.others.size else 0)
   fullest_that_fits(
-    count - first,
-    later => verdict_with_room(id, route, current, pending, first + later, max_reply_size),
+    count,
+    room => verdict_with_room(id, route, current, pending, room, max_reply_size),
   )
-    else with_comments_cut(limit => verdict_with_room(id, route, current, pending, first, limit))
+    // The first of the others may name the filter that made the route invalid, so it's worth
+    // cutting comments for. Later ones aren't.
+    else with_comments_cut(limit => verdict_with_room(id, route, current, pending, 1, limit))
     else with_comments_cut(limit => verdict_with_room(id, route, current, pending, 0, limit))
     else panic("ids are short enough to leave room for a deciding record, as replies.tests shows")
 }
@@ -259,17 +257,17 @@ pub fn page(id: Id, paged: Paged, start: Size) -> Text {
 
   // A change is longer than `next`, so if a page doesn't fit, nor does a last one that's fuller.
   remaining = paged.impact.changes.size - start
-  fullest_that_fits(max(remaining - 1, 0), room => page_with_room(id, paged, start, room))
+  fullest_that_fits(remaining, room => page_with_room(id, paged, start, room))
     else panic("ids are short enough to leave room for a change, as replies.tests shows")
 }
 
-// The page has one change, if any is left, and up to `room` more.
+// The page has up to `room` changes.
 fn page_with_room(id: Id, paged: Paged, start: Size, room: Size) -> Text {
-  proved require start <= paged.impact.changes.size
+  proved require start <= paged.impact.changes.size and room >= 1
   claim is_page(result, id, paged, start)
 
   impact = paged.impact
-  end = min(start + 1 + room, impact.changes.size)
+  end = min(start + room, impact.changes.size)
   line(ImpactReply {
     id,
     routes: impact.route_count,
@@ -330,14 +328,14 @@ proof fn limit_quoted_size(text: [u8]) {
   }
 }
 
-// `write` makes the reply that has room for so many records after its first ones, of which there
-// are `count`. Returns none if not even the first ones fit.
+// `write` makes the reply that has room for so many of the `count` records in a list. Returns none
+// if it doesn't fit with room for one.
 fn fullest_that_fits(count: Size, write: fn(Size) -> Text) -> Text? {
-  var reply = write(0)
+  var reply = write(1)
   if reply.size > max_reply_size { return none }
 
   // Counting up stops after a dozen records, even if there are a million.
-  for room in 1..count + 1 {
+  for room in 2..count + 1 {
     fuller = write(room)
     if fuller.size > max_reply_size { break }
     reply = fuller
