@@ -1,8 +1,8 @@
 // Local exceptions. They work as SLURM's do (RFC 8416), but each has a name and expires.
+import ./filter_lookups { FilterLookup }
 import ./ids { Id }
 import ./index { Index }
 import ./routes { Asn, Authorization, Block, HasBlock }
-import ./shortlists { Shortlist }
 
 // Replies show these in UTC, and RFC 3339 has no year after 9999.
 pub type Expiry = Moment where it.micros() < 253_402_300_800_000_000
@@ -32,13 +32,13 @@ pub fn Filter.removes(self, authorization: Authorization) -> Bool {
 }
 
 // Expired ones stay here and are passed over by each query, so expiry needs no timer or reload.
-// An impact goes through the filters by block, and a check looks them up by origin, in `shortlist`.
+// An impact goes through the filters by block, and a check looks them up by origin.
 pub type Exceptions {
   pub readonly filters: Index<Filter>,
   pub readonly assertions: Index<Assertion>,
-  pub readonly shortlist: Shortlist,
+  pub readonly filter_lookup: FilterLookup,
 }
-  claim @shortlist.filters == @filters.records
+  claim @filter_lookup.filters == @filters.records
 
 pub fn Exceptions.new(take filters: List<Filter> = [], assertions: [Assertion] = []) -> Exceptions {
   claim result.filters.records == old filters and result.assertions.records == assertions
@@ -46,7 +46,7 @@ pub fn Exceptions.new(take filters: List<Filter> = [], assertions: [Assertion] =
   Exceptions {
     filters: Index.of(filters),
     assertions: Index.of(assertions),
-    shortlist: Shortlist.of(filters),
+    filter_lookup: FilterLookup.of(filters),
   }
 }
 

@@ -3,7 +3,6 @@ import ./exceptions { Assertion, Exception, Exceptions, Filter }
 import ./exports { Published }
 import ./index { Index }
 import ./routes { Authorization, Finding, Route }
-import ./shortlists
 
 pub type Verdict = valid | invalid | unknown
 
@@ -234,62 +233,22 @@ fn published_evidence(
     }
   }
 
-  // These are the same for every authorization, of which there may be a crowd.
-  for_all_origins = local.shortlist.covering(route.block, none, now)
-
-  // A filter that removes a covering authorization covers the route too, so none was missed.
-  prove every filter in local.filters.records {
-    every entry in published.records {
-      if filter.removes(entry.authorization) and covers(entry.authorization, route) {
-        filter.block.contains_net(route.block)
-      }
-    }
-  } by {
-    // The filter's block holds the authorization's, which holds the route's.
-    routes.containment_is_transitive(filter.block, entry.authorization.block, route.block)
-  }
-
+  search = local.filter_lookup.search_around(route.block, now)
   live = published.covering(route.block).filter(entry => entry.is_live(now))
   evidence = live.map(entry => {
     authorization = entry.authorization
     Evidence {
       authorization,
       finding: authorization.finding(route),
-      standing: standing_under(local, authorization, for_all_origins, now),
+      standing: match search.filter_of(authorization) {
+        some(filter) => :filtered(filter.exception)
+        none => :published
+      },
     }
   })
 
   prove every at, entry in live { evidence[at].authorization == entry.authorization }
   evidence
-}
-
-fn standing_under(
-  local: Exceptions,
-  authorization: Authorization,
-  for_all_origins: [Size],
-  now: Moment,
-) -> Standing {
-  proved require every at in for_all_origins {
-    at < local.shortlist.filters.size and now < local.shortlist.filters[at].exception.expires
-  }
-
-  proved require every filter in local.shortlist.filters {
-    if shortlists.applies(filter, authorization.block, none, now) {
-      any at in for_all_origins { local.shortlist.filters[at].removes(authorization) }
-    }
-  }
-
-  claim (result is :filtered(_)) == is_filtered(authorization, local.filters.records, now)
-  claim result is :published or any filter in local.filters.records {
-    now < filter.exception.expires
-      and filter.removes(authorization)
-      and result == :filtered(filter.exception)
-  }
-
-  own = local.shortlist.covering(authorization.block, authorization.origin, now)
-  filter =
-    local.shortlist.longest_removing(authorization, for_all_origins + own) else return :published
-  :filtered(filter.exception)
 }
 
 fn asserted_evidence(route: Route, local: Exceptions, now: Moment) -> List<Evidence> {
