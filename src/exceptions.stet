@@ -51,6 +51,7 @@ pub fn Exceptions.new(take filters: List<Filter> = [], assertions: [Assertion] =
 }
 
 // Whether `all` has each of the exceptions of `part`, though perhaps with another id or comment.
+// No verdict depends on those, so the proof that two files agree needs no more than this.
 pub spec fn includes(all: Exceptions, part: Exceptions) -> Bool {
   (every filter in part.filters.records {
     any other in all.filters.records {
@@ -67,7 +68,9 @@ pub spec fn includes(all: Exceptions, part: Exceptions) -> Bool {
     }
 }
 
-// True if they differ only in their comments.
+// True if they differ only in their comments, which is the one edit that a kept impact is meant to
+// outlast. It's stricter than `includes`, as it compares ids and the order of each block's records.
+// That's safe, since a false only means that the impact is worked out again.
 pub fn Exceptions.is_like(self, other: Exceptions) -> Bool {
   claim if result { includes(self, other) and includes(other, self) }
 

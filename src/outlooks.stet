@@ -126,7 +126,7 @@ fn last_ends(block: Block, local: Exceptions) -> Map<Asn?, Int> {
     invariant every origin: Asn {
       every moment: Moment {
         (moment.micros() < filtered_until(ends, origin))
-          == any done in filters[..at] { applies(done, origin, moment) }
+          == any done in filters[..at] { is_live_for(done, origin, moment) }
       }
     }
 

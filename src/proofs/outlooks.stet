@@ -14,13 +14,14 @@ spec fn has_filters(filter_ends: Map<Asn?, Int>, block: Block, local: Exceptions
     every moment: Moment {
       (moment.micros() < filtered_until(filter_ends, origin))
         == any filter in local.filters.records {
-          filter.block == block and applies(filter, origin, moment)
+          filter.block == block and is_live_for(filter, origin, moment)
         }
     }
   }
 }
 
-spec fn applies(filter: Filter, origin: Asn, moment: Moment) -> Bool {
+// Whether it's an unexpired filter of this origin or of all, whatever its block.
+spec fn is_live_for(filter: Filter, origin: Asn, moment: Moment) -> Bool {
   (filter.origin is none or filter.origin == origin) and moment < filter.exception.expires
 }
 
