@@ -3,6 +3,7 @@ import cores
 import io
 import sha256
 
+// With `stat`, a file that was written again with the same contents is a new version too.
 pub data Fingerprint { stat: io.Stat?, digest: [u8; 32] }
 
 // Returns none if it's canceled.
