@@ -43,8 +43,7 @@
 - Filtering all of an origin's authorizations takes two filters, for 0.0.0.0/0 and ::/0.
 - Exceptions may share an id, such as a ticket's. It has the same form as a request's.
 - An exception's `comment` may be null, but no other member may, not even a filter's `asn`.
-- An expired exception may stay in its file, even one that expired before the year 0. It's never
-  shown as evidence.
+- An expired exception may stay in its file, even one that expired before the year 0.
 
 ### Evidence
 - Evidence is ordered by finding, then published before asserted, then most specific first, then as
