@@ -172,6 +172,8 @@ out. These cases remain:
   block, 200 checks of it kept another check waiting for a second.
 - A large enough flood overfills the socket. At 20,000 previews a second of a new file of a million
   filters, about 0.3% of checks were lost.
+- A check that's the last to use a very large file as it's replaced has to free it, which could hold
+  up others for about 0.1 seconds. That has never been seen.
 
 ### Sizes and times
 No request or reply is over 1,232 bytes. That usually leaves room for about 870 bytes of comment in
@@ -224,8 +226,8 @@ The scripts need Python 3, and run the built server for real:
 
 The steady checks come at 5,000 a second. In large_pending.py, they also run beside 100 impacts a
 second, and beside 8,000 previews a second. A case passes if no check is lost or waits over 0.1
-seconds. It gets up to five tries, since the scripts share a machine. The scripts try no higher
-rates.
+seconds. It gets up to five tries, since the scripts share a machine. No higher steady rate of
+checks is tested.
 
 ### The details
 **Proved of each reply that's sent** (src/promises.stet), for any datagram, files and time:
